@@ -1,0 +1,79 @@
+// A nested list of fields: the publisher's record, or one store's form.
+
+// A field's id is its position in the outline. The fields inside a group come right after it.
+pub data Field {
+  name: Text,
+  parent: Size?,
+  depth: Size,
+  end: Size,  // the id after the last field inside this one
+  repeats: Bool,
+  levels: Size,  // how many of this field and the groups around it repeat
+  is_required: Bool,
+}
+
+pub type Outline {
+  pub readonly title: Text,
+  pub readonly fields: List<Field> = [],
+  ids: Map<(Size?, Text), Size> = Map(),  // by parent and name
+}
+  claim every id, field in @fields { id < field.end <= @fields.size }
+
+pub fn Outline.new(title: Str) -> Outline { Outline { title } }
+
+// Adds a field at the end, so `parent` has to be the last field or a group around it.
+pub fn Outline.add(
+  edit self,
+  parent: Size?,
+  name: Str,
+  repeats: Bool = false,
+  is_required: Bool = false,
+) -> Size {
+  require if parent is some(group) { group < @fields.size and @fields[group].end == @fields.size }
+
+  id = @fields.size
+  var depth = 0, levels = if repeats { 1 } else { 0 }, around = parent
+  while around is some(group) {
+    depth += 1
+    if @fields[group].repeats { levels += 1 }
+    @fields[group].end = id + 1
+    around = @fields[group].parent
+  }
+
+  @fields.push(Field { name, parent, depth, end: id + 1, repeats, levels, is_required })
+  @ids[(parent, name)] = id
+  id
+}
+
+pub fn Outline.child(self, parent: Size?, name: Str) -> Size? { @ids.get((parent, name)) }
+
+// Follows `names` down from the group `start`, or from the top if there's none.
+pub fn Outline.find(self, names: [Text], start: Size? = none) -> Size? {
+  var found = start
+  for name in names { found = try @child(found, name) }
+  found
+}
+
+pub fn Outline.is_group(self, id: Size) -> Bool { @fields[id].end > id + 1 }
+
+// The fields that hold values inside a group, or the field itself if it isn't one.
+pub fn Outline.leaves(self, id: Size) -> List<Size> {
+  var leaves = List<Size>()
+  for inner in id..@fields[id].end {
+    if not @is_group(inner) { leaves.push(inner) }
+  }
+
+  leaves
+}
+
+// The names that lead down to a field, from the group `start` or from the top.
+pub fn Outline.names(self, id: Size, start: Size? = none) -> List<Text> {
+  var names = List<Text>(), at: Size? = id
+  while at != start and at is some(current) {
+    names.push(@fields[current].name)
+    at = @fields[current].parent
+  }
+
+  names.reversed()
+}
+
+pub fn Outline.path(self, id: Size) -> Text { @names(id).join(".") }

@@ -1,0 +1,31 @@
+fn book() -> Outline {
+  var outline = Outline("Book")
+  _ = outline.add(none, "isbn")
+  people = outline.add(none, "people", repeats: true)
+  name = outline.add(people, "name")
+  _ = outline.add(name, "first")
+  _ = outline.add(name, "last")
+  _ = outline.add(people, "roles", repeats: true)
+  _ = outline.add(none, "name")
+  outline
+}
+
+test "a group spans the fields inside it" {
+  expect book().fields.map(field => field.end) == [1, 6, 5, 4, 5, 6, 7]
+  expect book().fields.map(field => field.depth) == [0, 0, 1, 2, 2, 1, 0]
+  expect book().leaves(1) == [3, 4, 5]
+  expect book().leaves(0) == [0]
+}
+
+test "a field repeats with each repeating group around it" {
+  expect book().fields.map(field => field.levels) == [0, 1, 1, 1, 1, 2, 0]
+}
+
+test "a path names one field, even if its name is used elsewhere" {
+  expect book().find(["people", "name"]) == 2
+  expect book().find(["name"]) == 6
+  expect book().find(["name", "last"], start: 1) == 4
+  expect book().find(["name", "last"]) is none
+  expect book().path(4) == "people.name.last"
+  expect book().names(4, start: 1) == ["name", "last"]
+}
