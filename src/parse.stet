@@ -1,0 +1,116 @@
+// Reads a crosswalk file: one record, and then each store's form.
+import unicode
+import ./crosswalk { Crosswalk }
+import ./outline { Outline }
+import ./syntax { Problem }
+
+pub data Mistake { line: Int, message: Text }
+
+data Line { number: Int, indent: Str, text: Str }
+
+type Heading = record | store
+
+// A heading at the margin, and the indented lines below it.
+data Section { heading: Heading, title: Str, line: Int, body: List<Line> }
+
+// Returns a crosswalk for each store, in the file's order.
+pub fn crosswalks(text: Str) -> List<Crosswalk> {
+  sections = read_sections(text)
+  [first, ..] = sections else fail Mistake { line: 1, message: "there's no record" }
+  if first.heading is not :record {
+    fail Mistake { line: first.line, message: "the record has to come first" }
+  }
+
+  record = read_outline(first)
+  var stores = List<Crosswalk>()
+  for section in sections[1..] {
+    match section.heading {
+      :record => fail Mistake { line: section.line, message: "there can be only one record" }
+      :store => stores.push(Crosswalk(record, read_outline(section)))
+    }
+  }
+
+  if stores.is_empty() {
+    fail Mistake { line: first.line, message: "no store follows the record" }
+  }
+
+  stores
+}
+
+fn read_sections(text: Str) -> List<Section> {
+  var sections = List<Section>()
+  for index, whole in text.trim_prefix("\u{feff}").lines() {
+    number = index + 1
+    content = unicode.trim(whole)
+    if content.is_empty() or content.starts_with("#") { continue }
+    if content.chars.any(c => c != '\t' and c.is_unsafe_to_print()) {
+      fail Mistake { line: number, message: "there's a control character in this line" }
+    }
+
+    (indent, _) = unicode.split_prefix_where(whole, c => c.is_space())
+    if indent.is_empty() {
+      sections.push(read_heading(content, number))
+    } else {
+      edit section = sections.last()
+        else fail Mistake { line: number, message: "expected `record NAME` at the margin" }
+
+      section.body.push(Line { number, indent, text: content })
+    }
+  }
+
+  sections
+}
+
+fn read_heading(text: Str, line: Int) -> Section {
+  (word, rest) = unicode.split_prefix_where(text, c => not c.is_space())
+  heading = Heading.from_name(word)
+    else fail Mistake { line, message: "expected `record NAME`, `store NAME` or an indented line" }
+
+  Section { heading, title: unicode.trim(rest), line, body: [] }
+}
+
+fn read_outline(section: Section) -> Outline {
+  kind = section.heading.name
+  if section.title.is_empty() {
+    fail Mistake { line: section.line, message: "the {kind} needs a name" }
+  }
+
+  if section.body.is_empty() {
+    fail Mistake { line: section.line, message: "the {kind} has no fields" }
+  }
+
+  var outline = Outline(section.title), open = List<Size>()  // the last field and its groups
+  for line in section.body {
+    add_field(edit outline, edit open, section, line) catch problem {
+      fail Mistake { line: line.number, message: problem.message }
+    }
+  }
+
+  outline
+}
+
+fn add_field(edit outline: Outline, edit open: List<Size>, section: Section, line: Line) {
+  // A field has the same position in the outline as its line has in the section.
+  if open.last() is some(last) and not is_deeper(line, section.body[last]) {
+    sibling = open.find_where(id => section.body[id].indent == line.indent)
+      else fail Problem { message: "the indent doesn't line up with a field above" }
+
+    open.truncate(sibling)
+  }
+
+  field = syntax.field_line(line.text)
+  if field.is_required and section.heading is :record {
+    fail Problem { message: "only a store's field can be required" }
+  }
+
+  parent: Size? = open.last()
+  if outline.child(parent, field.name) is some(twin) {
+    fail Problem { message: "`{field.name}` is already on line {section.body[twin].number}" }
+  }
+
+  open.push(outline.add(parent, field.name, field.repeats, field.is_required))
+}
+
+fn is_deeper(line: Line, above: Line) -> Bool {
+  line.indent.size > above.indent.size and line.indent.starts_with(above.indent)
+}
