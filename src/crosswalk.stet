@@ -1,8 +1,94 @@
 // How the record feeds one store.
 import ./outline { Outline }
 
-pub type Crosswalk { pub readonly record: Outline, pub readonly form: Outline }
+pub table Operation | keyword: Str {
+  plain_copy        | "copy"
+  join              | "join"
+  split             | "split"
+  lookup            | "lookup"
+  constant          | "constant"
+}
+
+// A mapping reads fields of the record, and what earlier mappings made.
+pub type Input = field(Size) | mapping(Size)
+
+pub data Mapping {
+  operation: Operation,
+  note: Text? = none,  // a separator, a lookup table's name or a constant's value
+  inputs: List<Input>,
+  outputs: List<Size>,  // fields of the form
+}
+
+pub type Crosswalk {
+  pub readonly record: Outline,
+  pub readonly form: Outline,
+  pub readonly mappings: List<Mapping>,
+  pub readonly readers: List<Set<Size>>,  // the mappings that read each field of the record
+  pub readonly writers: List<Set<Size>>,  // the mappings that fill each field of the form
+}
+  claim @readers.size == @record.fields.size and @writers.size == @form.fields.size
+  // Only a constant makes something from nothing, and no mapping feeds itself.
+  claim every id, mapping in @mappings {
+    (mapping.operation is :constant) == mapping.inputs.is_empty()
+      and (every input in mapping.inputs { is_available(input, @record.fields.size, id) })
+      and (every field in mapping.outputs { field < @form.fields.size })
+  }
+  // The two indexes say just what the mappings do.
+  claim every field, ids in @readers {
+    every id: Size {
+      ids.has(id) == (id < @mappings.size and @mappings[id].inputs.has(:field(field)))
+    }
+  }
+  claim every field, ids in @writers {
+    every id: Size {
+      ids.has(id) == (id < @mappings.size and @mappings[id].outputs.has(field))
+    }
+  }
+
+fn is_available(input: Input, field_count: Int, mapping_count: Int) -> Bool {
+  match input {
+    :field(field) => field < field_count
+    :mapping(id) => id < mapping_count
+  }
+}
 
 pub fn Crosswalk.new(take record: Outline, take form: Outline) -> Crosswalk {
-  Crosswalk { record, form }
+  readers = List.filled(record.fields.size, Set<Size>())
+  writers = List.filled(form.fields.size, Set<Size>())
+  Crosswalk { record, form, mappings: [], readers, writers }
+}
+
+pub fn Crosswalk.add(edit self, take mapping: Mapping) {
+  require (mapping.operation is :constant) == mapping.inputs.is_empty()
+  require mapping.inputs.all(input => is_available(input, @record.fields.size, @mappings.size))
+  require mapping.outputs.all(field => field < @form.fields.size)
+
+  id = @mappings.size
+  for at, input in mapping.inputs {
+    invariant @readers.size == (old @readers).size
+    invariant every field, ids in @readers {
+      every other: Size {
+        ids.has(other)
+          == ((old @readers)[field].has(other)
+            or (other == id and mapping.inputs[..at].has(:field(field))))
+      }
+    }
+
+    if input is :field(field) { @readers[field].add(id) }
+  }
+
+  for at, output in mapping.outputs {
+    invariant @writers.size == (old @writers).size
+    invariant every field, ids in @writers {
+      every other: Size {
+        ids.has(other)
+          == ((old @writers)[field].has(other)
+            or (other == id and mapping.outputs[..at].has(field)))
+      }
+    }
+
+    @writers[output].add(id)
+  }
+
+  @mappings.push(mapping)
 }

@@ -1,12 +1,24 @@
 // Reads single lines of a crosswalk file. What the names refer to is settled in ./parse.
 import scan { Scanner }
 import unicode
+import ./crosswalk { Operation }
 
 // What's wrong with a line. Its reader adds the line's number.
 pub data Problem { message: Text }
 
 pub data FieldLine { name: Text, repeats: Bool, is_required: Bool }
 
+// A field's path, or a `$name` that passes a value from one mapping to a later one.
+pub type Reference = path(List<Text>) | working(Text)
+
+pub data MappingLine {
+  operation: Operation,
+  note: Text?,
+  sources: List<Reference>,
+  targets: List<Reference>,
+}
+
+const letters = ascii_set_where(c => c.is_letter())
 const punctuation = ascii_set(".,\"[]!$#>")
 
 // Reads a line such as `authors[]!`.
@@ -23,6 +35,65 @@ pub fn field_line(line: Str) -> FieldLine {
   }
 
   FieldLine { name, repeats, is_required }
+}
+
+// Reads a line such as `join(": ") title.main, title.sub -> Title`.
+pub fn mapping_line(line: Str) -> MappingLine {
+  var input = scan.new(line)
+  word = input.eat_word(letters)
+  operation = Operation.all.first_where(known => known.keyword == word)
+    else fail Problem { message: "expected copy, join, split, lookup or constant" }
+
+  var note: Text? = none
+  if input.eat_token("(") {
+    note = read_quoted(edit input)
+    if not input.eat_token(")") { fail Problem { message: "expected ) after the quotes" } }
+  }
+
+  _ = input.skip_to_token()
+  sources: List<Reference> = if is_at_arrow(input) { [] } else { read_references(edit input) }
+  if not input.eat_token("->") { fail Problem { message: "expected a comma or ->" } }
+
+  targets = read_references(edit input)
+  if input.skip_to_token() is not none {
+    fail Problem { message: "expected a comma or the end of the line" }
+  }
+
+  parsed = MappingLine { operation, note, sources, targets }
+  if not has_right_shape(parsed) { fail Problem { message: "expected `{usage(operation)}`" } }
+  parsed
+}
+
+fn has_right_shape(line: MappingLine) -> Bool {
+  (sources, targets) = (line.sources.size, line.targets.size)
+  match line.operation {
+    :plain_copy => sources == 1 and line.targets is [:path(_)] and line.note is none
+    :join | :lookup => sources >= 1 and targets == 1
+    :split => sources == 1
+    :constant => sources == 0 and targets == 1 and line.note is not none
+  }
+}
+
+table usage(operation: Operation) -> Str {
+  :plain_copy => "copy SOURCE -> FIELD"
+  :join       => "join SOURCE, ... -> TARGET"
+  :split      => "split SOURCE -> TARGET, ..."
+  :lookup     => "lookup SOURCE, ... -> TARGET"
+  :constant   => `constant("VALUE") -> TARGET`
+}
+
+fn read_references(edit input: Scanner) -> List<Reference> {
+  var references: List<Reference> = [read_reference(edit input)]
+  while input.eat_token(",") { references.push(read_reference(edit input)) }
+  references
+}
+
+fn read_reference(edit input: Scanner) -> Reference {
+  if input.eat_token("$") { return :working(read_name(edit input)) }
+
+  var names: List<Text> = [read_name(edit input)]
+  while input.eat_token(".") { names.push(read_name(edit input)) }
+  :path(names)
 }
 
 // A name may hold spaces, as a form's labels do. It needs quotes only to hold punctuation.
