@@ -1,14 +1,15 @@
-// Reads a crosswalk file: one record, and then each store's form.
+// Reads a crosswalk file: one record, and then each store's form and mappings.
 import unicode
 import ./crosswalk { Crosswalk }
 import ./outline { Outline }
+import ./resolve { Resolver }
 import ./syntax { Problem }
 
 pub data Mistake { line: Int, message: Text }
 
 data Line { number: Int, indent: Str, text: Str }
 
-type Heading = record | store
+type Heading = record | store | mappings
 
 // A heading at the margin, and the indented lines below it.
 data Section { heading: Heading, title: Str, line: Int, body: List<Line> }
@@ -23,10 +24,22 @@ pub fn crosswalks(text: Str) -> List<Crosswalk> {
 
   record = read_outline(first)
   var stores = List<Crosswalk>()
-  for section in sections[1..] {
+  for at in 1..sections.size {
+    section = sections[at]
     match section.heading {
       :record => fail Mistake { line: section.line, message: "there can be only one record" }
       :store => stores.push(Crosswalk(record, read_outline(section)))
+      :mappings => {
+        if sections[at - 1].heading is not :store or not section.title.is_empty() {
+          fail Mistake {
+            line: section.line,
+            message: "`mappings` goes on a line of its own, after a store's fields",
+          }
+        }
+
+        edit store = stores[stores.size - 1]
+        store = read_mappings(store, section)
+      }
     }
   }
 
@@ -63,8 +76,10 @@ fn read_sections(text: Str) -> List<Section> {
 
 fn read_heading(text: Str, line: Int) -> Section {
   (word, rest) = unicode.split_prefix_where(text, c => not c.is_space())
-  heading = Heading.from_name(word)
-    else fail Mistake { line, message: "expected `record NAME`, `store NAME` or an indented line" }
+  heading = Heading.from_name(word) else fail Mistake {
+    line,
+    message: "expected `record NAME`, `store NAME`, `mappings` or an indent",
+  }
 
   Section { heading, title: unicode.trim(rest), line, body: [] }
 }
@@ -113,4 +128,19 @@ fn add_field(edit outline: Outline, edit open: List<Size>, section: Section, lin
 
 fn is_deeper(line: Line, above: Line) -> Bool {
   line.indent.size > above.indent.size and line.indent.starts_with(above.indent)
+}
+
+fn read_mappings(take store: Crosswalk, section: Section) -> Crosswalk {
+  var resolver = Resolver(store)
+  for line in section.body {
+    resolver.add(syntax.mapping_line(line.text), line.number) catch problem {
+      fail Mistake { line: line.number, message: problem.message }
+    }
+  }
+
+  if resolver.first_unused() is some((name, line)) {
+    fail Mistake { line, message: "no line below uses `${name}`" }
+  }
+
+  resolver.crosswalk
 }

@@ -1,3 +1,5 @@
+import ./crosswalk { Mapping }
+
 fn paths(outline: Outline) -> List<Text> {
   List.filled_by(outline.fields.size, id => outline.path(id))
 }
@@ -48,10 +50,60 @@ test complaint {
   "record R\n a"               => "1: no store follows the record"
   "record R\n a\nstore S"      => "3: the store has no fields"
   "record R\n a\nrecord Q\n a" => "3: there can be only one record"
-  "record R\na"                => "2: expected `record NAME`, `store NAME` or an indented line"
+  "record R\na"                => "2: expected `record NAME`, `store NAME`, `mappings` or an indent"
   "record R\n a!"              => "2: only a store's field can be required"
   "record R\n a\n\n a[]"       => "4: `a` is already on line 2"
   "record R\n a\n   b\n  c"    => "4: the indent doesn't line up with a field above"
   "record R\n a\n\t\tb"        => "3: the indent doesn't line up with a field above"
   "record R\n a\u{1b}b"        => "2: there's a control character in this line"
+}
+
+// The first mapping is on line 14.
+const outlines = """
+  record R
+    a
+    box
+      w
+      h
+  store S
+    x
+    size
+      h
+      w
+    flat
+      w
+  mappings
+
+  """
+
+test "a working value links one mapping to a later one" {
+  store = crosswalks(outlines + " split a -> x, $rest\n lookup(\"T\") $rest, box.h -> size.w")[0]
+  expect store.mappings == [
+    Mapping { operation: :split, inputs: [:field(0)], outputs: [0] },
+    Mapping { operation: :lookup, note: "T", inputs: [:mapping(0), :field(3)], outputs: [3] },
+  ]
+}
+
+test "copying a group pairs its fields by name" {
+  expect crosswalks(outlines + " copy box -> size")[0].mappings == [
+    Mapping { operation: :plain_copy, inputs: [:field(2)], outputs: [3] },
+    Mapping { operation: :plain_copy, inputs: [:field(3)], outputs: [2] },
+  ]
+}
+
+fn mapping_complaint(lines: Str) -> Text { complaint(outlines + lines) }
+
+test mapping_complaint {
+  " copy b -> x"                   => "14: R has no field `b`"
+  " copy a -> size.d"              => "14: S has no field `size.d`"
+  " copy box -> flat"              => "14: S has no field `flat.h`"
+  " copy box -> x"                 => "14: `box` is a group, so name a field inside it"
+  " join a -> size"                => "14: `size` is a group, so name a field inside it"
+  " split a -> x, x"               => "14: a target is named twice"
+  " join $v -> $v"                 => "14: no line above makes `$v`"
+  " join $w -> $v\n join $v -> $w" => "14: no line above makes `$w`"
+  " join a -> $v\n join a -> $v"   => "15: `$v` is already made on line 14"
+  " join a -> $v\n copy a -> x"    => "14: no line below uses `$v`"
+  "mappings"                       => "14: `mappings` goes on a line of its own, after a store's fields"
+  " join a -> $v\n copy $v -> x\nstore T\n y\nmappings\n copy $v -> y" => "19: no line above makes `$v`"
 }

@@ -1,0 +1,85 @@
+// Turns the names in a store's mapping lines into fields and earlier mappings.
+import ./crosswalk { Crosswalk, Input, Mapping }
+import ./outline { Outline }
+import ./syntax { MappingLine, Problem, Reference }
+
+data WorkingValue { maker: Size, line: Int, is_used: Bool = false }
+
+pub type Resolver { pub readonly crosswalk: Crosswalk, working: Map<Text, WorkingValue> = Map() }
+
+pub fn Resolver.new(take crosswalk: Crosswalk) -> Resolver { Resolver { crosswalk } }
+
+pub fn Resolver.add(edit self, line: MappingLine, number: Int) {
+  if line.operation is :plain_copy
+      and line.sources is [:path(from)]
+      and line.targets is [:path(to)] {
+    source = find(@crosswalk.record, from)
+    target = find(@crosswalk.form, to)
+    if @crosswalk.record.is_group(source) and @crosswalk.form.is_group(target) {
+      return @copy_group(source, target)
+    }
+  }
+
+  var inputs = List<Input>(), outputs = List<Size>()
+  for source in line.sources { inputs.push(@read(source)) }
+  for target in line.targets {
+    match target {
+      :working(name) => @make(name, number)
+      :path(names) => outputs.push(find_leaf(@crosswalk.form, names))
+    }
+  }
+
+  if Set.of(outputs).size < outputs.size { fail Problem { message: "a target is named twice" } }
+  @crosswalk.add(Mapping { operation: line.operation, note: line.note, inputs, outputs })
+}
+
+// The name and the line of the first `$name` that nothing reads.
+pub fn Resolver.first_unused(self) -> (Text, Int)? {
+  for name, value in @working {
+    if not value.is_used { return (name, value.line) }
+  }
+
+  none
+}
+
+// Copies each field of the record's group to its namesake in the store's.
+fn Resolver.copy_group(edit self, from: Size, to: Size) {
+  for source in @crosswalk.record.leaves(from) {
+    names = @crosswalk.form.names(to) + @crosswalk.record.names(source, start: from)
+    target = find_leaf(@crosswalk.form, names)
+    @crosswalk.add(Mapping { operation: :plain_copy, inputs: [:field(source)], outputs: [target] })
+  }
+}
+
+fn Resolver.read(edit self, source: Reference) -> Input {
+  match source {
+    :path(names) => :field(find_leaf(@crosswalk.record, names))
+    :working(name) => {
+      edit value = @working.get(name) else fail Problem { message: "no line above makes `${name}`" }
+      value.is_used = true
+      :mapping(value.maker)
+    }
+  }
+}
+
+fn Resolver.make(edit self, name: Str, line: Int) {
+  if @working.get(name) is some(earlier) {
+    fail Problem { message: "`${name}` is already made on line {earlier.line}" }
+  }
+
+  @working[name] = WorkingValue { maker: @crosswalk.mappings.size, line }
+}
+
+fn find(outline: Outline, names: [Text]) -> Size {
+  outline.find(names)
+    else fail Problem { message: "{outline.title} has no field `{names.join(".")}`" }
+}
+
+fn find_leaf(outline: Outline, names: [Text]) -> Size {
+  id = find(outline, names)
+  if outline.is_group(id) {
+    fail Problem { message: "`{outline.path(id)}` is a group, so name a field inside it" }
+  }
+
+  id
+}
