@@ -37,8 +37,8 @@ pub fn crosswalks(text: Str) -> List<Crosswalk> {
           }
         }
 
-        edit store = stores[stores.size - 1]
-        store = read_mappings(store, section)
+        store = stores.remove(stores.size - 1)
+        stores.push(read_mappings(store, section))
       }
     }
   }

@@ -1,0 +1,51 @@
+import ./helpers
+
+const record = "isbn;tags[];people[]; name; roles[]"
+
+// Lists the flags of a form, as in "x unfilled, y squeezes tags".
+fn raised(form: Str, mappings: Str) -> Text {
+  store = helpers.store_of(record, form, mappings)
+  var found = List<Text>()
+  for target, flags in of(store) {
+    path = store.form.path(target)
+    if flags.is_unfilled { found.push("{path} unfilled") }
+    if flags.squeezed is some(source) { found.push("{path} squeezes {store.record.path(source)}") }
+    if flags.is_contested { found.push("{path} contested") }
+  }
+
+  found.join(", ")
+}
+
+test "a required field is flagged unless a source or a constant fills it" {
+  expect raised("x!;y", "") == "x unfilled"
+  expect raised("x!;y!", `copy isbn -> x;constant("GBP") -> y`) == ""
+  expect raised("x!;y!", `constant("a b") -> $c;split $c -> $d, x;lookup $d -> y`) == ""
+  expect raised("series; name!; number", "") == "series.name unfilled"
+}
+
+test "a required group needs at least one field filled" {
+  expect raised("g!; a; b;z", "copy isbn -> z") == "g unfilled"
+  expect raised("g!; a; h;  b", "copy isbn -> g.h.b") == ""
+  expect raised("g!; a!; b", "copy isbn -> g.b") == "g.a unfilled"
+}
+
+test "a repeating field is flagged in a single slot, by any route" {
+  expect raised("x", "copy tags -> x") == "x squeezes tags"
+  expect raised("x", "copy people.name -> x") == "x squeezes people.name"
+  expect raised("x", `join(", ") isbn, tags -> x`) == "x squeezes tags"
+  expect raised("x;y[]", "lookup tags -> $a;join isbn, $a -> $b;split $b -> x, y")
+    == "x squeezes tags"
+}
+
+test "a list fits in a list, but a list of lists doesn't" {
+  expect raised("g[]; x", "copy people.name -> g.x") == ""
+  expect raised("g[]; x[]", "copy people.roles -> g.x") == ""
+  expect raised("g[]; x", "copy people.roles -> g.x") == "g.x squeezes people.roles"
+  expect raised("x[]", "copy isbn -> x") == ""
+}
+
+test "two mappings can share a list, but not a single slot" {
+  expect raised("x[]", "copy isbn -> x;copy tags -> x") == ""
+  expect raised("x", `copy isbn -> x;constant("0") -> x`) == "x contested"
+  expect raised("x", "copy isbn -> x;copy tags -> x") == "x squeezes tags, x contested"
+}
