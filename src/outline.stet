@@ -55,8 +55,17 @@ pub fn Outline.find(self, names: [Text], start: Size? = none) -> Size? {
 
 pub fn Outline.is_group(self, id: Size) -> Bool { @fields[id].end > id + 1 }
 
+pub fn Outline.has_leaf(self, group: Size, id: Size) -> Bool {
+  group < id < @fields[group].end and not @is_group(id)
+}
+
 // The fields that hold values inside a group, or the field itself if it isn't one.
 pub fn Outline.leaves(self, id: Size) -> List<Size> {
+  claim id < @fields.size
+  claim every inner, field in @fields {
+    result.has(inner) == (id <= inner < @fields[id].end and field.end == inner + 1)
+  }
+
   var leaves = List<Size>()
   for inner in id..@fields[id].end {
     if not @is_group(inner) { leaves.push(inner) }

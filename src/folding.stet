@@ -1,0 +1,210 @@
+// Decides which groups fold into bands, and so which fields get a row in the picture.
+import ./crosswalk { Crosswalk, Mapping }
+import ./flags { Flags }
+import ./outline { Outline }
+
+// A group of the record, and the group of the form that it's copied to.
+pub data Fold { source: Size, target: Size }
+
+pub data View {
+  flags: List<Flags>,  // for each field of the form
+  folds: List<Fold>,
+  record_rows: List<Size>,
+  form_rows: List<Size>,
+}
+
+pub spec fn is_inside(outline: Outline, group: Size, id: Size) -> Bool {
+  group < outline.fields.size and group < id < outline.fields[group].end
+}
+
+pub spec fn is_leaf_of(outline: Outline, group: Size, id: Size) -> Bool {
+  is_inside(outline, group, id) and id < outline.fields.size and outline.fields[id].end == id + 1
+}
+
+// One mapping copies `source` to `target`, and no other reads the one or fills the other.
+pub spec fn is_sole_copy(mappings: [Mapping], source: Size, target: Size) -> Bool {
+  any id, mapping in mappings {
+    mapping.operation is :plain_copy
+      and mapping.inputs == [:field(source)]
+      and mapping.outputs == [target]
+      and every other_id, other in mappings {
+        other_id == id or not (other.inputs.has(:field(source)) or other.outputs.has(target))
+      }
+  }
+}
+
+// Each field of either group is paired with a field of the other.
+pub spec fn is_one_to_one(crosswalk: Crosswalk, fold: Fold) -> Bool {
+  (every source in 0..crosswalk.record.fields.size {
+    if is_leaf_of(crosswalk.record, fold.source, source) {
+      any target in 0..crosswalk.form.fields.size {
+        is_leaf_of(crosswalk.form, fold.target, target)
+          and is_sole_copy(crosswalk.mappings, source, target)
+      }
+    }
+  })
+    and every target in 0..crosswalk.form.fields.size {
+      if is_leaf_of(crosswalk.form, fold.target, target) {
+        any source in 0..crosswalk.record.fields.size {
+          is_leaf_of(crosswalk.record, fold.source, source)
+            and is_sole_copy(crosswalk.mappings, source, target)
+        }
+      }
+    }
+}
+
+pub fn view(crosswalk: Crosswalk, may_fold: Bool = true) -> View {
+  claim result.flags == flags.of(crosswalk)
+  claim every fold in result.folds { is_one_to_one(crosswalk, fold) }
+
+  // Folding never hides a flag.
+  claim every target, raised in result.flags {
+    if raised.is_raised() { result.form_rows.has(target) }
+  }
+
+  // The rows keep their order, and only a fold leaves one out.
+  claim is_rising(result.record_rows) and is_rising(result.form_rows)
+  claim every id in 0..crosswalk.record.fields.size {
+    result.record_rows.has(id)
+      != any fold in result.folds { is_inside(crosswalk.record, fold.source, id) }
+  }
+
+  claim every id in 0..crosswalk.form.fields.size {
+    result.form_rows.has(id)
+      != any fold in result.folds { is_inside(crosswalk.form, fold.target, id) }
+  }
+
+  all_flags = flags.of(crosswalk)
+  folds: List<Fold> = if may_fold { find_folds(crosswalk, all_flags) } else { [] }
+  record_rows = rows(crosswalk.record, folds.map(fold => fold.source))
+  form_rows = rows(crosswalk.form, folds.map(fold => fold.target))
+  View { flags: all_flags, folds, record_rows, form_rows }
+}
+
+pub spec fn is_rising(ids: [Size]) -> Bool {
+  every at in 1..ids.size { ids[at - 1] < ids[at] }
+}
+
+fn rows(outline: Outline, folded: [Size]) -> List<Size> {
+  claim is_rising(result)
+  claim every id in 0..outline.fields.size {
+    result.has(id) != any group in folded { is_inside(outline, group, id) }
+  }
+
+  var is_hidden = List.filled(outline.fields.size, false)
+  for at, group in folded {
+    invariant is_hidden.size == outline.fields.size
+    invariant every id, hidden in is_hidden {
+      hidden == any done in folded[..at] { is_inside(outline, done, id) }
+    }
+
+    is_hidden[group + 1..outline.fields[group].end].fill(true)
+  }
+
+  var shown = List<Size>()
+  for id, hidden in is_hidden {
+    invariant is_rising(shown) and every row in shown { row < id }
+    invariant every done in 0..id { shown.has(done) != is_hidden[done] }
+
+    if not hidden { shown.push(id) }
+  }
+
+  shown
+}
+
+// The outermost group that can fold does. If it can't, those inside it still may.
+fn find_folds(crosswalk: Crosswalk, all_flags: [Flags]) -> List<Fold> {
+  claim every fold in result { is_one_to_one(crosswalk, fold) }
+  claim every fold in result {
+    every id, raised in all_flags {
+      if is_inside(crosswalk.form, fold.target, id) { not raised.is_raised() }
+    }
+  }
+
+  var folds = List<Fold>(), target = 0
+  while target < crosswalk.form.fields.size {
+    end = crosswalk.form.fields[target].end
+    if not all_flags[target..end].any(raised => raised.is_raised())
+        and matching_group(crosswalk, target) is some(source) {
+      folds.push(Fold { source, target })
+      target = end
+    } else {
+      target += 1
+    }
+  }
+
+  folds
+}
+
+// The outermost group of the record that's copied one to one to the form's group `target`.
+fn matching_group(crosswalk: Crosswalk, target: Size) -> Size? {
+  claim if result is some(source) { is_one_to_one(crosswalk, Fold { source, target }) }
+
+  if not crosswalk.form.is_group(target) { return none }
+
+  var found: Size? = none, around = spanning_group(crosswalk, target)
+  while around is some(source) and can_fold(crosswalk, Fold { source, target }) {
+    found = source
+    around = crosswalk.record.fields[source].parent
+  }
+
+  found
+}
+
+// The smallest group of the record that holds all that's copied to the form's group `target`.
+fn spanning_group(crosswalk: Crosswalk, target: Size) -> Size? {
+  var sources = List<Size>()
+  for leaf in crosswalk.form.leaves(target) {
+    sources.push((try sole_copy(crosswalk, crosswalk.writers[leaf])).source)
+  }
+
+  last = try sources.max()
+  var group = try crosswalk.record.fields[try sources.min()].parent
+  while crosswalk.record.fields[group].end <= last {
+    group = try crosswalk.record.fields[group].parent
+  }
+
+  group
+}
+
+fn can_fold(crosswalk: Crosswalk, fold: Fold) -> Bool {
+  claim if result { is_one_to_one(crosswalk, fold) }
+
+  crosswalk.record.leaves(fold.source).all(source => {
+    sole_copy(crosswalk, crosswalk.readers[source]) is some(pair) and fold.holds(crosswalk, pair)
+  })
+    and crosswalk.form.leaves(fold.target).all(target => {
+      sole_copy(crosswalk, crosswalk.writers[target]) is some(pair) and fold.holds(crosswalk, pair)
+    })
+}
+
+data Pair { source: Size, target: Size }
+
+fn Fold.holds(self, crosswalk: Crosswalk, pair: Pair) -> Bool {
+  crosswalk.record.has_leaf(@source, pair.source) and crosswalk.form.has_leaf(@target, pair.target)
+}
+
+// If `ids` is one copy, between two fields that nothing else touches, returns those fields.
+fn sole_copy(crosswalk: Crosswalk, ids: Set<Size>) -> Pair? {
+  claim if result is some(pair) {
+    is_sole_copy(crosswalk.mappings, pair.source, pair.target)
+      and every id in ids {
+        id < crosswalk.mappings.size
+          and crosswalk.mappings[id].inputs == [:field(pair.source)]
+          and crosswalk.mappings[id].outputs == [pair.target]
+      }
+      and not ids.is_empty()
+  }
+
+  [id] = ids.keys() else return none
+  mapping = crosswalk.mappings[id]
+  if mapping.operation is :plain_copy
+      and mapping.inputs is [:field(source)]
+      and mapping.outputs is [target]
+      and crosswalk.readers[source].size == 1
+      and crosswalk.writers[target].size == 1 {
+    return Pair { source, target }
+  }
+
+  none
+}

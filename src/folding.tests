@@ -1,0 +1,50 @@
+import ./helpers
+
+// Lists the folds, as in "box = size".
+fn folded(record: Str, form: Str, mappings: Str) -> Text {
+  store = helpers.store_of(record, form, mappings)
+  view(store).folds
+    .map(fold => "{store.record.path(fold.source)} = {store.form.path(fold.target)}")
+    .join(", ")
+}
+
+test "a group that's copied one to one folds, whatever its names and order" {
+  expect folded("box; w; h", "size; w!; h!", "copy box -> size") == "box = size"
+  expect folded("box; w; h", "size; y; x", "copy box.w -> size.x;copy box.h -> size.y")
+    == "box = size"
+  expect folded("box[]; w; h", "size[]; w; h", "copy box -> size") == "box = size"
+}
+
+test "a group stays open if any field isn't copied one to one" {
+  mappings = each(
+    "",
+    "lookup box.h -> size.h",
+    "join box.h -> $v;copy $v -> size.h",
+    "copy box.w -> size.h",
+    "copy box.h -> other",
+    "copy depth -> size.h",
+    "copy box.h -> size.h;copy box.h -> other",
+    "copy box.h -> size.h;copy depth -> size.h",
+  )
+  expect folded("box; w; h;depth", "size[]; w; h;other", "copy box.w -> size.w;{mappings}") == ""
+}
+
+test "a field that's left over on either side keeps a group open" {
+  expect folded("box; w; h", "size; w", "copy box.w -> size.w") == ""
+  expect folded("box; w", "size; w; h", "copy box -> size") == ""
+}
+
+test "a flag keeps its group open, but not a group beside it" {
+  expect folded("box[]; w; h", "size; w; h", "copy box -> size") == ""
+  expect folded("a; b[]; c;  d", "a; b; c;  d", "copy a -> a") == "a.c = a.c"
+}
+
+test "the outermost groups fold" {
+  expect folded("a; b;  c;  d", "x; y;  c;  d", "copy a.b -> x.y") == "a = x"
+}
+
+test "only the fields inside a fold lose their rows" {
+  store = helpers.store_of("isbn;box; w; h;note", "size; w; h;id!", "copy box -> size")
+  expect view(store).record_rows == [0, 1, 4] and view(store).form_rows == [0, 3]
+  expect view(store, may_fold: false).form_rows == [0, 1, 2, 3]
+}
