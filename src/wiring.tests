@@ -1,0 +1,31 @@
+import ./helpers
+
+fn wired(record: Str, form: Str, mappings: Str) -> Wiring {
+  store = helpers.store_of(record, form, mappings)
+  of(store, folding.view(store))
+}
+
+test "a folded group is one band, and any other copy is one wire" {
+  wiring = wired("box; w; h;tags[]", "tags[];size; w; h", "copy box -> size;copy tags -> tags")
+  expect wiring.columns == [none, none, none]
+  expect wiring.wires == [
+    Wire { from: :source(0), to: :target(1), load: :band },
+    Wire { from: :source(3), to: :target(0), load: :repeating },
+  ]
+}
+
+test "a box stands before every box that it feeds" {
+  mappings = "split a -> $b, $c;lookup $b -> $d;join $c, $d -> $e;copy $e -> x;lookup a -> y"
+  expect wired("a", "x;y", mappings).columns == [2, 1, 0, none, 0]
+}
+
+test "only the wires that carry a list to a single slot are marked as squeezed" {
+  mappings = "join isbn, tags -> $v;split $v -> one, many"
+  expect wired("isbn;tags[]", "one;many[]", mappings).wires == [
+    Wire { from: :source(0), to: :box(0), load: :single },
+    Wire { from: :source(1), to: :box(0), load: :squeezed },
+    Wire { from: :box(0), to: :box(1), load: :squeezed },
+    Wire { from: :box(1), to: :target(0), load: :squeezed },
+    Wire { from: :box(1), to: :target(1), load: :repeating },
+  ]
+}
