@@ -1,0 +1,158 @@
+// Decides how far down everything goes, in pixels from the top of the outlines.
+//
+// The gap is divided into columns. Each column holds its boxes, and a lane for every wire that
+// passes through it. Wires bend only between the columns, so none can run behind a box.
+import ./crosswalk { Crosswalk }
+import ./folding { View }
+import ./stacking
+import ./wiring { End, Wire, Wiring }
+
+pub const row_height = 28
+pub const folded_row_height = 44
+pub const box_height = 22
+pub const band_height = 32
+const clearance = 3  // above and below everything in a column
+
+pub data Row { field: Size, top: Int, height: Size, is_folded: Bool }
+
+// A place in the gap. Columns count from the form's side.
+pub data Spot { column: Size, middle: Int }
+
+pub data PlacedBox { mapping: Size, spot: Spot }
+
+// `lanes` has a spot in each column between the wire's ends, from left to right.
+pub data Route { wire: Wire, start: Int, lanes: List<Spot>, end: Int }
+
+pub data Layout {
+  record_rows: List<Row>,
+  form_rows: List<Row>,
+  column_count: Size,
+  boxes: List<PlacedBox>,
+  routes: List<Route>,
+  height: Int,
+}
+
+pub fn Row.middle(self) -> Int { @top + @height / 2 }
+
+pub fn of(crosswalk: Crosswalk, view: View) -> Layout {
+  record_rows = rows(view.record_rows, Set.of(view.folds.map(fold => fold.source)))
+  form_rows = rows(view.form_rows, Set.of(view.folds.map(fold => fold.target)))
+  var gap = Gap(wiring.of(crosswalk, view), record_rows, form_rows)
+  for column in 0..gap.column_count { gap.fill(column) }
+
+  routes = List.filled_by(gap.wiring.wires.size, at => gap.route(at))
+  height = max(gap.bottom, max(bottom(record_rows), bottom(form_rows)))
+  Layout {
+    record_rows,
+    form_rows,
+    column_count: gap.column_count,
+    boxes: gap.boxes,
+    routes,
+    height,
+  }
+}
+
+fn rows(fields: [Size], folded: Set<Size>) -> List<Row> {
+  claim result.map(row => row.field) == fields
+
+  var placed = List<Row>()
+  for field in fields {
+    is_folded = folded.has(field)
+    height = if is_folded { folded_row_height } else { row_height }
+    placed.push(Row { field, top: bottom(placed), height, is_folded })
+  }
+
+  placed
+}
+
+pub fn bottom(placed: [Row]) -> Int {
+  if placed.last() is some(row) { row.top + row.height } else { 0 }
+}
+
+// The columns are filled from the form's side. Everything tries to line up with what it leads to,
+// so most wires bend just once, as they leave the record.
+type Gap {
+  wiring: Wiring,
+  column_count: Size,
+  middles: Map<End, Int>,   // of the rows, and the boxes that are placed so far
+  lanes: List<List<Spot>>,  // for each wire, from right to left
+  boxes: List<PlacedBox> = [],
+  bottom: Int = 0,
+}
+
+type Occupant = box(Size) | lane(Size)
+
+// `origin` settles ties, so that wires to the same place don't cross on the way.
+data Bid { occupant: Occupant, wish: Int, origin: Int, height: Size }
+
+fn Gap.new(take wiring: Wiring, record_rows: [Row], form_rows: [Row]) -> Gap {
+  var middles = Map<End, Int>()
+  for row in record_rows { middles[:source(row.field)] = row.middle() }
+  for row in form_rows { middles[:target(row.field)] = row.middle() }
+
+  // Even with no boxes there's one column, where the bands are labeled.
+  column_count = (wiring.columns.filter_map(column => column).max() else 0) + 1
+  lanes = List.filled(wiring.wires.size, List<Spot>())
+  Gap { wiring, column_count, middles, lanes }
+}
+
+fn Gap.fill(edit self, column: Size) {
+  bids = @bids(column).sorted_by(bid => (bid.wish, bid.origin))
+  items = bids.map(bid => stacking.Item { wish: bid.wish - bid.height / 2, height: bid.height })
+  for at, top in stacking.stack(items, 0) {
+    spot = Spot { column, middle: top + bids[at].height / 2 }
+    @bottom = max(@bottom, top + bids[at].height)
+    match bids[at].occupant {
+      :lane(wire) => @lanes[wire].push(spot)
+      :box(mapping) => {
+        @middles[:box(mapping)] = spot.middle
+        @boxes.push(PlacedBox { mapping, spot })
+      }
+    }
+  }
+}
+
+fn Gap.bids(self, column: Size) -> List<Bid> {
+  var bids = List<Bid>(), pulls = Map<Size, List<Int>>()
+  for at, wire in @wiring.wires {
+    if not @column(wire.to) < column <= @column(wire.from) { continue }
+
+    wish = @lanes[at].last()?.middle else @middle(wire.to)
+    if wire.from is :box(mapping) and @column(wire.from) == column {
+      pulls.get_or_insert(mapping, []).push(wish)
+    } else {
+      thickness = if wire.load is :band { band_height } else { 4 }
+      origin = @middles.get(wire.from) else wish  // A box further left has no place yet.
+      bids.push(Bid { occupant: :lane(at), wish, origin, height: thickness + 2 * clearance })
+    }
+  }
+
+  for mapping, wishes in pulls {
+    wish = wishes.sum() / wishes.size
+    bids.push(Bid {
+      occupant: :box(mapping),
+      wish,
+      origin: wish,
+      height: box_height + 2 * clearance,
+    })
+  }
+
+  bids
+}
+
+fn Gap.column(self, end: End) -> Int {
+  match end {
+    :source(_) => @column_count
+    :box(mapping) => @wiring.columns[mapping] else panic("no wire ends at a copy")
+    :target(_) => -1
+  }
+}
+
+fn Gap.middle(self, end: End) -> Int {
+  @middles.get(end) else panic("a wire ends at a row that's shown, or a box that leads somewhere")
+}
+
+fn Gap.route(self, at: Size) -> Route {
+  wire = @wiring.wires[at]
+  Route { wire, start: @middle(wire.from), lanes: @lanes[at].reversed(), end: @middle(wire.to) }
+}
