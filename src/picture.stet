@@ -1,0 +1,45 @@
+// Puts one store's SVG together.
+import markup
+import ./crosswalk { Crosswalk }
+import ./findings
+import ./folding
+import ./layout
+import ./lettering
+import ./panels { Panel }
+
+const style: Html = embed "style.html"
+const margin = 32
+const header_height = 124
+
+pub fn svg(crosswalk: Crosswalk, may_fold: Bool = true) -> Text {
+  view = folding.view(crosswalk, may_fold)
+  placed = layout.of(crosswalk, view)
+  record = Panel { left: margin, width: panels.record_width(crosswalk.record, placed.record_rows) }
+  form = Panel {
+    left: record.right() + 300,
+    width: panels.form_width(crosswalk.form, placed.form_rows),
+  }
+
+  title = "{crosswalk.record.title} → {crosswalk.form.title}"
+  right = max(
+    form.right() + panels.flags_width(crosswalk, view),
+    margin + lettering.width(title, 22, is_bold: true),
+  )
+  width = right + margin
+  height = header_height + placed.height + margin
+  page: Html = """
+    <svg xmlns="http://www.w3.org/2000/svg" width="{width}" height="{height}" viewBox="0 0 {width} {height}">
+    <title>{title}</title>
+    {style}
+    <rect class="page" width="{width}" height="{height}"/>
+    <text class="title" x="{margin}" y="46">{title}</text>
+    <text class="quiet" x="{margin}" y="68">{findings.summary(crosswalk, view.flags)}</text>
+    <g transform="translate(0 {header_height})">
+    {panels.record(crosswalk, placed.record_rows, record)}
+    {panels.form(crosswalk, view, placed.form_rows, form)}
+    </g>
+    </svg>
+
+    """
+  page.xml()
+}

@@ -1,0 +1,24 @@
+<style>
+text { font: 13px Helvetica, Arial, "Liberation Sans", sans-serif; fill: #22303c; }
+.page { fill: #f7f5f0; }
+.title { font-size: 22px; font-weight: bold; }
+.heading { font-size: 14px; font-weight: bold; }
+.panel { fill: #fff; stroke: #d5d1c6; }
+.guide { fill: none; stroke: #dcd9d0; }
+.group { font-weight: bold; }
+.quiet, .small { fill: #68727c; }
+.small { font-size: 11px; }
+.lost { fill: #8b9198; }
+.cross { fill: none; stroke: #8b9198; stroke-width: 1.5; }
+.right { text-anchor: end; }
+.centered { text-anchor: middle; }
+.required { fill: #c22f2f; font-weight: bold; }
+.repeats { fill: #fff; stroke: #3f6c99; }
+.folded { fill: #dcefe9; }
+.unfilled { color: #c22f2f; }
+.squeezed { color: #bd5d00; }
+.contested { color: #a3328c; }
+.tint { fill: currentColor; fill-opacity: 0.1; }
+.flag { fill: currentColor; }
+.message { fill: #fff; font-size: 12px; }
+</style>
