@@ -3,6 +3,7 @@ import markup
 import ./crosswalk { Crosswalk }
 import ./findings
 import ./folding
+import ./gap { Gap }
 import ./layout
 import ./lettering
 import ./panels { Panel }
@@ -10,23 +11,22 @@ import ./panels { Panel }
 const style: Html = embed "style.html"
 const margin = 32
 const header_height = 124
+const key_height = 72
 
 pub fn svg(crosswalk: Crosswalk, may_fold: Bool = true) -> Text {
   view = folding.view(crosswalk, may_fold)
   placed = layout.of(crosswalk, view)
   record = Panel { left: margin, width: panels.record_width(crosswalk.record, placed.record_rows) }
-  form = Panel {
-    left: record.right() + 300,
-    width: panels.form_width(crosswalk.form, placed.form_rows),
-  }
+  middle = Gap(crosswalk, placed, record.right())
+  form = Panel { left: middle.right, width: panels.form_width(crosswalk.form, placed.form_rows) }
 
   title = "{crosswalk.record.title} → {crosswalk.form.title}"
   right = max(
     form.right() + panels.flags_width(crosswalk, view),
-    margin + lettering.width(title, 22, is_bold: true),
+    margin + max(lettering.width(title, 22, is_bold: true), gap.key_width()),
   )
   width = right + margin
-  height = header_height + placed.height + margin
+  height = header_height + placed.height + key_height
   page: Html = """
     <svg xmlns="http://www.w3.org/2000/svg" width="{width}" height="{height}" viewBox="0 0 {width} {height}">
     <title>{title}</title>
@@ -37,7 +37,9 @@ pub fn svg(crosswalk: Crosswalk, may_fold: Bool = true) -> Text {
     <g transform="translate(0 {header_height})">
     {panels.record(crosswalk, placed.record_rows, record)}
     {panels.form(crosswalk, view, placed.form_rows, form)}
+    {middle.draw(crosswalk, placed)}
     </g>
+    {gap.key(margin, height - margin)}
     </svg>
 
     """

@@ -17,3 +17,22 @@ test "a folded row lists what's in it" {
 }
 
 test "a name can't add markup" { expect drawn(`"<b>&"`, "x", "").contains(">&lt;b&gt;&amp;<") }
+
+test "each operation but a copy gets a box, with its note" {
+  picture = drawn("a;b", "x;y;z", `copy a -> x;join(", ") a, b -> y;lookup("codes") b -> z`)
+  expect picture.count(`class="box"`) == 2
+  expect picture.contains(">“, ”<") and picture.contains(">codes<")
+}
+
+test "a long note is cut short in its box, and is whole in its tooltip" {
+  picture = drawn("a", "x", "constant(\"{"z".repeat(40)}\") -> x")
+  expect picture.contains(">“{"z".repeat(23)}…”<")
+  expect picture.contains("<title>constant “{"z".repeat(40)}”</title>")
+}
+
+test "a band stands for its copies, unless folding is off" {
+  store = helpers.store_of("box; w; h", "size; w; h", "copy box -> size")
+  expect svg(store).contains(">2 fields, one to one<") and svg(store).count("<circle") == 0
+  expect not svg(store, may_fold: false).contains("one to one")
+  expect svg(store, may_fold: false).count("<circle") == 2
+}
