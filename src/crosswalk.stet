@@ -1,4 +1,5 @@
 // How the record feeds one store.
+import unicode
 import ./outline { Outline }
 
 pub table Operation | keyword: Str {
@@ -91,4 +92,18 @@ pub fn Crosswalk.add(edit self, take mapping: Mapping) {
   }
 
   @mappings.push(mapping)
+}
+
+// The name of a store's picture, without its extension. It's empty if the title has no words.
+pub fn slug(title: Str) -> Text {
+  folded = unicode.lower(unicode.nfc(title))
+  words = unicode.split_where(folded, c => c.is_space() or unicode.is_punctuation_or_symbol(c))
+  words.filter(word => not word.is_empty()).join("-")
+}
+
+test slug {
+  "Pageturn Books" => "pageturn-books"
+  "../B&N (UK)"    => "b-n-uk"
+  "Ève 書店"       => "ève-書店"
+  "..."            => ""
 }

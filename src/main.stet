@@ -1,26 +1,78 @@
 import cli
 import io
 import system
+import ./crosswalk { Crosswalk }
 import ./findings
 import ./parse
+import ./picture
 
-// Lists the flagged fields in each store's form.
-data Options { file: cli.File }
+// Draws how a book record feeds each store's form, as one SVG for each store.
+data Options {
+  file: cli.File,
+  out: cli.File?,  // save the pictures in this folder and list the flags, instead of printing one
+  store: Text?,    // draw only this store
+  no_fold: Bool,   // draw every field, with no bands
+}
 
-Options is cli.Cli { file as "FILE" }
+Options is cli.Cli {
+  file as "FILE", out as "-o --out FOLDER", store as "-s --store NAME"
+}
 
 // The ways that a run can fail. Each one holds the message for the user.
 type Failure = mistake(Text) | cannot_start(Text) | write_failed(Text)
 
 fn run(options: Options) {
+  // Nothing is drawn until the whole file has been read without a mistake.
+  claim before picture.svg(_, _) { parse.crosswalks returned _ }
+
   text = io.read_text(options.file.path()) catch e { fail Failure.cannot_start("{e}") }
-  stores = parse.crosswalks(text) catch mistake {
+  all = parse.crosswalks(text) catch mistake {
     fail Failure.mistake("line {mistake.line}: {mistake.message}")
   }
 
-  for store in stores {
-    io.write_stdout(findings.report(store)) catch e { fail Failure.write_failed("{e}") }
+  stores = chosen(all, options.store)
+  if options.out is some(folder) {
+    save(stores, folder.path(), options) catch io.Error(e) { fail Failure.write_failed("{e}") }
+    return
   }
+
+  [store] = stores
+    else fail Failure.cannot_start("give --out FOLDER, or choose a --store from {titles(stores)}")
+
+  io.write_stdout(picture.svg(store, not options.no_fold)) catch e {
+    fail Failure.write_failed("{e}")
+  }
+}
+
+// A store goes by its name or its picture's.
+fn chosen(take stores: List<Crosswalk>, wanted: Text?) -> List<Crosswalk> {
+  name = wanted else return stores
+  store = stores.first_where(it => crosswalk.slug(it.form.title) == crosswalk.slug(name))
+    else fail Failure.cannot_start("there's no store `{name}` among {titles(stores)}")
+
+  [store]
+}
+
+fn titles(stores: [Crosswalk]) -> Text { stores.map(store => copy store.form.title).join(", ") }
+
+fn save(stores: [Crosswalk], folder: Path, options: Options) {
+  io.make_folders(folder)
+  for store in stores {
+    if io.is_same_file(picture_path(folder, store), options.file.path()) {
+      fail Failure.cannot_start("the picture of {store.form.title} would overwrite the input")
+    }
+  }
+
+  for store in stores {
+    io.save(picture_path(folder, store), picture.svg(store, not options.no_fold))
+  }
+
+  // The list comes last, so that a reader who stops early, as `head` does, costs no pictures.
+  io.write_stdout(stores.map(store => findings.report(store)).join(""))
+}
+
+fn picture_path(folder: Path, store: Crosswalk) -> Path {
+  "{folder}/{crosswalk.slug(store.form.title)}.svg"
 }
 
 // Prints the message on standard error, with any control characters escaped, and returns the code.

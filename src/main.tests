@@ -1,5 +1,5 @@
 // These tests run the real main on a simulated machine.
-import server/scenarios { CommandResult, run_command }
+import server/scenarios { CommandResult, check_concurrent, read_file, run_command, write_file }
 import ./helpers
 
 const heron: [u8] = embed "../examples/heron.crosswalk"
@@ -25,18 +25,60 @@ fn with_input(text: [u8], scene: fn()) {
   scenarios.run(main, autostart: false, files: [("in", text)], scene)
 }
 
-test "each store's flags are listed" with scenarios {
+fn refusal(exit_code: Int, message: Str) -> CommandResult {
+  CommandResult { exit_code, stderr: "crosswalk: {message}\n" }
+}
+
+test "each store's picture is saved, and its flags are listed" with scenarios {
   with_input(heron, () => {
-    expect run_command("in") == CommandResult { stdout: heron_report }
+    expect run_command("in --out maps/new") == CommandResult { stdout: heron_report }
+    for slug in ["pageturn-books", "inkwell-digital", "corner-shelf-wholesale"] {
+      printed = run_command("in --store {slug}").stdout
+      expect printed.starts_with("<svg ") and read_file("maps/new/{slug}.svg") == printed
+    }
   })
 }
 
-test "a mistake is reported with its line" with scenarios {
-  with_input(helpers.file_of("a", "x", "copy b -> x"), () => {
-    expect run_command("in")
-      == CommandResult { exit_code: 1, stderr: "crosswalk: line 6: R has no field `b`\n" }
-    expect run_command("x")
-      == CommandResult { exit_code: 2, stderr: "crosswalk: \"x\": no such file or folder\n" }
-    expect run_command("--help").stdout.contains("usage")
+test "options choose one store, and turn folding off" with scenarios {
+  with_input(heron, () => {
+    expect run_command("in -o maps -s 'Inkwell Digital' --no-fold")
+      == CommandResult { stdout: "Inkwell Digital: 0 fields flagged, 7 not sent\n" }
+    expect read_file("maps/pageturn-books.svg") is none
+    expect read_file("maps/inkwell-digital.svg")?.count("one to one") == 0
+    expect run_command("in -s inkwell-digital").stdout.count("one to one") == 3
+  })
+}
+
+test "a picture is printed only if it's clear which" with scenarios {
+  titles = "Pageturn Books, Inkwell Digital, Corner Shelf Wholesale"
+  with_input(heron, () => {
+    expect run_command("in") == refusal(2, "give --out FOLDER, or choose a --store from {titles}")
+    expect run_command("in -s x") == refusal(2, "there's no store `x` among {titles}")
+    write_file("one", helpers.file_of("a", "x", ""))
+    expect run_command("one").stdout.ends_with("</svg>\n")
+  })
+}
+
+test "a mistake in a later store is reported with its line, and nothing is saved" with scenarios {
+  with_input(helpers.file_of("a", "x", "") + "store T\n y\nmappings\n copy b -> y", () => {
+    expect run_command("in -o maps") == refusal(1, "line 10: R has no field `b`")
+    expect read_file("maps/s.svg") is none
+  })
+}
+
+test "files that can't be read or written are reported" with scenarios {
+  text = helpers.file_of("a", "x", "")
+  with_input(text, () => {
+    expect run_command("x") == refusal(2, "\"x\": no such file or folder")
+    expect run_command("in -o in").exit_code == 3
+    write_file("s.svg", text)
+    expect run_command("s.svg -o .") == refusal(2, "the picture of S would overwrite the input")
+    expect read_file("s.svg") == text
+  })
+}
+
+test "two runs that save the same picture leave one of the two, whole" with scenarios {
+  with_input(helpers.file_of("a; b", "x; b", "copy a -> x"), () => {
+    check_concurrent("in -o maps", "in -o maps --no-fold")
   })
 }

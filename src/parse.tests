@@ -58,6 +58,12 @@ test complaint {
   "record R\n a\u{1b}b"        => "2: there's a control character in this line"
 }
 
+test "each store needs a file name of its own" {
+  expect complaint("record R\n a\nstore ?\n x") == "3: the store's name needs a letter or a digit"
+  expect complaint("record R\n a\nstore B&N\n x\nstore b n\n x")
+    == "5: the store on line 3 is also b-n.svg"
+}
+
 // The first mapping is on line 14.
 const outlines = """
   record R

@@ -19,8 +19,14 @@ expect_text() {
 }
 
 printf 'record R\n a\nstore S\n x!\n' > in
-expect_exit 0 "$PROGRAM" in
+expect_exit 0 "$PROGRAM" in --out maps
 expect_text out 'x: required, but nothing fills it'
+expect_exit 0 "$PROGRAM" in
+diff out maps/s.svg
+
+printf 'mappings\n copy b -> x\n' >> in
+expect_exit 1 "$PROGRAM" in
+expect_text err 'line 6: R has no field `b`'
 
 expect_exit 2 "$PROGRAM" missing
 expect_text err 'no such file or folder'
