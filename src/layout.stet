@@ -35,9 +35,12 @@ pub data Layout {
 pub fn Row.middle(self) -> Int { @top + @height / 2 }
 
 pub fn of(crosswalk: Crosswalk, view: View) -> Layout {
-  record_rows = rows(view.record_rows, Set.of(view.folds.map(fold => fold.source)))
-  form_rows = rows(view.form_rows, Set.of(view.folds.map(fold => fold.target)))
-  var gap = Gap(wiring.of(crosswalk, view), record_rows, form_rows)
+  var record_rows = rows(view.record_rows, Set.of(view.folds.map(fold => fold.source)))
+  var form_rows = rows(view.form_rows, Set.of(view.folds.map(fold => fold.target)))
+  wired = wiring.of(crosswalk, view)
+  level(edit record_rows, edit form_rows, wired.wires)
+
+  var gap = Gap(wired, record_rows, form_rows)
   for column in 0..gap.column_count { gap.fill(column) }
 
   routes = List.filled_by(gap.wiring.wires.size, at => gap.route(at))
@@ -64,6 +67,24 @@ fn rows(fields: [Size], folded: Set<Size>) -> List<Row> {
 
   placed
 }
+
+// Slides the shorter outline down beside the longer, to where the wires are level on average.
+fn level(edit record_rows: List<Row>, edit form_rows: List<Row>, wires: [Wire]) {
+  ends = Set.of(wires.map(wire => wire.from) + wires.map(wire => wire.to))
+  sources = record_rows.filter(row => ends.has(:source(row.field))).map(row => row.middle())
+  targets = form_rows.filter(row => ends.has(:target(row.field))).map(row => row.middle())
+  if sources.is_empty() or targets.is_empty() { return }
+
+  climb = average(sources) - average(targets)
+  slack = bottom(record_rows) - bottom(form_rows)
+  if slack >= 0 {
+    for edit row in form_rows { row.top += climb.clamp(0, slack) }
+  } else {
+    for edit row in record_rows { row.top += (-climb).clamp(0, -slack) }
+  }
+}
+
+fn average(values: [Int]) -> Int { values.sum() / values.size }
 
 pub fn bottom(placed: [Row]) -> Int {
   if placed.last() is some(row) { row.top + row.height } else { 0 }
@@ -128,7 +149,7 @@ fn Gap.bids(self, column: Size) -> List<Bid> {
   }
 
   for mapping, wishes in pulls {
-    wish = wishes.sum() / wishes.size
+    wish = average(wishes)
     bids.push(Bid {
       occupant: :box(mapping),
       wish,

@@ -24,9 +24,19 @@ test "a wire has a lane in each column that it passes" {
 
 test "a wire steps aside for a box that wants its place" {
   layout = laid_out("a;b", "w;x;y;z", "split a -> x, z;copy b -> y")
-  expect layout.boxes[0].spot.middle - layout.routes[3].lanes[0].middle == 19
+
+  // The wire starts below the box, so it passes below.
+  expect layout.routes[3].start == 84
+  expect layout.routes[3].lanes[0].middle - layout.boxes[0].spot.middle == 19
 }
 
 test "the picture grows to hold more boxes than it has rows" {
   expect laid_out("a", "x[]", "lookup a -> x;".repeat(5)).height == 140
+}
+
+test "the shorter outline slides toward its partners, but stays beside the longer" {
+  expect laid_out("a;b;c;d", "x;y", "copy c -> y").form_rows[0].top == 28
+  expect laid_out("a;b;c;d", "x;y", "copy d -> x").form_rows[0].top == 56
+  expect laid_out("a;b;c;d", "x;y", "copy a -> y").form_rows[0].top == 0
+  expect laid_out("a", "x;y;z", "copy a -> y").record_rows[0].top == 28
 }

@@ -75,9 +75,10 @@ pub fn form(crosswalk: Crosswalk, view: View, rows: [Row], panel: Panel) -> Html
 }
 
 fn frame(outline: Outline, rows: [Row], panel: Panel) -> Html {
+  top = rows[0].top
   """
-    <text class="heading" x="{panel.left}" y="-16">{outline.title}</text>
-    <rect class="panel" x="{panel.left}" y="-6" width="{panel.width}" height="{layout.bottom(rows) + 12}" rx="6"/>
+    <text class="heading" x="{panel.left}" y="{top - 16}">{outline.title}</text>
+    <rect class="panel" x="{panel.left}" y="{top - 6}" width="{panel.width}" height="{layout.bottom(rows) - top + 12}" rx="6"/>
 
     """
 }
