@@ -46,7 +46,7 @@ pub fn Gap.draw(self, crosswalk: Crosswalk, placed: Layout) -> Html {
     }
   }
 
-  for box in placed.boxes { drawn.add(@box(crosswalk.mappings[box.mapping], box)) }
+  for box in placed.boxes { drawn.add(@box(crosswalk, box)) }
 
   "<g class='gap'>\n{drawn}</g>\n"
 }
@@ -141,13 +141,28 @@ fn box_width(mapping: Mapping) -> Int {
   keyword_width(mapping) + lettering.width(note(mapping), 12) + 26
 }
 
-fn Gap.box(self, mapping: Mapping, placed: PlacedBox) -> Html {
+// The wires can't show the order of a join's inputs or a split's outputs, so this does.
+fn tooltip(crosswalk: Crosswalk, mapping: Mapping) -> Text {
+  var lines: List<Text> = ["{mapping.operation.keyword} {note(mapping, Int.max_value())}".trim()]
+  for input in mapping.inputs {
+    lines.push(match input {
+      :field(source) => "from {crosswalk.record.path(source)}"
+      :mapping(earlier) => "from a {crosswalk.mappings[earlier].operation.keyword}"
+    })
+  }
+
+  for target in mapping.outputs { lines.push("to {crosswalk.form.path(target)}") }
+  lines.join("\n")
+}
+
+fn Gap.box(self, crosswalk: Crosswalk, placed: PlacedBox) -> Html {
+  mapping = crosswalk.mappings[placed.mapping]
   x = @column_left(placed.spot.column)
   y = placed.spot.middle
   keyword = mapping.operation.keyword
   """
     <g class="{keyword}">
-    <title>{keyword} {note(mapping, Int.max_value())}</title>
+    <title>{tooltip(crosswalk, mapping)}</title>
     <rect class="box" x="{x}" y="{y - layout.box_height / 2}" width="{@column_width}" height="{layout.box_height}" rx="5"/>
     <text class="keyword" x="{x + 9}" y="{y + 4}">{keyword}</text>
     <text class="note right" x="{x + @column_width - 9}" y="{y + 4}" xml:space="preserve">{note(mapping)}</text>

@@ -27,7 +27,7 @@ test "each operation but a copy gets a box, with its note" {
 test "a long note is cut short in its box, and is whole in its tooltip" {
   picture = drawn("a", "x", "constant(\"{"z".repeat(40)}\") -> x")
   expect picture.contains(">“{"z".repeat(23)}…”<")
-  expect picture.contains("<title>constant “{"z".repeat(40)}”</title>")
+  expect picture.contains("<title>constant “{"z".repeat(40)}”\nto x</title>")
 }
 
 test "a band stands for its copies, unless folding is off" {
@@ -35,4 +35,9 @@ test "a band stands for its copies, unless folding is off" {
   expect svg(store).contains(">2 fields, one to one<") and svg(store).count("<circle") == 0
   expect not svg(store, may_fold: false).contains("one to one")
   expect svg(store, may_fold: false).count("<circle") == 2
+}
+
+test "a box's tooltip lists its inputs in the order that they're joined" {
+  picture = drawn("a;b", "x", `constant("1") -> $c;join b, $c, a -> x`)
+  expect picture.contains("<title>join\nfrom b\nfrom a constant\nfrom a\nto x</title>")
 }
