@@ -82,9 +82,12 @@ fn step_text(step: Step) -> Text {
   "{step.keyword}{note} {step.from.join(", ")} -> {step.to.join(", ")}"
 }
 
-fn drawn(made: Sample) -> Text {
+fn drawn(made: Sample, is_folding: Bool = true) -> Text {
   steps = made.steps.map(step => step_text(step)).join(";")
-  picture.svg(helpers.store_of(outline_text(made.record), outline_text(made.form), steps))
+  picture.svg(
+    helpers.store_of(outline_text(made.record), outline_text(made.form), steps),
+    is_folding,
+  )
 }
 
 // The model.
@@ -192,5 +195,110 @@ test "the made-up files cover every mark, and the picture agrees on each" {
 
   for mark in ["folded", "unfilled", "squeezed", "contested", "not sent"] {
     expect seen.get(mark) is some(count) and count >= 40
+  }
+}
+
+// The shapes in the gap, read back from the SVG.
+
+data Area { left: Int, right: Int, top: Int, bottom: Int }
+
+// A wire or a band. Each piece is the smallest rectangle around one of its lines or curves.
+data Stroke { start: (Int, Int), end: (Int, Int), pieces: List<Area> }
+
+fn Area.overlaps(self, other: Area) -> Bool {
+  @left < other.right and other.left < @right and @top < other.bottom and other.top < @bottom
+}
+
+fn tags(svg: Str, class: Str) -> List<Text> {
+  (shapes, _) = svg.replace("'", "\"").cut_text(`<g class="key">`)
+  shapes.split('<')
+    .filter_map(tag => if tag.contains(" class=\"{class}") { copy tag } else { none })
+}
+
+fn attribute(tag: Str, name: Str) -> Str {
+  (_, some(rest)) = tag.cut_text(" {name}=\"") else panic("no {name} in {tag}")
+  rest.cut('"').0
+}
+
+fn number(text: Str) -> Int { text.to_int() else panic("{text} isn't a number") }
+
+fn areas(svg: Str, class: Str) -> List<Area> {
+  tags(svg, class).map(tag => {
+    (left, top) = (number(attribute(tag, "x")), number(attribute(tag, "y")))
+    (width, height) = (number(attribute(tag, "width")), number(attribute(tag, "height")))
+    Area { left, right: left + width, top, bottom: top + height }
+  })
+}
+
+const path_commands = ascii_set("MHCLz")
+
+fn stroke(tag: Str) -> Stroke {
+  var points = List<(Int, Int)>(), pieces = List<Area>()
+  for command in attribute(tag, "d").split_in(path_commands) {
+    numbers = command.words().map(word => number(word))
+    if numbers.is_empty() { continue }
+
+    (x, y) = match numbers {
+      [across] => (across, points[points.size - 1].1)
+      else => (numbers[numbers.size - 2], numbers[numbers.size - 1])
+    }
+
+    if points.last() is some((from_x, from_y)) {
+      // A wire is at most 4 pixels thick.
+      (top, bottom) = (min(y, from_y) - 2, max(y, from_y) + 2)
+      pieces.push(Area { left: min(x, from_x), right: max(x, from_x), top, bottom })
+    }
+
+    points.push((x, y))
+  }
+
+  Stroke { start: points[0], end: points[points.size - 1], pieces }
+}
+
+test "no box covers another box, a wire, a band or an outline" (seed: Int, is_folding: Bool) {
+  svg = drawn(sample(seed), is_folding)
+  boxes = areas(svg, "box")
+  lines = (tags(svg, "wire") + tags(svg, "band\"")).flat_map(tag => stroke(tag).pieces)
+  for at, box in boxes {
+    expect not (copy boxes[..at] + lines + areas(svg, "panel")).any(other => box.overlaps(other))
+  }
+}
+
+data Shapes { panels: List<Area>, boxes: List<Area>, wires: List<Stroke>, row_middles: List<Int> }
+
+// Follows the wires that end at a point, or at an arrow's length from it, back to where they begin.
+fn Shapes.follow(self, record: [Node], x: Int, y: Int) -> List<Text> {
+  var found = List<Text>()
+  for wire in @wires.filter(it => it.end.1 == y and x - 20 <= it.end.0 <= x) {
+    (from_x, from_y) = wire.start
+    if from_x == @panels[0].right {
+      found.push(record[@row_middles.find(from_y) else panic("no row at {from_y}")].path)
+    } else {
+      box = @boxes.first_where(it => it.right == from_x and it.top + it.bottom == 2 * from_y) else {
+        panic("a wire starts nowhere")
+      }
+
+      behind = @follow(record, box.left, from_y)
+      if behind.is_empty() { found.push("") } else { found.append(behind) }
+    }
+  }
+
+  found
+}
+
+test "the wires lead from each store field back to just the fields that feed it" (seed: Int) {
+  made = sample(seed)
+  svg = drawn(made, is_folding: false)
+  shapes = Shapes {
+    panels: areas(svg, "panel"),
+    boxes: areas(svg, "box"),
+    wires: tags(svg, "wire").map(tag => stroke(tag)),
+    row_middles: tags(svg, "name ").map(tag => number(attribute(tag, "y")) - 4),
+  }
+
+  for at, node in made.form {
+    y = shapes.row_middles[made.record.size + at]
+    expect Set.of(shapes.follow(made.record, shapes.panels[1].left, y))
+      == Set.of(origins(made, node.path))
   }
 }
