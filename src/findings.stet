@@ -42,7 +42,7 @@ pub fn is_lost(crosswalk: Crosswalk, source: Size) -> Bool {
 pub fn summary(crosswalk: Crosswalk, all_flags: [Flags]) -> Text {
   flagged = all_flags.count(raised => raised.is_raised())
   lost = List.filled_by(crosswalk.record.fields.size, id => is_lost(crosswalk, id)).count(it => it)
-  "{flagged.with_noun("field", "fields")} flagged, {lost} not sent"
+  "{flagged.with_noun("field", "fields")} flagged, {lost.with_commas()} not sent"
 }
 
 pub fn report(crosswalk: Crosswalk) -> Text {

@@ -1,0 +1,44 @@
+#!/usr/bin/env python3
+# Draws files far larger than any real one, and checks that each picture is well-formed XML.
+import os
+import subprocess
+import xml.etree.ElementTree as tree
+
+
+def draw(record, form, mappings):
+    """Returns the report, and how many elements of each class the picture has."""
+    with open("in", "w", encoding="utf-8") as file:
+        for heading, lines in [("record R", record), ("store S", form), ("mappings", mappings)]:
+            file.write(heading + "\n" + "".join(f" {line}\n" for line in lines))
+    command = [os.environ["PROGRAM"], "in", "--out", "maps"]
+    report = subprocess.run(command, check=True, stdout=subprocess.PIPE, encoding="utf-8").stdout
+    counts = {}
+    for element in tree.parse("maps/s.svg").iter():
+        counts[element.get("class")] = counts.get(element.get("class"), 0) + 1
+    return report, counts
+
+
+# Wide: 30,000 fields on each side. Half of the groups fold, and the rest are squeezed.
+groups = range(10_000)
+report, counts = draw(
+    [line for n in groups for line in (f"g{n}" + "[]" * (n % 2), " a", " b")],
+    [line for n in reversed(groups) for line in (f"g{n}", " a", " b!")],
+    [f"join g{n}.a, g{n}.b -> g{n}.a" if n % 2 else f"copy g{n} -> g{n}" for n in groups],
+)
+assert report.startswith("S: 10,000 fields flagged, 0 not sent\n"), report[:80]
+assert counts["box"] == 5000 and counts["band-label centered"] == 5000, counts
+
+# Deep: 1,000 groups inside each other, and a flag at the bottom that keeps them all open.
+nest = [" " * depth + "g" for depth in range(1000)]
+report, counts = draw(nest[:-1] + [nest[-1] + "[]"], nest, ["copy g -> g"])
+assert report.startswith("S: 1 field flagged") and "folded" not in counts, counts
+
+# Long: a list is still flagged after 5,000 operations, each of which uses the last one twice.
+chain = [f"join $v{n}, $v{n} -> $v{n + 1}" for n in range(5000)]
+report, counts = draw(["a[]"], ["x"], ["lookup a -> $v0", *chain, "copy $v5000 -> x"])
+assert "x: repeating a forced into one slot" in report and counts["box"] == 5001, report
+
+# Odd: characters that XML treats specially or forbids.
+name = '"<a href=\'x\'>&]]>\uffff書名"'
+report, counts = draw([name], [name + "!"], [f"lookup({name}) {name} -> {name}"])
+assert report == "S: 0 fields flagged, 0 not sent\n", report
