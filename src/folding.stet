@@ -59,7 +59,9 @@ pub fn view(crosswalk: Crosswalk, may_fold: Bool = true) -> View {
 
   // Folding never hides a flag.
   claim every target, raised in result.flags {
-    if raised.is_raised() { result.form_rows.has(target) }
+    if raised.is_unfilled or raised.squeezed is not none or raised.is_contested {
+      result.form_rows.has(target)
+    }
   }
 
   // The rows keep their order, and only a fold leaves one out.
