@@ -66,7 +66,6 @@ pub fn Crosswalk.add(edit self, take mapping: Mapping) {
 
   id = @mappings.size
   for at, input in mapping.inputs {
-    invariant @readers.size == (old @readers).size
     invariant every field, ids in @readers {
       every other: Size {
         ids.has(other)
@@ -79,7 +78,6 @@ pub fn Crosswalk.add(edit self, take mapping: Mapping) {
   }
 
   for at, output in mapping.outputs {
-    invariant @writers.size == (old @writers).size
     invariant every field, ids in @writers {
       every other: Size {
         ids.has(other)

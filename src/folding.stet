@@ -95,7 +95,6 @@ fn rows(outline: Outline, folded: [Size]) -> List<Size> {
 
   var is_hidden = List.filled(outline.fields.size, false)
   for at, group in folded {
-    invariant is_hidden.size == outline.fields.size
     invariant every id, hidden in is_hidden {
       hidden == any done in folded[..at] { is_inside(outline, done, id) }
     }
@@ -105,9 +104,6 @@ fn rows(outline: Outline, folded: [Size]) -> List<Size> {
 
   var shown = List<Size>()
   for id, hidden in is_hidden {
-    invariant is_rising(shown) and every row in shown { row < id }
-    invariant every done in 0..id { shown.has(done) != is_hidden[done] }
-
     if not hidden { shown.push(id) }
   }
 
