@@ -4,6 +4,7 @@
 - **Does a group fold if the store lists the same fields in another order?** Today it does. "Straight across" is taken to mean "copied one to one", whatever the names and the order.
 - **Is a list that's joined on purpose still "forced into a single slot"?** Today it is, and so it's flagged: the store can no longer tell the items apart.
 - **Is a required field flagged when its optional group is left out altogether?** Today it is, since the spec says "every required store field".
+- **When a list goes to one field of a repeating group, does each item get an entry of its own?** Today it's assumed to. So `subjects[]` into `products[].category` isn't flagged, even if another list fills the rest of `products`. The file can't say which list the entries follow.
 
 ## Rules that must always hold
 1. Every required store field either traces back to a field of my record or a constant, or is flagged.
@@ -13,3 +14,15 @@
 5. Both outlines are drawn in the order that I wrote them, and only a fold leaves a field out.
 6. No operation box covers another box, a line or a band.
 7. A mistake in my file is reported with its line, and nothing is drawn from that file.
+
+## Other rules
+- A field repeats at one level for each `[]` on it and on the groups around it. A list of lists that goes into a plain list is flagged too, as flattened.
+- If several repeating fields are squeezed into one slot, its flag names one of them, and all of their lines are marked.
+- A required group is flagged if nothing inside it is filled.
+- A group stays open if one of its fields is also used by another mapping. The outermost group that can fold does, and groups inside an open one may still fold.
+- Copying a group is a mistake if one of its fields has no namesake in the store's group. No other operation takes a group.
+- A `$name` belongs to one store. It has to be made once, above its uses, and has to be used. A copy can read one, but can't make one.
+- Names are matched exactly, including their case, and two fields of one group can't share one. A line with a control character is a mistake.
+- A picture's file name is the store's name in lower case, with hyphens for spaces and punctuation. Two stores can't share one, and `--store` takes either form. An older picture is replaced, but the input never is.
+- Without `--out`, one picture is printed, so a file with several stores needs `--store`.
+- A box's note is cut to 24 columns. Its tooltip has all of it, and the order of its inputs and outputs.
