@@ -44,6 +44,12 @@ test "a list fits in a list, but a list of lists doesn't" {
   expect raised("x[]", "copy isbn -> x") == ""
 }
 
+test "each level of repeats counts, however many there are" {
+  four = "a[]; b[];  c[];   d[]"
+  expect of(helpers.store_of(four, four, "copy a -> a"))[3].squeezed is none
+  expect of(helpers.store_of(four, "a[]; b;  c[];   d[]", "copy a -> a"))[3].squeezed == 3
+}
+
 test "two mappings can share a list, but not a single slot" {
   expect raised("x[]", "copy isbn -> x;copy tags -> x") == ""
   expect raised("x", `copy isbn -> x;constant("0") -> x`) == "x contested"

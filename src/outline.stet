@@ -17,6 +17,26 @@ pub type Outline {
   ids: Map<(Size?, Text), Size> = Map(),  // by parent and name
 }
   claim every id, field in @fields { id < field.end <= @fields.size }
+  // A field is one deeper than its group, and repeats at each of its group's levels and its own.
+  claim every id, field in @fields {
+    (field.parent else -1) < id
+      and field.depth == depth_inside(@fields, field.parent)
+      and field.levels == levels_inside(@fields, field.parent) + Int(field.repeats)
+  }
+  // A group spans its own fields and theirs, and no others.
+  claim every group, around in @fields {
+    every id, field in @fields {
+      (group < id < around.end) == (field.parent is some(parent) and group <= parent < around.end)
+    }
+  }
+
+spec fn depth_inside(fields: [Field], group: Size?) -> Int {
+  if group is some(id) and id < fields.size { fields[id].depth + 1 } else { 0 }
+}
+
+spec fn levels_inside(fields: [Field], group: Size?) -> Int {
+  if group is some(id) and id < fields.size { fields[id].levels } else { 0 }
+}
 
 pub fn Outline.new(title: Str) -> Outline { Outline { title } }
 
@@ -30,9 +50,29 @@ pub fn Outline.add(
 ) -> Size {
   require if parent is some(group) { group < @fields.size and @fields[group].end == @fields.size }
 
+  // The new field is as it was described, and those above it change only in where they end.
+  claim result == (old @fields).size and @fields.size == result + 1
+  claim @fields[result] == Field { ..@fields[result], name, parent, repeats, is_required }
+  claim every id, field in old @fields { @fields[id] == Field { ..field, end: @fields[id].end } }
+
   id = @fields.size
   var depth = 0, levels = if repeats { 1 } else { 0 }, around = parent
   while around is some(group) {
+    invariant @fields.size == id
+    invariant if around is some(next) {
+      parent is some(inner) and next <= inner and (old @fields)[next].end == id
+    }
+
+    // The groups that have been passed now end after the new field.
+    invariant every at, field in old @fields {
+      is_passed = parent is some(inner) and (around else -1) < at <= inner < field.end
+      @fields[at] == Field { ..field, end: if is_passed { id + 1 } else { field.end } }
+    }
+
+    invariant depth + depth_inside(old @fields, around) == depth_inside(old @fields, parent)
+    invariant levels + levels_inside(old @fields, around)
+      == Int(repeats) + levels_inside(old @fields, parent)
+
     depth += 1
     if @fields[group].repeats { levels += 1 }
     @fields[group].end = id + 1
