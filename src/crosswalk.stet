@@ -63,6 +63,8 @@ pub fn Crosswalk.add(edit self, take mapping: Mapping) {
   require (mapping.operation is :constant) == mapping.inputs.is_empty()
   require mapping.inputs.all(input => is_available(input, @record.fields.size, @mappings.size))
   require mapping.outputs.all(field => field < @form.fields.size)
+  claim @mappings == old @mappings + [mapping]
+  claim identical(@record, old @record) and identical(@form, old @form)
 
   id = @mappings.size
   for at, input in mapping.inputs {

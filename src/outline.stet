@@ -29,6 +29,11 @@ pub type Outline {
       (group < id < around.end) == (field.parent is some(parent) and group <= parent < around.end)
     }
   }
+  // The index has just the fields, so no two fields of one group share a name.
+  claim every id, field in @fields { @ids.get((field.parent, field.name)) == id }
+  claim every key, id in @ids {
+    id < @fields.size and key == (@fields[id].parent, @fields[id].name)
+  }
 
 spec fn depth_inside(fields: [Field], group: Size?) -> Int {
   if group is some(id) and id < fields.size { fields[id].depth + 1 } else { 0 }
@@ -49,6 +54,7 @@ pub fn Outline.add(
   is_required: Bool = false,
 ) -> Size {
   require if parent is some(group) { group < @fields.size and @fields[group].end == @fields.size }
+  proved require every field in @fields { field.parent != parent or field.name != name }
 
   // The new field is as it was described, and those above it change only in where they end.
   claim result == (old @fields).size and @fields.size == result + 1
@@ -84,12 +90,37 @@ pub fn Outline.add(
   id
 }
 
-pub fn Outline.child(self, parent: Size?, name: Str) -> Size? { @ids.get((parent, name)) }
+pub fn Outline.child(self, parent: Size?, name: Str) -> Size? {
+  claim if result is some(id) { id < @fields.size }
+  claim every id, field in @fields {
+    (result == id) == (field.parent == parent and field.name == name)
+  }
+
+  @ids.get((parent, name))
+}
+
+// `names` leads from the group `start`, or from the top, down to `end`.
+pub spec fn leads_to(fields: [Field], start: Size?, names: [Text], end: Size?) -> Bool {
+  decreases names.size
+
+  name = names.last() else return end == start
+  end is some(id)
+    and id < fields.size
+    and fields[id].name == name
+    and leads_to(fields, start, names[..names.size - 1], fields[id].parent)
+}
 
 // Follows `names` down from the group `start`, or from the top if there's none.
 pub fn Outline.find(self, names: [Text], start: Size? = none) -> Size? {
+  claim if result is some(id) { leads_to(@fields, start, names, id) }
+
   var found = start
-  for name in names { found = try @child(found, name) }
+  for at, name in names {
+    invariant leads_to(@fields, start, names[..at], found)
+
+    found = try @child(found, name)
+  }
+
   found
 }
 

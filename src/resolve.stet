@@ -1,6 +1,6 @@
 // Turns the names in a store's mapping lines into fields and earlier mappings.
 import ./crosswalk { Crosswalk, Input, Mapping }
-import ./outline { Outline }
+import ./outline { Outline, leads_to }
 import ./syntax { MappingLine, Problem, Reference }
 
 data WorkingValue { maker: Size, line: Int, is_used: Bool = false }
@@ -76,6 +76,10 @@ fn find(outline: Outline, names: [Text]) -> Size {
 }
 
 fn find_leaf(outline: Outline, names: [Text]) -> Size {
+  claim if succeeds {
+    leads_to(outline.fields, none, names, result) and outline.fields[result].end == result + 1
+  }
+
   id = find(outline, names)
   if outline.is_group(id) {
     fail Problem { message: "`{outline.path(id)}` is a group, so name a field inside it" }
