@@ -9,6 +9,9 @@ pub data Finding { kind: Kind, message: Text }
 // One finding for each flag that a field of the form has.
 pub fn about(crosswalk: Crosswalk, target: Size, raised: Flags) -> List<Finding> {
   claim result.is_empty() != raised.is_raised()
+  claim result.count(finding => finding.kind is :unfilled) == Int(raised.is_unfilled)
+  claim result.count(finding => finding.kind is :squeezed) == Int(raised.squeezed is not none)
+  claim result.count(finding => finding.kind is :contested) == Int(raised.is_contested)
 
   var found = List<Finding>()
   if raised.is_unfilled {
@@ -36,6 +39,10 @@ pub fn about(crosswalk: Crosswalk, target: Size, raised: Flags) -> List<Finding>
 
 // Whether a field of the record holds a value that the store never gets.
 pub fn is_lost(crosswalk: Crosswalk, source: Size) -> Bool {
+  claim result
+    == (crosswalk.record.fields[source].end == source + 1
+      and every mapping in crosswalk.mappings { not mapping.inputs.has(:field(source)) })
+
   not crosswalk.record.is_group(source) and crosswalk.readers[source].is_empty()
 }
 

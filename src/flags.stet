@@ -73,7 +73,9 @@ pub fn of(crosswalk: Crosswalk) -> List<Flags> {
 
   claim every target, field in crosswalk.form.fields {
     if result[target].squeezed is some(source) {
-      reaches(crosswalk, source, target) and levels(crosswalk, source) > field.levels
+      source < crosswalk.record.fields.size
+        and reaches(crosswalk, source, target)
+        and crosswalk.record.fields[source].levels > field.levels
     }
   }
 
@@ -132,8 +134,9 @@ fn squeezed_into(crosswalk: Crosswalk, deepest: [Size?], target: Size) -> Size? 
   proved require target < crosswalk.form.fields.size and deepest.size == crosswalk.mappings.size
   proved require every id, found in deepest { is_deepest(crosswalk, id, found) }
   claim if result is some(source) {
-    reaches(crosswalk, source, target)
-      and levels(crosswalk, source) > crosswalk.form.fields[target].levels
+    source < crosswalk.record.fields.size
+      and reaches(crosswalk, source, target)
+      and crosswalk.record.fields[source].levels > crosswalk.form.fields[target].levels
   }
 
   claim if result is none {
