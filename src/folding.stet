@@ -13,7 +13,7 @@ pub data View {
   form_rows: List<Size>,
 }
 
-pub spec fn is_inside(outline: Outline, group: Size, id: Size) -> Bool {
+pub spec fn is_inside(outline: Outline, group: Size, id: Int) -> Bool {
   group < outline.fields.size and group < id < outline.fields[group].end
 }
 
@@ -31,6 +31,11 @@ pub spec fn is_sole_copy(mappings: [Mapping], source: Size, target: Size) -> Boo
         other_id == id or not (other.inputs.has(:field(source)) or other.outputs.has(target))
       }
   }
+}
+
+pub spec fn joins_groups(crosswalk: Crosswalk, fold: Fold) -> Bool {
+  is_inside(crosswalk.record, fold.source, fold.source + 1)
+    and is_inside(crosswalk.form, fold.target, fold.target + 1)
 }
 
 // Each field of either group is paired with a field of the other.
@@ -55,7 +60,16 @@ pub spec fn is_one_to_one(crosswalk: Crosswalk, fold: Fold) -> Bool {
 
 pub fn view(crosswalk: Crosswalk, may_fold: Bool = true) -> View {
   claim result.flags == flags.of(crosswalk)
-  claim every fold in result.folds { is_one_to_one(crosswalk, fold) }
+  claim every fold in result.folds {
+    joins_groups(crosswalk, fold) and is_one_to_one(crosswalk, fold)
+  }
+
+  claim may_fold or result.folds.is_empty()
+
+  // A band has a row at each end, so no fold is hidden inside another.
+  claim every fold in result.folds {
+    result.record_rows.has(fold.source) and result.form_rows.has(fold.target)
+  }
 
   // Folding never hides a flag.
   claim every target, raised in result.flags {
@@ -78,9 +92,37 @@ pub fn view(crosswalk: Crosswalk, may_fold: Bool = true) -> View {
 
   all_flags = flags.of(crosswalk)
   folds: List<Fold> = if may_fold { find_folds(crosswalk, all_flags) } else { [] }
+  prove every inner in folds {
+    every outer in folds { not is_inside(crosswalk.record, outer.source, inner.source) }
+  } by {
+    sources_do_not_nest(crosswalk, outer, inner)
+  }
+
   record_rows = rows(crosswalk.record, folds.map(fold => fold.source))
   form_rows = rows(crosswalk.form, folds.map(fold => fold.target))
   View { flags: all_flags, folds, record_rows, form_rows }
+}
+
+spec fn are_apart(form: Outline, a: Fold, b: Fold) -> Bool {
+  a.target != b.target
+    and not is_inside(form, a.target, b.target)
+    and not is_inside(form, b.target, a.target)
+}
+
+// A field inside both groups would be copied twice.
+proof fn sources_do_not_nest(crosswalk: Crosswalk, outer: Fold, inner: Fold) {
+  require joins_groups(crosswalk, inner) and is_one_to_one(crosswalk, inner)
+  require is_one_to_one(crosswalk, outer)
+  require outer == inner or are_apart(crosswalk.form, outer, inner)
+  claim not is_inside(crosswalk.record, outer.source, inner.source)
+
+  if is_inside(crosswalk.record, outer.source, inner.source) {
+    last = crosswalk.record.fields[inner.source].end - 1
+    outline.spans_nest(crosswalk.record, inner.source, last)
+    outline.spans_nest(crosswalk.record, outer.source, inner.source)
+    prove is_leaf_of(crosswalk.record, inner.source, last)
+    prove is_leaf_of(crosswalk.record, outer.source, last)
+  }
 }
 
 pub spec fn is_rising(ids: [Size]) -> Bool {
@@ -112,7 +154,14 @@ fn rows(outline: Outline, folded: [Size]) -> List<Size> {
 
 // The outermost group that can fold does. If it can't, those inside it still may.
 fn find_folds(crosswalk: Crosswalk, all_flags: [Flags]) -> List<Fold> {
-  claim every fold in result { is_one_to_one(crosswalk, fold) }
+  claim every fold in result {
+    joins_groups(crosswalk, fold) and is_one_to_one(crosswalk, fold)
+  }
+
+  claim every a in result {
+    every b in result { a == b or are_apart(crosswalk.form, a, b) }
+  }
+
   claim every fold in result {
     every id, raised in all_flags {
       if is_inside(crosswalk.form, fold.target, id) { not raised.is_raised() }
@@ -121,6 +170,10 @@ fn find_folds(crosswalk: Crosswalk, all_flags: [Flags]) -> List<Fold> {
 
   var folds = List<Fold>(), target = 0
   while target < crosswalk.form.fields.size {
+    invariant every fold in folds {
+      joins_groups(crosswalk, fold) and crosswalk.form.fields[fold.target].end <= target
+    }
+
     end = crosswalk.form.fields[target].end
     if not all_flags[target..end].any(raised => raised.is_raised())
         and matching_group(crosswalk, target) is some(source) {
@@ -136,7 +189,10 @@ fn find_folds(crosswalk: Crosswalk, all_flags: [Flags]) -> List<Fold> {
 
 // The outermost group of the record that's copied one to one to the form's group `target`.
 fn matching_group(crosswalk: Crosswalk, target: Size) -> Size? {
-  claim if result is some(source) { is_one_to_one(crosswalk, Fold { source, target }) }
+  claim if result is some(source) {
+    joins_groups(crosswalk, Fold { source, target })
+      and is_one_to_one(crosswalk, Fold { source, target })
+  }
 
   if not crosswalk.form.is_group(target) { return none }
 

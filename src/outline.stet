@@ -43,6 +43,17 @@ spec fn levels_inside(fields: [Field], group: Size?) -> Int {
   if group is some(id) and id < fields.size { fields[id].levels } else { 0 }
 }
 
+// What's inside a group ends no later than the group does.
+pub proof fn spans_nest(outline: Outline, group: Size, id: Size) {
+  require group < outline.fields.size and group <= id < outline.fields[group].end
+  claim outline.fields[id].end <= outline.fields[group].end
+
+  after = outline.fields[group].end
+  prove if after < outline.fields[id].end {
+    outline.fields[after].parent is some(parent) and id <= parent < after
+  }
+}
+
 pub fn Outline.new(title: Str) -> Outline { Outline { title } }
 
 // Adds a field at the end, so `parent` has to be the last field or a group around it.
