@@ -40,22 +40,45 @@ pub spec fn joins_groups(crosswalk: Crosswalk, fold: Fold) -> Bool {
 
 // Each field of either group is paired with a field of the other.
 pub spec fn is_one_to_one(crosswalk: Crosswalk, fold: Fold) -> Bool {
-  (every source in 0..crosswalk.record.fields.size {
+  pairs_each_source(crosswalk, fold) and pairs_each_target(crosswalk, fold)
+}
+
+pub spec fn pairs_each_source(crosswalk: Crosswalk, fold: Fold) -> Bool {
+  every source in 0..crosswalk.record.fields.size {
     if is_leaf_of(crosswalk.record, fold.source, source) {
       any target in 0..crosswalk.form.fields.size {
         is_leaf_of(crosswalk.form, fold.target, target)
           and is_sole_copy(crosswalk.mappings, source, target)
       }
     }
-  })
-    and every target in 0..crosswalk.form.fields.size {
-      if is_leaf_of(crosswalk.form, fold.target, target) {
-        any source in 0..crosswalk.record.fields.size {
-          is_leaf_of(crosswalk.record, fold.source, source)
-            and is_sole_copy(crosswalk.mappings, source, target)
-        }
+  }
+}
+
+pub spec fn pairs_each_target(crosswalk: Crosswalk, fold: Fold) -> Bool {
+  every target in 0..crosswalk.form.fields.size {
+    if is_leaf_of(crosswalk.form, fold.target, target) {
+      any source in 0..crosswalk.record.fields.size {
+        is_leaf_of(crosswalk.record, fold.source, source)
+          and is_sole_copy(crosswalk.mappings, source, target)
       }
     }
+  }
+}
+
+pub spec fn is_foldable(crosswalk: Crosswalk, all_flags: [Flags], fold: Fold) -> Bool {
+  joins_groups(crosswalk, fold)
+    and is_one_to_one(crosswalk, fold)
+    and every id, raised in all_flags {
+      if id == fold.target or is_inside(crosswalk.form, fold.target, id) {
+        not raised.is_unfilled and raised.squeezed is none and not raised.is_contested
+      }
+    }
+}
+
+pub spec fn is_covered(form: Outline, folds: [Fold], target: Size) -> Bool {
+  any fold in folds {
+    fold.target == target or is_inside(form, fold.target, target)
+  }
 }
 
 pub fn view(crosswalk: Crosswalk, may_fold: Bool = true) -> View {
@@ -65,6 +88,13 @@ pub fn view(crosswalk: Crosswalk, may_fold: Bool = true) -> View {
   }
 
   claim may_fold or result.folds.is_empty()
+
+  // A group that's copied one to one and has no flag does fold, or else one around it does.
+  claim every fold: Fold {
+    if may_fold and is_foldable(crosswalk, result.flags, fold) {
+      is_covered(crosswalk.form, result.folds, fold.target)
+    }
+  }
 
   // A band has a row at each end, so no fold is hidden inside another.
   claim every fold in result.folds {
@@ -168,8 +198,18 @@ fn find_folds(crosswalk: Crosswalk, all_flags: [Flags]) -> List<Fold> {
     }
   }
 
+  claim every fold: Fold {
+    if is_foldable(crosswalk, all_flags, fold) { is_covered(crosswalk.form, result, fold.target) }
+  }
+
   var folds = List<Fold>(), target = 0
   while target < crosswalk.form.fields.size {
+    invariant every fold: Fold {
+      if fold.target < target and is_foldable(crosswalk, all_flags, fold) {
+        is_covered(crosswalk.form, folds, fold.target)
+      }
+    }
+
     invariant every fold in folds {
       joins_groups(crosswalk, fold) and crosswalk.form.fields[fold.target].end <= target
     }
@@ -194,10 +234,19 @@ fn matching_group(crosswalk: Crosswalk, target: Size) -> Size? {
       and is_one_to_one(crosswalk, Fold { source, target })
   }
 
+  claim every fold: Fold {
+    if fold.target == target and joins_groups(crosswalk, fold) and is_one_to_one(crosswalk, fold) {
+      result is not none
+    }
+  }
+
   if not crosswalk.form.is_group(target) { return none }
 
   var found: Size? = none, around = spanning_group(crosswalk, target)
+  spec smallest = around
   while around is some(source) and can_fold(crosswalk, Fold { source, target }) {
+    invariant found is not none or around == smallest
+
     found = source
     around = crosswalk.record.fields[source].parent
   }
@@ -207,22 +256,74 @@ fn matching_group(crosswalk: Crosswalk, target: Size) -> Size? {
 
 // The smallest group of the record that holds all that's copied to the form's group `target`.
 fn spanning_group(crosswalk: Crosswalk, target: Size) -> Size? {
+  claim every fold: Fold {
+    if fold.target == target and joins_groups(crosswalk, fold) and is_one_to_one(crosswalk, fold) {
+      result is some(source) and is_one_to_one(crosswalk, Fold { source, target })
+    }
+  } by {
+    if result is some(source) { narrow(crosswalk, fold, source) }
+  }
+
+  sources = try sole_sources(crosswalk, target)
+  smallest_group(crosswalk.record, try sources.min(), try sources.max())
+}
+
+// If a group is copied one to one, so is any group in it that holds all of its fields.
+proof fn narrow(crosswalk: Crosswalk, fold: Fold, source: Size) {
+  claim if pairs_each_source(crosswalk, fold)
+      and (source == fold.source or is_inside(crosswalk.record, fold.source, source)) {
+    pairs_each_source(crosswalk, Fold { ..fold, source })
+  }
+
+  if is_inside(crosswalk.record, fold.source, source) {
+    outline.spans_nest(crosswalk.record, fold.source, source)
+  }
+}
+
+// The field that's copied to each field inside the form's group, if each has one of its own.
+fn sole_sources(crosswalk: Crosswalk, group: Size) -> List<Size>? {
+  claim every fold: Fold {
+    if fold.target == group
+        and joins_groups(crosswalk, fold)
+        and pairs_each_target(crosswalk, fold) {
+      result is some(sources)
+        and not sources.is_empty()
+        and every source in sources { is_inside(crosswalk.record, fold.source, source) }
+    }
+  }
+
+  claim if result is some(sources) {
+    every target in 0..crosswalk.form.fields.size {
+      if is_leaf_of(crosswalk.form, group, target) {
+        any source in sources { is_sole_copy(crosswalk.mappings, source, target) }
+      }
+    }
+  }
+
   var sources = List<Size>()
-  for leaf in crosswalk.form.leaves(target) {
+  for leaf in crosswalk.form.leaves(group) {
     sources.push((try sole_copy(crosswalk, crosswalk.writers[leaf])).source)
   }
 
-  last = try sources.max()
-  var group = try crosswalk.record.fields[try sources.min()].parent
-  while crosswalk.record.fields[group].end <= last {
-    group = try crosswalk.record.fields[group].parent
+  sources
+}
+
+fn smallest_group(outline: Outline, first: Size, last: Size) -> Size? {
+  claim if result is some(group) { group < first and last < outline.fields[group].end }
+  claim every other in 0..outline.fields.size {
+    if is_inside(outline, other, first) and is_inside(outline, other, last) {
+      result is some(group) and other <= group
+    }
   }
 
+  var group = try outline.fields[first].parent
+  while outline.fields[group].end <= last { group = try outline.fields[group].parent }
   group
 }
 
 fn can_fold(crosswalk: Crosswalk, fold: Fold) -> Bool {
   claim if result { is_one_to_one(crosswalk, fold) }
+  claim if joins_groups(crosswalk, fold) and is_one_to_one(crosswalk, fold) { result }
 
   crosswalk.record.leaves(fold.source).all(source => {
     sole_copy(crosswalk, crosswalk.readers[source]) is some(pair) and fold.holds(crosswalk, pair)
@@ -248,6 +349,14 @@ fn sole_copy(crosswalk: Crosswalk, ids: Set<Size>) -> Pair? {
           and crosswalk.mappings[id].outputs == [pair.target]
       }
       and not ids.is_empty()
+  }
+
+  claim every source, readers in crosswalk.readers {
+    every target, writers in crosswalk.writers {
+      if is_sole_copy(crosswalk.mappings, source, target) and (ids == readers or ids == writers) {
+        result == Pair { source, target }
+      }
+    }
   }
 
   [id] = ids.keys() else return none
