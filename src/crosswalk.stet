@@ -34,6 +34,10 @@ pub type Crosswalk {
       and (every input in mapping.inputs { is_available(input, @record.fields.size, id) })
       and (every field in mapping.outputs { field < @form.fields.size })
   }
+  // A copy has one source and one target.
+  claim every mapping in @mappings {
+    if mapping.operation is :plain_copy { mapping.inputs.size == 1 and mapping.outputs.size == 1 }
+  }
   // The two indexes say just what the mappings do.
   claim every field, ids in @readers {
     every id: Size {
@@ -63,6 +67,10 @@ pub fn Crosswalk.add(edit self, take mapping: Mapping) {
   require (mapping.operation is :constant) == mapping.inputs.is_empty()
   require mapping.inputs.all(input => is_available(input, @record.fields.size, @mappings.size))
   require mapping.outputs.all(field => field < @form.fields.size)
+  require if mapping.operation is :plain_copy {
+    mapping.inputs.size == 1 and mapping.outputs.size == 1
+  }
+
   claim @mappings == old @mappings + [mapping]
   claim identical(@record, old @record) and identical(@form, old @form)
 

@@ -105,6 +105,10 @@ fn is_filled(crosswalk: Crosswalk, target: Size) -> Bool {
   }
 
   for inner in target..crosswalk.form.fields[target].end {
+    invariant every mapping in crosswalk.mappings {
+      every output in mapping.outputs { not target <= output < inner }
+    }
+
     if not crosswalk.writers[inner].is_empty() { return true }
   }
 

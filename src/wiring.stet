@@ -1,7 +1,7 @@
 // Works out the boxes and wires in the gap between the outlines, apart from where they go.
 import ./crosswalk { Crosswalk, Input, Mapping }
 import ./flags
-import ./folding { View }
+import ./folding { Fold, View }
 
 pub type End = source(Size) | box(Size) | target(Size)  // a box has its mapping's id
 
@@ -16,38 +16,120 @@ pub data Wiring {
   wires: List<Wire>,
 }
 
+// A copy runs straight to its field. Any other mapping runs into its box, and out again.
+pub spec fn connects(mapping: Mapping, id: Size, from: End, to: End) -> Bool {
+  is_read = match from {
+    :source(field) => mapping.inputs.has(:field(field))
+    :box(earlier) => mapping.inputs.has(:mapping(earlier))
+    :target(_) => false
+  }
+
+  is_filled = to is :target(field) and mapping.outputs.has(field)
+  if mapping.operation is :plain_copy {
+    is_read and is_filled
+  } else {
+    (is_read and to == :box(id)) or (from == :box(id) and is_filled)
+  }
+}
+
+pub spec fn has_wire(wires: [Wire], from: End, to: End) -> Bool {
+  any wire in wires {
+    wire.from == from and wire.to == to and wire.load is not :band
+  }
+}
+
+// A copy has no wire if its field is inside a fold.
+pub spec fn is_drawn(mapping: Mapping, view: View) -> Bool {
+  mapping.operation is not :plain_copy
+    or any target in mapping.outputs { view.form_rows.has(target) }
+}
+
+fn band(fold: Fold) -> Wire {
+  claim result.from == :source(fold.source)
+    and result.to == :target(fold.target)
+    and result.load is :band
+
+  Wire { from: :source(fold.source), to: :target(fold.target), load: :band }
+}
+
 pub fn of(crosswalk: Crosswalk, view: View) -> Wiring {
+  // Each fold has a band between its own two groups, and each mapping that's drawn has its wires.
+  claim every fold in view.folds { result.wires.has(band(fold)) }
+  claim every id, mapping in crosswalk.mappings {
+    if is_drawn(mapping, view) { has_wires_of(result.wires, mapping, id) }
+  }
+
+  // There are no others.
+  claim every wire in result.wires { is_warranted(crosswalk, view, wire) }
+
   deepest = flags.deepest_sources(crosswalk)
   room = room_downstream(crosswalk)
   shown = Set.of(view.form_rows)
-  var wires = Set<Wire>()  // Two working values can run between the same two boxes.
-  for fold in view.folds {
-    wires.add(Wire { from: :source(fold.source), to: :target(fold.target), load: :band })
-  }
-
+  var wires = view.folds.map(fold => band(fold))
   for id, mapping in crosswalk.mappings {
-    is_copy = mapping.operation is :plain_copy
-    if is_copy and not shown.has(mapping.outputs[0]) { continue }
-
-    for input in mapping.inputs {
-      (from, source): (End, Size?) = match input {
-        :field(field) => (:source(field), field)
-        :mapping(earlier) => (:box(earlier), deepest[earlier])
+    invariant every fold in view.folds { wires.has(band(fold)) }
+    invariant every done in 0..id {
+      if is_drawn(crosswalk.mappings[done], view) {
+        has_wires_of(wires, crosswalk.mappings[done], done)
       }
-
-      to: End = if is_copy { :target(mapping.outputs[0]) } else { :box(id) }
-      wires.add(Wire { from, to, load: load(flags.levels(crosswalk, source), room[id]) })
     }
 
-    if is_copy { continue }
+    invariant every wire in wires { is_warranted(crosswalk, view, wire) }
 
-    for target in mapping.outputs {
-      carried = load(flags.levels(crosswalk, deepest[id]), crosswalk.form.fields[target].levels)
-      wires.add(Wire { from: :box(id), to: :target(target), load: carried })
+    if mapping.operation is not :plain_copy or shown.has(mapping.outputs[0]) {
+      wires.append(wires_of(crosswalk, id, deepest, room[id]))
     }
   }
 
-  Wiring { columns: columns(crosswalk.mappings), wires: wires.keys() }
+  // Two working values can run between the same two boxes.
+  Wiring { columns: columns(crosswalk.mappings), wires: Set.of(wires).keys() }
+}
+
+pub spec fn has_wires_of(wires: [Wire], mapping: Mapping, id: Size) -> Bool {
+  every from: End {
+    every to: End {
+      if connects(mapping, id, from, to) { has_wire(wires, from, to) }
+    }
+  }
+}
+
+pub spec fn is_warranted(crosswalk: Crosswalk, view: View, wire: Wire) -> Bool {
+  if wire.load is :band {
+    any fold in view.folds {
+      wire.from == :source(fold.source) and wire.to == :target(fold.target)
+    }
+  } else {
+    any id, mapping in crosswalk.mappings {
+      is_drawn(mapping, view) and connects(mapping, id, wire.from, wire.to)
+    }
+  }
+}
+
+fn wires_of(crosswalk: Crosswalk, id: Size, deepest: [Size?], room: Size?) -> List<Wire> {
+  proved require id < crosswalk.mappings.size
+  claim has_wires_of(result, crosswalk.mappings[id], id)
+  claim every wire in result {
+    wire.load is not :band and connects(crosswalk.mappings[id], id, wire.from, wire.to)
+  }
+
+  mapping = crosswalk.mappings[id]
+  is_copy = mapping.operation is :plain_copy
+  to: End = if is_copy { :target(mapping.outputs[0]) } else { :box(id) }
+  inward = mapping.inputs.map(input => {
+    (from, source): (End, Size?) = match input {
+      :field(field) => (:source(field), field)
+      :mapping(earlier) => (:box(earlier), deepest[earlier])
+    }
+
+    Wire { from, to, load: load(flags.levels(crosswalk, source), room) }
+  })
+
+  if is_copy { return inward }
+
+  inward + mapping.outputs.map(target => {
+    carried = load(flags.levels(crosswalk, deepest[id]), crosswalk.form.fields[target].levels)
+    Wire { from: :box(id), to: :target(target), load: carried }
+  })
 }
 
 fn load(levels: Size, room: Size?) -> Load {
