@@ -11,6 +11,7 @@ pub const row_height = 28
 pub const folded_row_height = 44
 pub const box_height = 22
 pub const band_height = 32
+const wire_height = 4
 const clearance = 3  // above and below everything in a column
 
 pub data Row { field: Size, top: Int, height: Size, is_folded: Bool }
@@ -34,14 +35,43 @@ pub data Layout {
 
 pub fn Row.middle(self) -> Int { @top + @height / 2 }
 
+pub spec fn thickness(wire: Wire) -> Int {
+  if wire.load is :band { band_height } else { wire_height }
+}
+
+// Two things of these heights, centered on these spots, don't touch.
+pub spec fn are_apart(a: Spot, a_height: Int, b: Spot, b_height: Int) -> Bool {
+  a.column != b.column or 2 * (a.middle - b.middle).abs() > a_height + b_height
+}
+
+pub spec fn boxes_are_apart(boxes: [PlacedBox]) -> Bool {
+  every at, box in boxes {
+    every other in 0..at {
+      are_apart(box.spot, box_height, boxes[other].spot, box_height)
+    }
+  }
+}
+
 pub fn of(crosswalk: Crosswalk, view: View) -> Layout {
+  // No box covers another, or the lane of a wire or a band.
+  claim boxes_are_apart(result.boxes)
+  claim every box in result.boxes {
+    every route in result.routes {
+      every lane in route.lanes { are_apart(box.spot, box_height, lane, thickness(route.wire)) }
+    }
+  }
+
   var record_rows = rows(view.record_rows, Set.of(view.folds.map(fold => fold.source)))
   var form_rows = rows(view.form_rows, Set.of(view.folds.map(fold => fold.target)))
   wired = wiring.of(crosswalk, view)
   level(edit record_rows, edit form_rows, wired.wires)
 
   var gap = Gap(wired, record_rows, form_rows)
-  for column in 0..gap.column_count { gap.fill(column) }
+  for column in 0..gap.column_count {
+    invariant gap.is_empty_from(column)
+
+    gap.fill(column)
+  }
 
   routes = List.filled_by(gap.wiring.wires.size, at => gap.route(at))
   height = max(gap.bottom, max(bottom(record_rows), bottom(form_rows)))
@@ -100,6 +130,35 @@ type Gap {
   boxes: List<PlacedBox> = [],
   bottom: Int = 0,
 }
+  claim @lanes.size == @wiring.wires.size
+  claim boxes_are_apart(@boxes)
+  claim lanes_are_clear(@boxes, @lanes, @wiring.wires)
+
+spec fn lanes_are_clear(boxes: [PlacedBox], lanes: [List<Spot>], wires: [Wire]) -> Bool {
+  lanes.size == wires.size and every box in boxes {
+    every at, spots in lanes {
+      every spot in spots { are_apart(box.spot, box_height, spot, thickness(wires[at])) }
+    }
+  }
+}
+
+spec fn Gap.is_empty_from(self, column: Int) -> Bool {
+  (every box in @boxes { box.spot.column < column }) and every spots in @lanes {
+    every spot in spots { spot.column < column }
+  }
+}
+
+// It's in an earlier column, or ends above `top` in this one.
+spec fn is_before(spot: Spot, height: Int, column: Size, top: Int) -> Bool {
+  spot.column < column or (spot.column == column and 2 * spot.middle + height <= 2 * top)
+}
+
+spec fn has_room(bid: Bid, wires: [Wire]) -> Bool {
+  match bid.occupant {
+    :box(_) => bid.height >= box_height + 2 * clearance
+    :lane(at) => at < wires.size and bid.height >= thickness(wires[at]) + 2 * clearance
+  }
+}
 
 type Occupant = box(Size) | lane(Size)
 
@@ -118,9 +177,29 @@ fn Gap.new(take wiring: Wiring, record_rows: [Row], form_rows: [Row]) -> Gap {
 }
 
 fn Gap.fill(edit self, column: Size) {
+  proved require @is_empty_from(column)
+  claim @is_empty_from(column + 1)
+
   bids = @bids(column).sorted_by(bid => (bid.wish, bid.origin))
   items = bids.map(bid => stacking.Item { wish: bid.wish - bid.height / 2, height: bid.height })
-  for at, top in stacking.stack(items, 0) {
+  tops = stacking.stack(items, 0)
+  prove every bid in bids { has_room(bid, @wiring.wires) }
+  for at, top in tops {
+    invariant boxes_are_apart(@boxes) and lanes_are_clear(@boxes, @lanes, @wiring.wires)
+
+    // All that's placed so far is clear of all that's to come.
+    invariant every box in @boxes {
+      box.spot.column <= column
+        and (at == tops.size or is_before(box.spot, box_height, column, tops[at]))
+    }
+
+    invariant every wire, spots in @lanes {
+      every spot in spots {
+        spot.column <= column
+          and (at == tops.size or is_before(spot, thickness(@wiring.wires[wire]), column, tops[at]))
+      }
+    }
+
     spot = Spot { column, middle: top + bids[at].height / 2 }
     @bottom = max(@bottom, top + bids[at].height)
     match bids[at].occupant {
@@ -134,6 +213,8 @@ fn Gap.fill(edit self, column: Size) {
 }
 
 fn Gap.bids(self, column: Size) -> List<Bid> {
+  claim every bid in result { has_room(bid, @wiring.wires) }
+
   var bids = List<Bid>(), pulls = Map<Size, List<Int>>()
   for at, wire in @wiring.wires {
     if not @column(wire.to) < column <= @column(wire.from) { continue }
@@ -142,9 +223,9 @@ fn Gap.bids(self, column: Size) -> List<Bid> {
     if wire.from is :box(mapping) and @column(wire.from) == column {
       pulls.get_or_insert(mapping, []).push(wish)
     } else {
-      thickness = if wire.load is :band { band_height } else { 4 }
+      height = if wire.load is :band { band_height } else { wire_height }
       origin = @middles.get(wire.from) else wish  // A box further left has no place yet.
-      bids.push(Bid { occupant: :lane(at), wish, origin, height: thickness + 2 * clearance })
+      bids.push(Bid { occupant: :lane(at), wish, origin, height: height + 2 * clearance })
     }
   }
 
