@@ -52,7 +52,58 @@ pub spec fn boxes_are_apart(boxes: [PlacedBox]) -> Bool {
   }
 }
 
+// Each of the fields has a row, which starts where the one before it ends.
+pub spec fn are_stacked(placed: [Row], fields: [Size]) -> Bool {
+  placed.size == fields.size and every at, row in placed {
+    row.field == fields[at]
+      and row.height >= row_height
+      and (at == 0 or row.top == placed[at - 1].top + placed[at - 1].height)
+  }
+}
+
+pub spec fn stands_in(wired: Wiring, mapping: Size, column: Size) -> Bool {
+  mapping < wired.columns.size and wired.columns[mapping] == column
+}
+
+// The wire starts to the left of this column, and ends to the right of it.
+pub spec fn crosses(wired: Wiring, wire: Wire, column: Int) -> Bool {
+  starts_before = match wire.from {
+    :source(_) => true
+    :box(id) => wired.columns.get(id) is some(some(own)) and own > column
+    :target(_) => false
+  }
+
+  starts_before and match wire.to {
+    :source(_) => false
+    :box(id) => wired.columns.get(id) is some(some(own)) and own < column
+    :target(_) => true
+  }
+}
+
+// The wire has a lane in each of the first `count` columns that it crosses.
+pub spec fn has_lanes(wired: Wiring, wire: Wire, lanes: [Spot], count: Int) -> Bool {
+  every column in 0..count {
+    if crosses(wired, wire, column) {
+      any lane in lanes { lane.column == column }
+    }
+  }
+}
+
 pub fn of(crosswalk: Crosswalk, view: View) -> Layout {
+  // The rows are the view's, from top to bottom, and the routes are the wiring's.
+  claim are_stacked(result.record_rows, view.record_rows)
+  claim are_stacked(result.form_rows, view.form_rows)
+  claim result.routes.map(route => route.wire) == wiring.of(crosswalk, view).wires
+
+  // A wire or a band has a lane in every column between its ends.
+  claim every box in result.boxes {
+    stands_in(wiring.of(crosswalk, view), box.mapping, box.spot.column)
+  }
+
+  claim every route in result.routes {
+    has_lanes(wiring.of(crosswalk, view), route.wire, route.lanes, result.column_count)
+  }
+
   // No box covers another, or the lane of a wire or a band.
   claim boxes_are_apart(result.boxes)
   claim every box in result.boxes {
@@ -68,7 +119,7 @@ pub fn of(crosswalk: Crosswalk, view: View) -> Layout {
 
   var gap = Gap(wired, record_rows, form_rows)
   for column in 0..gap.column_count {
-    invariant gap.is_empty_from(column)
+    invariant gap.is_empty_from(column) and gap.is_full_before(column)
 
     gap.fill(column)
   }
@@ -86,7 +137,7 @@ pub fn of(crosswalk: Crosswalk, view: View) -> Layout {
 }
 
 fn rows(fields: [Size], folded: Set<Size>) -> List<Row> {
-  claim result.map(row => row.field) == fields
+  claim are_stacked(result, fields)
 
   var placed = List<Row>()
   for field in fields {
@@ -100,6 +151,8 @@ fn rows(fields: [Size], folded: Set<Size>) -> List<Row> {
 
 // Slides the shorter outline down beside the longer, to where the wires are level on average.
 fn level(edit record_rows: List<Row>, edit form_rows: List<Row>, wires: [Wire]) {
+  claim is_shifted(record_rows, old record_rows) and is_shifted(form_rows, old form_rows)
+
   ends = Set.of(wires.map(wire => wire.from) + wires.map(wire => wire.to))
   sources = record_rows.filter(row => ends.has(:source(row.field))).map(row => row.middle())
   targets = form_rows.filter(row => ends.has(:target(row.field))).map(row => row.middle())
@@ -111,6 +164,14 @@ fn level(edit record_rows: List<Row>, edit form_rows: List<Row>, wires: [Wire]) 
     for edit row in form_rows { row.top += climb.clamp(0, slack) }
   } else {
     for edit row in record_rows { row.top += (-climb).clamp(0, -slack) }
+  }
+}
+
+spec fn is_shifted(after: [Row], before: [Row]) -> Bool {
+  after.size == before.size and every at, row in before {
+    after[at].field == row.field
+      and after[at].height == row.height
+      and after[at].top - row.top == after[0].top - before[0].top
   }
 }
 
@@ -131,6 +192,7 @@ type Gap {
   bottom: Int = 0,
 }
   claim @lanes.size == @wiring.wires.size
+  claim every box in @boxes { stands_in(@wiring, box.mapping, box.spot.column) }
   claim boxes_are_apart(@boxes)
   claim lanes_are_clear(@boxes, @lanes, @wiring.wires)
 
@@ -146,6 +208,10 @@ spec fn Gap.is_empty_from(self, column: Int) -> Bool {
   (every box in @boxes { box.spot.column < column }) and every spots in @lanes {
     every spot in spots { spot.column < column }
   }
+}
+
+spec fn Gap.is_full_before(self, column: Int) -> Bool {
+  every at, wire in @wiring.wires { has_lanes(@wiring, wire, @lanes[at], column) }
 }
 
 // It's in an earlier column, or ends above `top` in this one.
@@ -177,8 +243,8 @@ fn Gap.new(take wiring: Wiring, record_rows: [Row], form_rows: [Row]) -> Gap {
 }
 
 fn Gap.fill(edit self, column: Size) {
-  proved require @is_empty_from(column)
-  claim @is_empty_from(column + 1)
+  proved require column < @column_count and @is_empty_from(column) and @is_full_before(column)
+  claim @is_empty_from(column + 1) and @is_full_before(column + 1)
 
   bids = @bids(column).sorted_by(bid => (bid.wish, bid.origin))
   items = bids.map(bid => stacking.Item { wish: bid.wish - bid.height / 2, height: bid.height })
@@ -186,6 +252,15 @@ fn Gap.fill(edit self, column: Size) {
   prove every bid in bids { has_room(bid, @wiring.wires) }
   for at, top in tops {
     invariant boxes_are_apart(@boxes) and lanes_are_clear(@boxes, @lanes, @wiring.wires)
+
+    invariant every box in @boxes { stands_in(@wiring, box.mapping, box.spot.column) }
+
+    invariant every id, wire in @wiring.wires { has_lanes(@wiring, wire, @lanes[id], column) }
+    invariant every bid in bids[..at] {
+      if bid.occupant is :lane(wire) {
+        any lane in @lanes[wire] { lane.column == column }
+      }
+    }
 
     // All that's placed so far is clear of all that's to come.
     invariant every box in @boxes {
@@ -213,10 +288,23 @@ fn Gap.fill(edit self, column: Size) {
 }
 
 fn Gap.bids(self, column: Size) -> List<Bid> {
+  proved require column < @column_count
   claim every bid in result { has_room(bid, @wiring.wires) }
+  claim every bid in result {
+    if bid.occupant is :box(id) { stands_in(@wiring, id, column) }
+  }
+
+  claim every at, wire in @wiring.wires {
+    if crosses(@wiring, wire, column) {
+      any bid in result { bid.occupant == :lane(at) }
+    }
+  }
 
   var bids = List<Bid>(), pulls = Map<Size, List<Int>>()
   for at, wire in @wiring.wires {
+    invariant every bid in bids { bid.occupant is :lane(_) }
+    invariant every mapping, _ in pulls { stands_in(@wiring, mapping, column) }
+
     if not @column(wire.to) < column <= @column(wire.from) { continue }
 
     wish = @lanes[at].last()?.middle else @middle(wire.to)
@@ -230,6 +318,10 @@ fn Gap.bids(self, column: Size) -> List<Bid> {
   }
 
   for mapping, wishes in pulls {
+    invariant every bid in bids {
+      if bid.occupant is :box(id) { stands_in(@wiring, id, column) }
+    }
+
     wish = average(wishes)
     bids.push(Bid {
       occupant: :box(mapping),
