@@ -21,6 +21,12 @@ Options is cli.Cli {
 // The ways that a run can fail. Each one holds the message for the user.
 type Failure = mistake(Text) | cannot_start(Text) | write_failed(Text)
 
+// Nothing is saved or printed until the whole file has been read without a mistake.
+claim before io.make_folders(_) { parse.crosswalks returned _ }
+claim before io.save(_, _) { parse.crosswalks returned _ }
+claim before io.write_stdout(_) { parse.crosswalks returned _ }
+claim never uses files except [io.read_text, io.is_same_file, io.make_folders, io.save]
+
 fn run(options: Options) {
   // Nothing is drawn until the whole file has been read without a mistake.
   claim before picture.svg(_, _) { parse.crosswalks returned _ }
@@ -56,6 +62,9 @@ fn chosen(take stores: List<Crosswalk>, wanted: Text?) -> List<Crosswalk> {
 fn titles(stores: [Crosswalk]) -> Text { stores.map(store => copy store.form.title).join(", ") }
 
 fn save(stores: [Crosswalk], folder: Path, options: Options) {
+  // No picture is saved over the input.
+  claim before io.save(path, _) { io.is_same_file(path, options.file.path()) returned false }
+
   io.make_folders(folder)
   for store in stores {
     if io.is_same_file(picture_path(folder, store), options.file.path()) {
