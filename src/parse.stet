@@ -71,11 +71,12 @@ fn read_sections(text: Str) -> List<Section> {
   var sections = List<Section>()
   for index, whole in text.trim_prefix("\u{feff}").lines() {
     number = index + 1
-    content = unicode.trim(whole)
-    if content.is_empty() or content.starts_with("#") { continue }
-    if content.chars.any(c => c != '\t' and c.is_unsafe_to_print()) {
+    if whole.chars.any(c => c != '\t' and c.is_unsafe_to_print()) {
       fail Mistake { line: number, message: "there's a control character in this line" }
     }
+
+    content = unicode.trim(whole)
+    if content.is_empty() or content.starts_with("#") { continue }
 
     (indent, _) = unicode.split_prefix_where(whole, c => c.is_space())
     if indent.is_empty() {

@@ -58,6 +58,13 @@ test complaint {
   "record R\n a\u{1b}b"        => "2: there's a control character in this line"
 }
 
+// An editor may show what follows one as a line of its own, so a required field could go unflagged.
+test "a control character is a mistake even in a comment, or at either end of a line" {
+  line = each(" # note\r y!", "# note\u{2028} y!", " y\u{b}", " \u{c}y", "\u{c}")
+  expect complaint("record R\n a\nstore S\n x\n{line}\n")
+    == "5: there's a control character in this line"
+}
+
 test "each store needs a file name of its own" {
   expect complaint("record R\n a\nstore ?\n x") == "3: the store's name needs a letter or a digit"
   expect complaint("record R\n a\nstore B&N\n x\nstore b n\n x")
