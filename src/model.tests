@@ -1,102 +1,27 @@
 // Compares the whole program with a slow model, on made-up files. The model works on the paths that
 // the file was written from, and calls nothing of the program's.
-import random { Rng }
-import ./helpers
+import ./parse
 import ./picture
-
-data Node { path: Text, repeats: Bool, is_required: Bool }
-data Step { keyword: Text, from: List<Text>, to: List<Text> }
-data Sample { record: List<Node>, form: List<Node>, steps: List<Step> }
-
-fn grow(edit rng: Rng, prefix: Str, depth: Int, edit nodes: List<Node>) {
-  for letter in ["q", "a", "m"][..1 + rng.below(3)] {
-    path = "{prefix}{letter}"
-    nodes.push(Node { path, repeats: rng.chance(0.15), is_required: false })
-    if depth < 2 and rng.chance(0.45) { grow(edit rng, "{path}.", depth + 1, edit nodes) }
-  }
-}
-
-fn pick(edit rng: Rng, choices: [Text], most: Int) -> List<Text> {
-  rng.sample(choices, min(1 + rng.below(most), choices.size))
-}
-
-// The form starts as a copy of the record, so that groups often fold, and is then disturbed.
-fn sample(seed: Int) -> Sample {
-  var rng = random.new(seed), record = List<Node>(), steps = List<Step>()
-  grow(edit rng, "", 0, edit record)
-  var form = List<Node>()
-  for node in record {
-    repeats = node.repeats != rng.chance(0.1)
-    form.push(Node { path: node.path, repeats, is_required: rng.chance(0.3) })
-  }
-
-  grow(edit rng, "x", 1, edit form)
-  share_copied = if rng.chance(0.3) { 0.4 } else { 0.9 }
-  for path in leaves(record, "") {
-    if rng.chance(share_copied) {
-      steps.push(Step { keyword: "copy", from: [path], to: [path] })
-    }
-  }
-
-  targets = leaves(form, "")
-  var sources = leaves(record, "")
-  for count in 0..rng.below(6) {
-    keyword = copy ["copy", "join", "split", "lookup", "constant"][rng.below(5)]
-    from: List<Text> = match keyword[..] {
-      "constant" => []
-      "join" | "lookup" => pick(edit rng, sources.last_items(4), 3)
-      else => pick(edit rng, sources, 1)
-    }
-
-    var to = pick(edit rng, targets, if keyword == "split" { 3 } else { 1 })
-    if keyword != "copy" and rng.chance(0.5) {
-      to[0] = "$v{count}"
-      sources.push(to[0])
-    }
-
-    steps.push(Step { keyword, from, to })
-  }
-
-  for name in sources {
-    if name.starts_with("$") and not steps.any(step => step.from.has(name)) {
-      steps.push(Step { keyword: "copy", from: [name], to: pick(edit rng, targets, 1) })
-    }
-  }
-
-  Sample { record, form, steps }
-}
-
-fn last_name(path: Str) -> Text { path.split('.').last() else path }
-
-fn outline_text(nodes: [Node]) -> Text {
-  lines = nodes.map(node => {
-    marks = (if node.repeats { "[]" } else { "" }) + if node.is_required { "!" } else { "" }
-    "{" ".repeat(node.path.count("."))}{last_name(node.path)}{marks}"
-  })
-
-  lines.join(";")
-}
-
-fn step_text(step: Step) -> Text {
-  note = if step.keyword == "constant" { `("1")` } else { "" }
-  "{step.keyword}{note} {step.from.join(", ")} -> {step.to.join(", ")}"
-}
+import ./samples { Node, Sample, Step, is_below, is_group, last_name, leaves, sample }
 
 fn drawn(made: Sample, is_folding: Bool = true) -> Text {
-  steps = made.steps.map(step => step_text(step)).join(";")
-  picture.svg(
-    helpers.store_of(outline_text(made.record), outline_text(made.form), steps),
-    is_folding,
-  )
+  picture.svg(parse.crosswalks(made.text())[0], is_folding)
 }
 
 // The model.
 
-fn is_below(path: Str, group: Str) -> Bool { group.is_empty() or path.starts_with("{group}.") }
+// The same file, with a copy for each field in place of a copy of a group.
+fn spelled_out(made: Sample) -> Sample {
+  lines = made.lines.flat_map(step => {
+    if step.from is [group] and is_group(made.record, group) {
+      leaves(made.record, group)
+        .map(path => Step { keyword: "copy", from: [path], to: [step.to[0] + path[group.size..]] })
+    } else {
+      [step]
+    }
+  })
 
-fn leaves(nodes: [Node], group: Str) -> List<Text> {
-  paths = nodes.map(node => copy node.path)
-  paths.filter(path => is_below(path, group) and not paths.any(other => is_below(other, path)))
+  Sample { ..made, lines }
 }
 
 fn lists_around(nodes: [Node], path: Str) -> Int {
@@ -106,7 +31,7 @@ fn lists_around(nodes: [Node], path: Str) -> Int {
 // The record's fields behind a store's field or a working value, with "" for a constant.
 fn origins(made: Sample, name: Text) -> List<Text> {
   var found = List<Text>()
-  for step in made.steps.filter(it => it.to.has(name)) {
+  for step in made.lines.filter(it => it.to.has(name)) {
     if step.keyword == "constant" { found.push("") }
     for from in step.from {
       if from.starts_with("$") { found.append(origins(made, from)) } else { found.push(from) }
@@ -126,14 +51,14 @@ fn flags_of(made: Sample, node: Node) -> List<Text> {
     kinds.push("squeezed")
   }
 
-  if room == 0 and made.steps.count(step => step.to.has(node.path)) > 1 { kinds.push("contested") }
+  if room == 0 and made.lines.count(step => step.to.has(node.path)) > 1 { kinds.push("contested") }
   kinds
 }
 
 fn may_fold(made: Sample, source: Str, target: Str) -> Bool {
   (from, to) = (leaves(made.record, source), leaves(made.form, target))
   touching =
-    made.steps.filter(step => step.from.any(it => from.has(it)) or step.to.any(it => to.has(it)))
+    made.lines.filter(step => step.from.any(it => from.has(it)) or step.to.any(it => to.has(it)))
   not from.is_empty()
     and touching.all(step => step.keyword == "copy")
     and touching.flat_map(step => copy step.from).sorted() == from.sorted()
@@ -141,23 +66,36 @@ fn may_fold(made: Sample, source: Str, target: Str) -> Bool {
     and made.form.all(node => not is_below(node.path, target) or flags_of(made, node).is_empty())
 }
 
+// The paths of each two groups that fold into a band. Only the outermost do.
+fn folds(made: Sample) -> List<(Text, Text)> {
+  var pairs = List<(Text, Text)>()
+  for from in made.record {
+    for to in made.form {
+      is_nested = pairs.any(pair => is_below(from.path, pair.0) or is_below(to.path, pair.1))
+      if not is_nested and may_fold(made, from.path, to.path) { pairs.push((from.path, to.path)) }
+    }
+  }
+
+  pairs
+}
+
 // What each outline should show from top to bottom: every name, and the marks that go with it.
 fn expected_rows(made: Sample) -> List<Text> {
-  sources = made.record.filter(from => made.form.any(to => may_fold(made, from.path, to.path)))
-  targets = made.form.filter(to => made.record.any(from => may_fold(made, from.path, to.path)))
+  sources = folds(made).map(pair => copy pair.0)
+  targets = folds(made).map(pair => copy pair.1)
   var rows = List<Text>()
   for node in made.record {
-    if sources.any(group => is_below(node.path, group.path)) { continue }
-    if sources.has(node) { rows.push("folded") }
+    if sources.any(group => is_below(node.path, group)) { continue }
+    if sources.has(node.path) { rows.push("folded") }
     rows.push(last_name(node.path))
-    is_read = made.steps.any(step => step.from.has(node.path))
+    is_read = made.lines.any(step => step.from.has(node.path))
     if leaves(made.record, "").has(node.path) and not is_read { rows.push("not sent") }
   }
 
   for node in made.form {
-    if targets.any(group => is_below(node.path, group.path)) { continue }
+    if targets.any(group => is_below(node.path, group)) { continue }
     rows.append(flags_of(made, node))
-    if targets.has(node) { rows.push("folded") }
+    if targets.has(node.path) { rows.push("folded") }
     rows.push(last_name(node.path))
   }
 
@@ -181,20 +119,48 @@ fn shown_rows(svg: Str) -> List<Text> {
 
 test "the picture has the model's rows, folds, flags and losses" (seed: Int) {
   made = sample(seed)
-  expect shown_rows(drawn(made)) == expected_rows(made)
+  expect shown_rows(drawn(made)) == expected_rows(spelled_out(made))
 }
 
 test "the made-up files cover every mark, and the picture agrees on each" {
   var seen = Map<Text, Int>()
   for seed in 0..300 {
     made = sample(seed)
-    rows = expected_rows(made)
+    rows = expected_rows(spelled_out(made))
     expect shown_rows(drawn(made)) == rows
     for row in rows { seen.increment(row) }
   }
 
   for mark in ["folded", "unfilled", "squeezed", "contested", "not sent"] {
     expect seen.get(mark) is some(count) and count >= 40
+  }
+}
+
+// What's below a group, in order, as in [".a", ".a.q"].
+fn shape(nodes: [Node], group: Str) -> List<Text> {
+  nodes.filter(node => is_below(node.path, group)).map(node => copy node.path[group.size..])
+}
+
+test "the made-up files cover group copies, reshaped folds and deep lists" {
+  var seen = Map<Text, Int>()
+  for seed in 0..300 {
+    made = sample(seed)
+    pairs = folds(spelled_out(made))
+    if pairs.size > 1 { seen.increment("several folds") }
+    if made.record.any(node => lists_around(made.record, node.path) > 2) { seen.increment("deep") }
+    for (source, target) in pairs {
+      (from, to) = (shape(made.record, source), shape(made.form, target))
+      if made.lines.any(step => step.from == [source]) { seen.increment("group copy") }
+      if from != to and from.sorted() == to.sorted() { seen.increment("reordered") }
+      if not from.any(path => to.has(path)) { seen.increment("renamed") }
+      if from.size != to.size { seen.increment("nested differently") }
+    }
+  }
+
+  for kind in [
+    "several folds", "deep", "group copy", "reordered", "renamed", "nested differently",
+  ] {
+    expect seen.get(kind) is some(count) and count >= 5
   }
 }
 
@@ -299,6 +265,6 @@ test "the wires lead from each store field back to just the fields that feed it"
   for at, node in made.form {
     y = shapes.row_middles[made.record.size + at]
     expect Set.of(shapes.follow(made.record, shapes.panels[1].left, y))
-      == Set.of(origins(made, node.path))
+      == Set.of(origins(spelled_out(made), node.path))
   }
 }

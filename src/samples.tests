@@ -1,0 +1,178 @@
+// Makes up files for the tests. A field goes by its path, and nothing here calls the program.
+import random { Rng }
+
+pub data Node { path: Text, repeats: Bool, is_required: Bool }
+
+// A mapping's line. It names paths and working values, such as "$v1".
+pub data Step { keyword: Text, note: Text? = none, from: List<Text>, to: List<Text> }
+
+pub data Sample { record: List<Node>, form: List<Node>, lines: List<Step> }
+
+// Everything is below the group "".
+pub fn is_below(path: Str, group: Str) -> Bool { group.is_empty() or path.starts_with("{group}.") }
+
+pub fn is_group(nodes: [Node], path: Str) -> Bool { nodes.any(node => is_below(node.path, path)) }
+
+pub fn leaves(nodes: [Node], group: Str) -> List<Text> {
+  nodes
+    .filter(node => is_below(node.path, group) and not is_group(nodes, node.path))
+    .map(node => copy node.path)
+}
+
+pub fn last_name(path: Str) -> Text { path.split('.').last() else path }
+
+pub fn sample(seed: Int) -> Sample {
+  var rng = random.new(seed), made = Sample { record: [], form: [], lines: [] }
+  grow(edit rng, "", 2 + rng.below(2), if rng.chance(0.25) { 0.7 } else { 0.15 }, edit made.record)
+  if rng.chance(0.4) { made.mirror(edit rng) } else { made.rearrange(edit rng) }
+
+  grow(edit rng, "x", 1, 0.15, edit made.form)
+  for edit node in made.form { node.is_required = rng.chance(0.3) }
+  rng.shuffle(edit made.lines)
+  made.disturb(edit rng)
+  made
+}
+
+// Adds one to three fields, and maybe `depth` more levels inside them.
+fn grow(edit rng: Rng, prefix: Str, depth: Int, share_repeating: F64, edit nodes: List<Node>) {
+  for name in ["q", "a", "Main web text"][..1 + rng.below(3)] {
+    path = "{prefix}{name}"
+    nodes.push(Node { path, repeats: rng.chance(share_repeating), is_required: false })
+    if depth > 0 and rng.chance(0.45) {
+      grow(edit rng, "{path}.", depth - 1, share_repeating, edit nodes)
+    }
+  }
+}
+
+fn pick(edit rng: Rng, choices: [Text], most: Int) -> List<Text> {
+  rng.sample(choices, min(1 + rng.below(most), choices.size))
+}
+
+fn Sample.add_copy(edit self, from: Str, to: Str) {
+  @lines.push(Step { keyword: "copy", from: [from], to: [to] })
+}
+
+fn Sample.add_field(edit self, path: Str, repeats: Bool) {
+  @form.push(Node { path, repeats, is_required: false })
+}
+
+// Makes the form a copy of the record, filled field by field.
+fn Sample.mirror(edit self, edit rng: Rng) {
+  for node in copy @record { @add_field(node.path, node.repeats != rng.chance(0.1)) }
+  share_copied = if rng.chance(0.3) { 0.4 } else { 0.9 }
+  for path in leaves(@record, "") {
+    if rng.chance(share_copied) { @add_copy(path, path) }
+  }
+}
+
+// Sends some of the record's groups to groups that have other names and places.
+fn Sample.rearrange(edit self, edit rng: Rng) {
+  groups = @record.filter(node => is_group(@record, node.path))
+  var sent = List<Text>()
+  for at, group in rng.sample(groups, min(1 + rng.below(4), groups.size)) {
+    is_resent = sent.any(other => is_below(other, group.path) or is_below(group.path, other))
+    if is_resent and rng.chance(0.8) { continue }
+
+    sent.push(group.path)
+    var target = "t{at}"
+    if rng.chance(0.3) {
+      @add_field(target, rng.chance(0.3))
+      if rng.chance(0.5) { @add_field("{target}.other", false) }
+      target.add(".inner")
+    }
+
+    @add_field(target, group.repeats or rng.chance(0.4))
+    if rng.chance(0.5) {
+      @add_namesakes(edit rng, group.path, target)
+      @add_copy(group.path, target)
+    } else {
+      var sources = leaves(@record, group.path)
+      rng.shuffle(edit sources)
+      @add_renamed(edit rng, sources, target)
+    }
+
+    if rng.chance(0.1) { @add_field("{target}.spare", false) }
+  }
+}
+
+// Gives the form's group `to` the same fields as the record's group `from`, in any order.
+fn Sample.add_namesakes(edit self, edit rng: Rng, from: Str, to: Str) {
+  var children = @record.filter(node => node.path == "{from}.{last_name(node.path)}")
+  rng.shuffle(edit children)
+  for child in children {
+    path = "{to}.{last_name(child.path)}"
+    @add_field(path, child.repeats != rng.chance(0.1))
+    @add_namesakes(edit rng, child.path, path)
+  }
+}
+
+// Copies each of `sources` to a new field in the group `to`, with new names and nesting.
+fn Sample.add_renamed(edit self, edit rng: Rng, sources: [Text], to: Str) {
+  var done = 0
+  while done < sources.size {
+    path = "{to}.f{done}"
+    @add_field(path, rng.chance(0.3))
+    if rng.chance(0.3) {
+      count = 1 + rng.below(sources.size - done)
+      @add_renamed(edit rng, sources[done..done + count], path)
+      done += count
+    } else {
+      @add_copy(sources[done], path)
+      done += 1
+    }
+  }
+}
+
+// Adds mappings of every kind, between any fields.
+fn Sample.disturb(edit self, edit rng: Rng) {
+  var sources = leaves(@record, ""), targets = leaves(@form, "")
+  if rng.chance(0.5) {  // These stay away from most of the copies, so that boxes meet bands.
+    sources = copy sources.last_items(1)
+    targets = targets.filter(path => path == targets[0] or path.starts_with("x"))
+  }
+
+  for count in 0..rng.below(6) {
+    keyword = copy ["copy", "join", "split", "lookup", "constant"][rng.below(5)]
+    from: List<Text> = match keyword[..] {
+      "constant" => []
+      "join" | "lookup" => pick(edit rng, sources.last_items(4), 3)
+      else => pick(edit rng, sources, 1)
+    }
+
+    var to = pick(edit rng, targets, if keyword == "split" { 3 } else { 1 })
+    for at, edit target in to {
+      if keyword != "copy" and rng.chance(if at == 0 { 0.5 } else { 0.2 }) {
+        target = "$v{count}{at}"
+        sources.push(target)
+      }
+    }
+
+    has_note = keyword == "constant" or (keyword != "copy" and rng.chance(0.7))
+    note: Text? = if has_note { "{count}{" more".repeat(rng.below(4))}" } else { none }
+    @lines.push(Step { keyword, note, from, to })
+  }
+
+  for name in sources {
+    if name.starts_with("$") and not @lines.any(step => step.from.has(name)) {
+      @add_copy(name, pick(edit rng, targets, 1)[0])
+    }
+  }
+}
+
+pub fn Sample.text(self) -> Text {
+  mappings = @lines.map(step => {
+    note = if step.note is some(text) { "(\"{text}\")" } else { "" }
+    " {step.keyword}{note} {step.from.join(", ")} -> {step.to.join(", ")}\n"
+  })
+
+  "record R\n{outline_text(@record)}store S\n{outline_text(@form)}mappings\n{mappings.join("")}"
+}
+
+fn outline_text(nodes: [Node]) -> Text {
+  lines = nodes.map(node => {
+    marks = (if node.repeats { "[]" } else { "" }) + if node.is_required { "!" } else { "" }
+    " {" ".repeat(node.path.count("."))}{last_name(node.path)}{marks}\n"
+  })
+
+  lines.join("")
+}
