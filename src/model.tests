@@ -2,10 +2,11 @@
 // the file was written from, and calls nothing of the program's.
 import ./parse
 import ./picture
+import ./shapes { Area, Point, Shape, around, of_class, read_shapes }
 import ./samples { Node, Sample, Step, is_below, is_group, last_name, leaves, sample }
 
-fn drawn(made: Sample, is_folding: Bool = true) -> Text {
-  picture.svg(parse.crosswalks(made.text())[0], is_folding)
+fn drawn(made: Sample, is_folding: Bool = true) -> List<Shape> {
+  read_shapes(picture.svg(parse.crosswalks(made.text())[0], is_folding))
 }
 
 // The model.
@@ -55,6 +56,10 @@ fn flags_of(made: Sample, node: Node) -> List<Text> {
   kinds
 }
 
+fn is_unread(made: Sample, path: Text) -> Bool {
+  not is_group(made.record, path) and not made.lines.any(step => step.from.has(path))
+}
+
 fn may_fold(made: Sample, source: Str, target: Str) -> Bool {
   (from, to) = (leaves(made.record, source), leaves(made.form, target))
   touching =
@@ -79,56 +84,125 @@ fn folds(made: Sample) -> List<(Text, Text)> {
   pairs
 }
 
-// What each outline should show from top to bottom: every name, and the marks that go with it.
-fn expected_rows(made: Sample) -> List<Text> {
-  sources = folds(made).map(pair => copy pair.0)
-  targets = folds(made).map(pair => copy pair.1)
-  var rows = List<Text>()
-  for node in made.record {
-    if sources.any(group => is_below(node.path, group)) { continue }
-    if sources.has(node.path) { rows.push("folded") }
-    rows.push(last_name(node.path))
-    is_read = made.lines.any(step => step.from.has(node.path))
-    if leaves(made.record, "").has(node.path) and not is_read { rows.push("not sent") }
-  }
-
-  for node in made.form {
-    if targets.any(group => is_below(node.path, group)) { continue }
-    rows.append(flags_of(made, node))
-    if targets.has(node.path) { rows.push("folded") }
-    rows.push(last_name(node.path))
-  }
-
-  rows
+// What a reader sees at the height of a field's name.
+data Row {
+  name: Text,   // with a star if it's required
+  depth: Int,   // by its indent
+  guides: Int,  // the lines to its left
+  repeats: Bool,
+  style: Text,
+  contents: Text?,  // the second line of a folded row
+  marks: List<Text>,
 }
 
-// The same list, read back from the SVG.
-fn shown_rows(svg: Str) -> List<Text> {
-  var rows = List<Text>()
-  (outlines, _) = svg.replace("'", "\"").cut_text(`<g class="gap">`)
-  for tag in outlines.split('<') {
-    (attributes, some(text)) = tag.cut('>') else continue
-    if attributes.contains(`class="name `) or text == "not sent" { rows.push(text) }
-    for mark in ["folded", "unfilled", "squeezed", "contested"] {
-      if attributes.contains("class=\"{mark}\"") { rows.push(mark) }
+fn expected_rows(made: Sample, side: Str, is_folding: Bool) -> List<Row> {
+  nodes = if side == "record" { made.record } else { made.form }
+  pairs: List<(Text, Text)> = if is_folding { folds(made) } else { [] }
+  folded = pairs.map(pair => if side == "record" { copy pair.0 } else { copy pair.1 })
+  nodes.filter(node => not folded.any(group => is_below(node.path, group))).map(node => {
+    is_lost = side == "record" and is_unread(made, node.path)
+    var marks: List<Text> = if side == "form" { flags_of(made, node) } else { [] }
+    if is_lost { marks.push("not sent") }
+
+    inside = leaves(nodes, node.path).map(path => last_name(path)).join(", ")
+    Row {
+      name: last_name(node.path) + if node.is_required { " *" } else { "" },
+      depth: node.path.count("."),
+      guides: node.path.count("."),
+      repeats: node.repeats,
+      style: if is_group(nodes, node.path) { "group" } else if is_lost { "lost" } else { "leaf" },
+      contents: if not folded.has(node.path) {
+        none
+      } else if inside.size <= 36 {
+        inside
+      } else {
+        inside[..35] + "…"
+      },
+      marks,
+    }
+  })
+}
+
+// The names in one outline, from top to bottom.
+fn names(picture: [Shape], side: Str) -> List<Shape> {
+  of_class(picture, "name")
+    .filter(name => name.groups.has(side))
+    .sorted_by(name => name.points[0].y)
+}
+
+// The name whose row is at this height. A row begins 18 pixels above its name's baseline.
+fn row_at(names: [Shape], y: Int) -> Size {
+  at = names.find_last_where(name => name.points[0].y - 18 <= y) else panic("no row at {y}")
+  expect y < names[at].points[0].y + 26
+  at
+}
+
+// Reads an outline's rows back. Each mark goes to the row that it's level with.
+fn shown_rows(picture: [Shape], side: Str) -> List<Row> {
+  labels = names(picture, side)
+  indents = Set.of(labels.map(name => name.points[0].x)).keys().sorted()
+  var rows = labels.map(name => Row {
+    name: name.text,
+    depth: indents.count(x => x < name.points[0].x),
+    guides: 0,
+    repeats: false,
+    style: name.classes[1],
+    contents: none,
+    marks: [],
+  })
+
+  var parts = rows.map(_ => List<Text>())
+  for shape in picture.filter(it => it.groups.has(side)) {
+    class = shape.classes[shape.classes.size - 1]
+    if shape.classes[0] is "heading" | "panel" | "name" { continue }
+
+    at = row_at(labels, shape.area().middle())
+    parts[at].push(shape.classes.join(" "))
+    match class[..] {
+      "guide" => rows[at].guides += shape.points.size / 2
+      "repeats" => rows[at].repeats = true
+      "small" => rows[at].contents = shape.text
+      "right" => rows[at].marks.push(shape.text)
+      "flag" => rows[at].marks.push(shape.kind())
+      else => {}
+    }
+  }
+
+  // The parts of a mark are all in the same row.
+  for found in parts {
+    for (part, other) in [
+      ("flag", "message"),
+      ("flag", "tint"),
+      ("folded", "small"),
+      ("cross", "small lost right"),
+    ] {
+      expect found.count(it => it == part) == found.count(it => it == other)
     }
   }
 
   rows
 }
 
-test "the picture has the model's rows, folds, flags and losses" (seed: Int) {
-  made = sample(seed)
-  expect shown_rows(drawn(made)) == expected_rows(spelled_out(made))
+fn check_rows(made: Sample, is_folding: Bool) {
+  picture = drawn(made, is_folding)
+  for side in ["record", "form"] {
+    expect shown_rows(picture, side) == expected_rows(spelled_out(made), side, is_folding)
+  }
+}
+
+test "the picture has the model's rows, folds, flags and losses" (seed: Int, is_folding: Bool) {
+  check_rows(sample(seed), is_folding)
 }
 
 test "the made-up files cover every mark, and the picture agrees on each" {
   var seen = Map<Text, Int>()
   for seed in 0..300 {
-    made = sample(seed)
-    rows = expected_rows(spelled_out(made))
-    expect shown_rows(drawn(made)) == rows
-    for row in rows { seen.increment(row) }
+    made = spelled_out(sample(seed))
+    check_rows(sample(seed), is_folding: true)
+    for row in expected_rows(made, "record", true) + expected_rows(made, "form", true) {
+      for mark in row.marks { seen.increment(mark) }
+      if row.contents is not none { seen.increment("folded") }
+    }
   }
 
   for mark in ["folded", "unfilled", "squeezed", "contested", "not sent"] {
@@ -164,87 +238,55 @@ test "the made-up files cover group copies, reshaped folds and deep lists" {
   }
 }
 
-// The shapes in the gap, read back from the SVG.
+// The shapes in the gap.
 
-data Area { left: Int, right: Int, top: Int, bottom: Int }
-
-// A wire or a band. Each piece is the smallest rectangle around one of its lines or curves.
-data Stroke { start: (Int, Int), end: (Int, Int), pieces: List<Area> }
-
-fn Area.overlaps(self, other: Area) -> Bool {
-  @left < other.right and other.left < @right and @top < other.bottom and other.top < @bottom
-}
-
-fn tags(svg: Str, class: Str) -> List<Text> {
-  (shapes, _) = svg.replace("'", "\"").cut_text(`<g class="key">`)
-  shapes.split('<')
-    .filter_map(tag => if tag.contains(" class=\"{class}") { copy tag } else { none })
-}
-
-fn attribute(tag: Str, name: Str) -> Str {
-  (_, some(rest)) = tag.cut_text(" {name}=\"") else panic("no {name} in {tag}")
-  rest.cut('"').0
-}
-
-fn number(text: Str) -> Int { text.to_int() else panic("{text} isn't a number") }
-
-fn areas(svg: Str, class: Str) -> List<Area> {
-  tags(svg, class).map(tag => {
-    (left, top) = (number(attribute(tag, "x")), number(attribute(tag, "y")))
-    (width, height) = (number(attribute(tag, "width")), number(attribute(tag, "height")))
-    Area { left, right: left + width, top, bottom: top + height }
+// A rectangle around each of a wire's lines and curves. A wire is at most 4 pixels thick.
+fn wire_pieces(wire: Shape) -> List<Area> {
+  List.filled_by(wire.points.size - 1, at => {
+    piece = around(wire.points[at..=at + 1])
+    Area { ..piece, top: piece.top - 2, bottom: piece.bottom + 2 }
   })
 }
 
-const path_commands = ascii_set("MHCLz")
+// The same for a band, which runs along its top edge and back along its bottom.
+fn band_pieces(band: Shape) -> List<Area> {
+  (top, bottom) = (band.points, band.points.reversed())
+  List.filled_by(top.size / 2 - 1, at => {
+    piece = around([top[at], top[at + 1], bottom[at], bottom[at + 1]])
+    Area { ..piece, top: piece.top - 2, bottom: piece.bottom + 2 }
+  })
+}
 
-fn stroke(tag: Str) -> Stroke {
-  var points = List<(Int, Int)>(), pieces = List<Area>()
-  for command in attribute(tag, "d").split_in(path_commands) {
-    numbers = command.words().map(word => number(word))
-    if numbers.is_empty() { continue }
-
-    (x, y) = match numbers {
-      [across] => (across, points[points.size - 1].1)
-      else => (numbers[numbers.size - 2], numbers[numbers.size - 1])
-    }
-
-    if points.last() is some((from_x, from_y)) {
-      // A wire is at most 4 pixels thick.
-      (top, bottom) = (min(y, from_y) - 2, max(y, from_y) + 2)
-      pieces.push(Area { left: min(x, from_x), right: max(x, from_x), top, bottom })
-    }
-
-    points.push((x, y))
-  }
-
-  Stroke { start: points[0], end: points[points.size - 1], pieces }
+fn areas(picture: [Shape], class: Str) -> List<Area> {
+  of_class(picture, class).map(it => it.area())
 }
 
 test "no box covers another box, a wire, a band or an outline" (seed: Int, is_folding: Bool) {
-  svg = drawn(sample(seed), is_folding)
-  boxes = areas(svg, "box")
-  lines = (tags(svg, "wire") + tags(svg, "band\"")).flat_map(tag => stroke(tag).pieces)
+  picture = drawn(sample(seed), is_folding)
+  boxes = areas(picture, "box")
+  others = of_class(picture, "wire").flat_map(wire => wire_pieces(wire))
+    + of_class(picture, "band").flat_map(band => band_pieces(band))
+    + areas(picture, "panel")
   for at, box in boxes {
-    expect not (copy boxes[..at] + lines + areas(svg, "panel")).any(other => box.overlaps(other))
+    expect not (copy boxes[..at] + others).any(other => box.overlaps(other))
   }
 }
 
-data Shapes { panels: List<Area>, boxes: List<Area>, wires: List<Stroke>, row_middles: List<Int> }
-
 // Follows the wires that end at a point, or at an arrow's length from it, back to where they begin.
-fn Shapes.follow(self, record: [Node], x: Int, y: Int) -> List<Text> {
+fn follow(picture: [Shape], record: [Node], x: Int, y: Int) -> List<Text> {
   var found = List<Text>()
-  for wire in @wires.filter(it => it.end.1 == y and x - 20 <= it.end.0 <= x) {
-    (from_x, from_y) = wire.start
-    if from_x == @panels[0].right {
-      found.push(record[@row_middles.find(from_y) else panic("no row at {from_y}")].path)
-    } else {
-      box = @boxes.first_where(it => it.right == from_x and it.top + it.bottom == 2 * from_y) else {
-        panic("a wire starts nowhere")
-      }
+  for wire in of_class(picture, "wire") {
+    (start, end) = (wire.points[0], wire.points[wire.points.size - 1])
+    if end.y != y or not x - 20 <= end.x <= x { continue }
 
-      behind = @follow(record, box.left, from_y)
+    if start.x == areas(picture, "panel")[0].right {
+      row = names(picture, "record").find_where(name => name.points[0].y - 4 == start.y)
+      found.push(record[row else panic("no row at {start.y}")].path)
+    } else {
+      box = areas(picture, "box").first_where(it => it.right == start.x and it.middle() == start.y)
+        else panic("a wire starts nowhere")
+
+      behind = follow(picture, record, box.left, start.y)
       if behind.is_empty() { found.push("") } else { found.append(behind) }
     }
   }
@@ -253,18 +295,10 @@ fn Shapes.follow(self, record: [Node], x: Int, y: Int) -> List<Text> {
 }
 
 test "the wires lead from each store field back to just the fields that feed it" (seed: Int) {
-  made = sample(seed)
-  svg = drawn(made, is_folding: false)
-  shapes = Shapes {
-    panels: areas(svg, "panel"),
-    boxes: areas(svg, "box"),
-    wires: tags(svg, "wire").map(tag => stroke(tag)),
-    row_middles: tags(svg, "name ").map(tag => number(attribute(tag, "y")) - 4),
-  }
-
-  for at, node in made.form {
-    y = shapes.row_middles[made.record.size + at]
-    expect Set.of(shapes.follow(made.record, shapes.panels[1].left, y))
-      == Set.of(origins(spelled_out(made), node.path))
+  made = spelled_out(sample(seed))
+  picture = drawn(sample(seed), is_folding: false)
+  for at, name in names(picture, "form") {
+    found = follow(picture, made.record, areas(picture, "panel")[1].left, name.points[0].y - 4)
+    expect Set.of(found) == Set.of(origins(made, made.form[at].path))
   }
 }
