@@ -272,6 +272,131 @@ test "no box covers another box, a wire, a band or an outline" (seed: Int, is_fo
   }
 }
 
+// What a mapping's box says.
+fn label(step: Step) -> Text {
+  note = step.note else return "{step.keyword} "
+  if step.keyword == "lookup" { "lookup {note}" } else { "{step.keyword} “{note}”" }
+}
+
+// The form's fields that a line leads to, directly or through others.
+fn destinations(made: Sample, step: Step) -> List<Text> {
+  step.to.flat_map(to => {
+    if not to.starts_with("$") { return [to] }
+    made.lines.filter(it => it.from.has(to)).flat_map(next => destinations(made, next))
+  })
+}
+
+// How a wire looks that carries the record's `sources` on their way to the form's `targets`.
+fn look(made: Sample, sources: [Text], targets: [Text]) -> Text {
+  carried = sources.map(path => lists_around(made.record, path)).max() else 0
+  if targets.any(path => lists_around(made.form, path) < carried) { return "squeezed" }
+  if carried > 0 { "repeating" } else { "single" }
+}
+
+// Each band and wire, as in "record a > join “1”: single".
+fn expected_links(made: Sample, is_folding: Bool) -> List<Text> {
+  pairs: List<(Text, Text)> = if is_folding { folds(made) } else { [] }
+  var links = pairs.map(((from, to)) => {
+    "record {from} > form {to}: {leaves(made.record, from).size.with_noun("field", "fields")}, one to one"
+  })
+
+  // Wires between the same two places are drawn once. The number tells two like boxes apart.
+  var wires = Set<((Text, Int), (Text, Int), Text)>()
+  for at, step in made.lines {
+    is_copy = step.keyword == "copy"
+    if is_copy and pairs.any(pair => is_below(step.to[0], pair.1)) { continue }
+
+    to = if is_copy { ("form {step.to[0]}", 0) } else { (label(step), at) }
+    var carried = List<Text>()
+    for name in step.from {
+      maker = made.lines.find_where(it => name.starts_with("$") and it.to.has(name))
+      from = if maker is some(id) { (label(made.lines[id]), id) } else { ("record {name}", 0) }
+      sources: List<Text> = if maker is none { [name] } else { origins(made, name) }
+      wires.add((from, to, look(made, sources, destinations(made, step))))
+      carried.append(sources)
+    }
+
+    for path in step.to.filter(it => not is_copy and not it.starts_with("$")) {
+      wires.add((to, ("form {path}", 0), look(made, carried, [path])))
+    }
+  }
+
+  for (from, to, kind) in wires { links.push("{from.0} > {to.0}: {kind}") }
+  links.sorted()
+}
+
+// The row or the box whose edge has this point at its middle.
+fn place(picture: [Shape], point: Point, is_start: Bool) -> Text {
+  for at, box in areas(picture, "box") {
+    if point == Point { x: if is_start { box.right } else { box.left }, y: box.middle() } {
+      return "{of_class(picture, "keyword")[at].text} {of_class(picture, "note")[at].text}"
+    }
+  }
+
+  panels = areas(picture, "panel")
+  expect point.x == if is_start { panels[0].right } else { panels[1].left }
+  side = if is_start { "record" } else { "form" }
+  labels = names(picture, side)
+  at = row_at(labels, point.y)
+  rows = shown_rows(picture, side)
+  expect point.y == labels[at].points[0].y + if rows[at].contents is none { -4 } else { 4 }
+
+  var path = List<Text>()
+  for row in rows[..=at] {
+    path.truncate(row.depth)
+    path.push(row.name.trim_suffix(" *"))
+  }
+
+  "{side} {path.join(".")}"
+}
+
+fn shown_links(picture: [Shape]) -> List<Text> {
+  var links = List<Text>()
+  for at, shape in picture {
+    if not shape.groups.has("gap") { continue }
+
+    (first, last) = (shape.points[0], shape.points[shape.points.size - 1])
+    if shape.classes == ["wire"] {
+      // An arrow's or a funnel's point is what touches the form.
+      next = picture[at + 1]
+      has_tip = next.classes == ["tip"] and next.tag == "path"
+      if has_tip {
+        expect (next.area().left, next.area().middle()) == (last.x, last.y)
+      }
+
+      end = if has_tip { Point { ..last, x: next.area().right } } else { last }
+      links.push("{place(picture, first, true)} > {place(picture, end, false)}: {shape.kind()}")
+    } else if shape.classes == ["band"] {
+      half = shape.points.size / 2
+      (start, end) = (around([first, last]), around(shape.points[half - 1..=half]))
+      from = place(picture, Point { x: start.left, y: start.middle() }, true)
+      to = place(picture, Point { x: end.right, y: end.middle() }, false)
+      caption = picture[at + 1]
+      expect band_pieces(shape).any(piece => piece.holds(caption.area()))
+      links.push("{from} > {to}: {caption.text}")
+    }
+  }
+
+  links.sorted()
+}
+
+fn check_links(made: Sample, is_folding: Bool) {
+  picture = drawn(made, is_folding)
+  expect shown_links(picture) == expected_links(spelled_out(made), is_folding)
+  expect areas(picture, "box").size == made.lines.count(step => step.keyword != "copy")
+}
+
+test "each band and wire joins what the model says, and looks as it says" (
+  seed: Int,
+  is_folding: Bool,
+) {
+  check_links(sample(seed), is_folding)
+}
+
+test "the bands and wires are the model's in the files that cover every kind of fold" {
+  for seed in 0..300 { check_links(sample(seed), is_folding: true) }
+}
+
 // Follows the wires that end at a point, or at an arrow's length from it, back to where they begin.
 fn follow(picture: [Shape], record: [Node], x: Int, y: Int) -> List<Text> {
   var found = List<Text>()
