@@ -15,8 +15,11 @@ pub fn width(text: Str, font_size: Int, is_bold: Bool = false) -> Int {
 fn advance(c: Char) -> Int {
   match c {
     ' ' | 'i' | 'j' | 'l' | 'f' | 't' | 'I' | '.' | ',' | ':' | ';' | '!' | '\'' | '/' => 29
-    'r' | '-' | '(' | ')' | '"' | '“' | '”' => 36
-    'm' | 'M' | 'w' | '%' => 86
+    'r' | '-' | '(' | ')' | '“' | '”' => 36
+    '"' => 42
+    'G' | 'O' | 'Q' => 78
+    'm' | 'M' | 'w' => 86
+    '%' => 89
     'W' | '@' | '…' | '—' => 102
     'a'..='z' | '0'..='9' => 56
     'A'..='Z' => 74

@@ -2,7 +2,7 @@
 // the file was written from, and calls nothing of the program's.
 import ./parse
 import ./picture
-import ./shapes { Area, Point, Shape, around, of_class, read_shapes }
+import ./shapes { Point, Shape, areas, around, band_pieces, of_class, read_shapes }
 import ./samples { Node, Sample, Step, is_below, is_group, last_name, leaves, sample }
 
 fn drawn(made: Sample, is_folding: Bool = true) -> List<Shape> {
@@ -239,38 +239,6 @@ test "the made-up files cover group copies, reshaped folds and deep lists" {
 }
 
 // The shapes in the gap.
-
-// A rectangle around each of a wire's lines and curves. A wire is at most 4 pixels thick.
-fn wire_pieces(wire: Shape) -> List<Area> {
-  List.filled_by(wire.points.size - 1, at => {
-    piece = around(wire.points[at..=at + 1])
-    Area { ..piece, top: piece.top - 2, bottom: piece.bottom + 2 }
-  })
-}
-
-// The same for a band, which runs along its top edge and back along its bottom.
-fn band_pieces(band: Shape) -> List<Area> {
-  (top, bottom) = (band.points, band.points.reversed())
-  List.filled_by(top.size / 2 - 1, at => {
-    piece = around([top[at], top[at + 1], bottom[at], bottom[at + 1]])
-    Area { ..piece, top: piece.top - 2, bottom: piece.bottom + 2 }
-  })
-}
-
-fn areas(picture: [Shape], class: Str) -> List<Area> {
-  of_class(picture, class).map(it => it.area())
-}
-
-test "no box covers another box, a wire, a band or an outline" (seed: Int, is_folding: Bool) {
-  picture = drawn(sample(seed), is_folding)
-  boxes = areas(picture, "box")
-  others = of_class(picture, "wire").flat_map(wire => wire_pieces(wire))
-    + of_class(picture, "band").flat_map(band => band_pieces(band))
-    + areas(picture, "panel")
-  for at, box in boxes {
-    expect not (copy boxes[..at] + others).any(other => box.overlaps(other))
-  }
-}
 
 // What a mapping's box says.
 fn label(step: Step) -> Text {

@@ -122,3 +122,24 @@ fn path_corners(path: Str) -> List<Point> {
 
   points
 }
+
+// A rectangle around each of a wire's lines and curves. A wire is at most 4 pixels thick.
+pub fn wire_pieces(wire: Shape) -> List<Area> {
+  List.filled_by(wire.points.size - 1, at => {
+    piece = around(wire.points[at..=at + 1])
+    Area { ..piece, top: piece.top - 2, bottom: piece.bottom + 2 }
+  })
+}
+
+// The same for a band, which runs along its top edge and back along its bottom.
+pub fn band_pieces(band: Shape) -> List<Area> {
+  (top, bottom) = (band.points, band.points.reversed())
+  List.filled_by(top.size / 2 - 1, at => {
+    piece = around([top[at], top[at + 1], bottom[at], bottom[at + 1]])
+    Area { ..piece, top: piece.top - 2, bottom: piece.bottom + 2 }
+  })
+}
+
+pub fn areas(picture: [Shape], class: Str) -> List<Area> {
+  of_class(picture, class).map(it => it.area())
+}

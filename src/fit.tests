@@ -1,0 +1,163 @@
+// Tests that everything in a picture can be seen: nothing is cut off or covered.
+import ./helpers
+import ./lettering
+import ./parse
+import ./picture
+import ./samples { sample }
+import ./shapes { Area, Shape, areas, band_pieces, of_class, read_shapes, wire_pieces }
+
+// Arial's real widths, in hundredths of the font's size.
+const regular_widths: List<(Int, Text)> = [
+  (19, "'"),
+  (22, "ijl"),
+  (26, "|"),
+  (28, ` !,./:;I[\]ft`),
+  (33, "()-`r\{}“”"),
+  (35, `"`),
+  (39, "*"),
+  (47, "^"),
+  (50, "Jcksvxyz"),
+  (56, "#$0123456789?L_abdeghnopqu"),
+  (58, "+<=>~"),
+  (61, "FTZ"),
+  (67, "&ABEKPSVXY"),
+  (72, "CDHNRUw"),
+  (78, "GOQ"),
+  (83, "Mm"),
+  (89, "%"),
+  (94, "W"),
+  (100, "…→"),
+  (102, "@"),
+]
+
+const bold_widths: List<(Int, Text)> = [
+  (24, "'"),
+  (28, ` ,./I\ijl|`),
+  (33, "!()-:;[]`ft"),
+  (39, "*r\{}"),
+  (47, `"`),
+  (50, "z"),
+  (56, "#$0123456789J_aceksvxy"),
+  (58, "+<=>^~"),
+  (61, "?FLTZbdghnopqu"),
+  (67, "EPSVXY"),
+  (72, "&ABCDHKNRU"),
+  (78, "GOQw"),
+  (83, "M"),
+  (89, "%m"),
+  (94, "W"),
+  (98, "@"),
+  (100, "→"),
+]
+
+fn real_width(text: Str, font_size: Int, is_bold: Bool) -> Int {
+  widths = if is_bold { bold_widths } else { regular_widths }
+  hundredths = text.char_list().sum(c => {
+    widths.first_where(entry => entry.1.contains("{c}"))?.0 else panic("no width for {c}")
+  })
+
+  hundredths * font_size / 100
+}
+
+test "no ASCII character is wider than its estimate" {
+  (text, is_bold) = ("{Char(u8(each(32..127)))}", each(false, true))
+  expect lettering.width(text, 100, is_bold) >= real_width(text, 100, is_bold)
+}
+
+const style_sheet: [u8] = embed "style.html"
+
+// The value that the style sheet gives a shape by its classes.
+fn style(shape: Shape, property: Str) -> Text? {
+  var value: Text? = none
+  for rule in style_sheet.utf8_lossy().lines() {
+    (selectors, some(body)) = rule.cut_text(" \{") else continue
+    (_, some(rest)) = body.cut_text(" {property}: ") else continue
+    if selectors.split_text(", ").any(it => shape.classes.has(it.trim_prefix("."))) {
+      value = rest.cut(';').0
+    }
+  }
+
+  value
+}
+
+// The room that a shape takes up. For a text, that's from the top of an "h" to the tail of a "g".
+fn extent(shape: Shape) -> Area {
+  if shape.tag != "text" { return shape.area() }
+
+  size = (style(shape, "font-size") else "13px").trim_suffix("px").to_int() else panic("not in px")
+  width = real_width(shape.text, size, is_bold: style(shape, "font-weight") == "bold")
+  anchor = shape.points[0]
+  left = match (style(shape, "text-anchor") else "start")[..] {
+    "end" => anchor.x - width
+    "middle" => anchor.x - width / 2
+    else => anchor.x
+  }
+
+  Area { left, right: left + width, top: anchor.y - size * 3 / 4, bottom: anchor.y + size / 5 }
+}
+
+fn check_apart(items: [Area], obstacles: [Area]) {
+  for at, item in items {
+    expect (copy items[..at] + obstacles).filter(other => item.overlaps(other)) == []
+  }
+}
+
+fn check_fit(file: Str, is_folding: Bool = true) {
+  all = read_shapes(picture.svg(parse.crosswalks(file)[0], is_folding))
+  page = all[0].area()
+  expect all.filter(shape => not page.holds(extent(shape))) == []
+
+  // No box covers another box, a wire, a band or an outline, and nor does a flag.
+  lines = of_class(all, "wire").flat_map(wire => wire_pieces(wire))
+    + of_class(all, "band").flat_map(band => band_pieces(band))
+  check_apart(areas(all, "box"), lines + areas(all, "panel"))
+  check_apart(areas(all, "flag"), lines + areas(all, "panel") + areas(all, "box"))
+
+  // Words don't run into each other or a mark, and each stays inside its frame.
+  words = all.filter(shape => shape.tag == "text").map(shape => extent(shape))
+  check_apart(words, areas(all, "repeats") + areas(all, "cross"))
+  for (class, frame) in [
+    ("name", "panel"),
+    ("small", "panel"),
+    ("repeats", "panel"),
+    ("message", "flag"),
+    ("keyword", "box"),
+    ("note", "box"),
+  ] {
+    for shape in of_class(all, class) {
+      expect areas(all, frame).any(area => area.holds(extent(shape)))
+    }
+  }
+
+  // The key is below all the rest.
+  key_top =
+    all.filter(it => it.groups.has("key")).map(it => extent(it).top).min() else panic("no key")
+  expect all.filter(
+    it => it.groups.size > 1 and not it.groups.has("key") and extent(it).bottom > key_top
+  ) == []
+}
+
+test "nothing is cut off or covered" (seed: Int, is_folding: Bool) {
+  check_fit(sample(seed).text(), is_folding)
+}
+
+test "nothing is cut off or covered in the files that cover every kind of fold" {
+  for seed in 0..300 { check_fit(sample(seed).text()) }
+}
+
+test "a band leaves room for a box that wants its place" {
+  check_fit(helpers.file_of("a;g; b", "x;g; b;y", "split a -> x, y;copy g -> g"))
+}
+
+test "long, wide names fit, in every place that a name is drawn" {
+  name = each("W", "O", "%", "m", "i").repeat(each(30, 200))
+  mappings = "copy {name} -> {name};lookup(\"{name}\") {name} -> {name};copy g{name} -> g{name}"
+  fields = "g{name}[]; a{name}; b"
+  file = helpers.file_of(
+    "{name}[];{fields};h; i;  {name}[]",
+    "{name}!;{fields};h; i;  {name}[]!",
+    mappings,
+  )
+  check_fit(file, is_folding: each(true, false))
+  check_fit("record {name}\n a\nstore x{name}\n x!")
+}
