@@ -1,5 +1,6 @@
 // Compares the whole program with a slow model, on made-up files. The model works on the paths that
 // the file was written from, and calls nothing of the program's.
+import ./findings
 import ./parse
 import ./picture
 import ./shapes { Point, Shape, areas, around, band_pieces, of_class, read_shapes }
@@ -236,6 +237,54 @@ test "the made-up files cover group copies, reshaped folds and deep lists" {
   ] {
     expect seen.get(kind) is some(count) and count >= 5
   }
+}
+
+// What the flags say.
+
+// A squeezed field's flag may name any of the fields that don't fit.
+fn wordings(made: Sample, path: Text, kind: Str) -> List<Text> {
+  room = lists_around(made.form, path)
+  match kind {
+    "unfilled" => ["required, but nothing fills it"]
+    "contested" => ["{made.lines.count(step => step.to.has(path))} mappings compete for one slot"]
+    else => origins(made, path).filter(from => lists_around(made.record, from) > room).map(from => {
+      if room == 0 {
+        "repeating {from} forced into one slot"
+      } else {
+        "nested lists of {from} flattened"
+      }
+    })
+  }
+}
+
+fn check_words(written: Sample) {
+  (made, picture) = (spelled_out(written), drawn(written))
+  raised = made.form.flat_map(node => flags_of(made, node).map(kind => (copy node.path, copy kind)))
+  flagged = Set.of(raised.map(flag => copy flag.0)).size
+  lost = made.record.count(node => is_unread(made, node.path))
+  summary = "{flagged} {if flagged == 1 { "field" } else { "fields" }} flagged, {lost} not sent"
+  expect of_class(picture, "quiet").map(it => copy it.text) == [summary]
+  expect of_class(picture, "heading").map(it => copy it.text) == ["R", "S"]
+
+  messages = of_class(picture, "message")
+  expect messages.size == raised.size
+  var report = "S: {summary}\n"
+  for at, (path, kind) in raised {
+    expect messages[at].kind() == kind and wordings(made, path, kind).has(messages[at].text)
+    report.add("  {path}: {messages[at].text}\n")
+  }
+
+  expect findings.report(parse.crosswalks(written.text())[0]) == report
+}
+
+test "the picture and the terminal give the model's counts, and word each flag rightly" (
+  seed: Int,
+) {
+  check_words(sample(seed))
+}
+
+test "the words are right in the files that cover every mark" {
+  for seed in 0..300 { check_words(sample(seed)) }
 }
 
 // The shapes in the gap.
