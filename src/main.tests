@@ -66,6 +66,26 @@ test "a mistake in a later store is reported with its line, and nothing is saved
   })
 }
 
+test "a mistake in any store stops the others being printed, and spares older pictures"
+    with scenarios {
+  with_input(helpers.file_of("a", "x", "") + "store T\n y\n y", () => {
+    write_file("s.svg", "older")
+    for command in ["in -s S", "in -s S -o ."] {
+      expect run_command(command) == refusal(1, "line 9: `y` is already on line 8")
+    }
+
+    expect read_file("s.svg") == "older"
+  })
+}
+
+test "an older picture is replaced" with scenarios {
+  with_input(helpers.file_of("a", "x", ""), () => {
+    write_file("s.svg", "older")
+    expect run_command("in -o .").exit_code == 0
+    expect read_file("s.svg") == run_command("in").stdout
+  })
+}
+
 test "files that can't be read or written are reported" with scenarios {
   text = helpers.file_of("a", "x", "")
   with_input(text, () => {

@@ -1,4 +1,6 @@
+import random
 import ./crosswalk { Mapping }
+import ./samples { sample }
 
 fn paths(outline: Outline) -> List<Text> {
   List.filled_by(outline.fields.size, id => outline.path(id))
@@ -119,4 +121,54 @@ test mapping_complaint {
   " join a -> $v\n copy a -> x"    => "14: no line below uses `$v`"
   "mappings"                       => "14: `mappings` goes on a line of its own, after a store's fields"
   " join a -> $v\n copy $v -> x\nstore T\n y\nmappings\n copy $v -> y" => "19: no line above makes `$v`"
+}
+
+// A made-up file with a second store, as someone else might type it: each level of the indent has
+// its own width, and there are comments and blank lines.
+fn retyped(seed: Int) -> List<Text> {
+  var rng = random.new(seed), lines = List<Text>()
+  steps = List.filled_by(8, _ => copy [" ", "   ", "\t", "\u{a0}"][rng.below(4)])
+  plain = sample(seed).text()
+  (_, some(store)) = plain.cut_text("store S") else panic("a sample has a store")
+  for line in "{plain}store T{store}".lines() {
+    if rng.chance(0.2) {
+      lines.push(copy ["", "  ", "# store X", "     # a!"][rng.below(4)])
+    }
+
+    content = line.trim_start()
+    lines.push(steps[..line.size - content.size].join("") + content + " ".repeat(rng.below(2)))
+  }
+
+  lines
+}
+
+test "indents, comments, line ends and another store don't change what's read" (seed: Int) {
+  plain = crosswalks(sample(seed).text())[0]
+  stores = crosswalks(retyped(seed).join(each("\n", "\r\n")))
+  expect stores.map(store => copy store.form.title) == ["S", "T"]
+  for store in stores {
+    expect store.record.fields == plain.record.fields and store.form.fields == plain.form.fields
+    expect store.mappings == plain.mappings
+  }
+}
+
+test "a mistake on any line is reported with that line" {
+  lines = retyped(each(0..8))
+  for at, line in lines {
+    content = unicode.trim(line)
+    var slips: List<Text> = [line + "\u{7}", "stray"]
+    if line.contains("->") {
+      slips.append([line + ",", line.replace("-> ", "-> missing"), " copy $missing -> xq"])
+    } else if not content.is_empty()
+        and not content.starts_with("#")
+        and not line.starts_with(content) {
+      slips.append([line + ".", line + "!!"])
+    }
+
+    for slip in slips {
+      var broken = copy lines
+      broken[at] = slip
+      expect complaint(broken.join("\n")).cut(':').0 == "{at + 1}"
+    }
+  }
 }

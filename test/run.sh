@@ -24,6 +24,18 @@ expect_text out 'x: required, but nothing fills it'
 expect_exit 0 "$PROGRAM" in
 diff out maps/s.svg
 
+# The input is safe under another name too.
+mkdir linked
+ln in linked/s.svg
+expect_exit 2 "$PROGRAM" in --out linked
+expect_text err 'would overwrite the input'
+
+if [ -w /dev/full ]; then
+  expect_exit 3 sh -c '"$PROGRAM" in > /dev/full'
+fi
+
+expect_exit 2 "$PROGRAM" in --fold
+
 printf 'mappings\n copy b -> x\n' >> in
 expect_exit 1 "$PROGRAM" in
 expect_text err 'line 6: R has no field `b`'
