@@ -52,6 +52,25 @@ fn band(fold: Fold) -> Wire {
   Wire { from: :source(fold.source), to: :target(fold.target), load: :band }
 }
 
+// From the mapping `start` on, each box stands to the right of the boxes that feed it.
+pub spec fn runs_forward(mappings: [Mapping], columns: [Size?], start: Int) -> Bool {
+  columns.size == mappings.size and every id, mapping in mappings {
+    (columns[id] is none) == (mapping.operation is :plain_copy)
+      and (id < start or every input in mapping.inputs { is_fed_from_left(columns, id, input) })
+  }
+}
+
+pub spec fn is_fed_from_left(columns: [Size?], id: Size, input: Input) -> Bool {
+  if input is :mapping(earlier)
+      and earlier < id < columns.size
+      and columns[earlier] is some(before)
+      and columns[id] is some(here) {
+    before > here
+  } else {
+    true
+  }
+}
+
 pub fn of(crosswalk: Crosswalk, view: View) -> Wiring {
   // Each fold has a band between its own two groups, and each mapping that's drawn has its wires.
   claim every fold in view.folds { result.wires.has(band(fold)) }
@@ -61,6 +80,8 @@ pub fn of(crosswalk: Crosswalk, view: View) -> Wiring {
 
   // There are no others.
   claim every wire in result.wires { is_warranted(crosswalk, view, wire) }
+
+  claim runs_forward(crosswalk.mappings, result.columns, 0)
 
   deepest = flags.deepest_sources(crosswalk)
   room = room_downstream(crosswalk)
@@ -160,11 +181,24 @@ fn room_downstream(crosswalk: Crosswalk) -> List<Size?> {
 
 // Each box stands as near to the form as the boxes that it feeds allow.
 fn columns(mappings: [Mapping]) -> List<Size?> {
+  proved require every id, mapping in mappings {
+    every input in mapping.inputs {
+      if input is :mapping(earlier) { earlier < id }
+    }
+  }
+
+  claim runs_forward(mappings, result, 0)
+
   var found: List<Size?> =
     mappings.map(mapping => if mapping.operation is :plain_copy { none } else { 0 })
   for id, mapping in reverse mappings {
+    invariant runs_forward(mappings, found, id)
+
     here = found[id] else continue
-    for input in mapping.inputs {
+    for at, input in mapping.inputs {
+      invariant runs_forward(mappings, found, id + 1) and found[id] == here
+      invariant every seen in mapping.inputs[..at] { is_fed_from_left(found, id, seen) }
+
       if input is :mapping(earlier) and found[earlier] is some(column) {
         found[earlier] = max(column, here + 1)
       }

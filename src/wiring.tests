@@ -17,6 +17,10 @@ test "a folded group is one band, and any other copy is one wire" {
 test "a box stands before every box that it feeds" {
   mappings = "split a -> $b, $c;lookup $b -> $d;join $c, $d -> $e;copy $e -> x;lookup a -> y"
   expect wired("a", "x;y", mappings).columns == [2, 1, 0, none, 0]
+
+  // Here its nearest reader comes first in the file.
+  short_first = "split a -> $b, $c;lookup $b -> y;lookup $c -> $d;lookup $d -> x"
+  expect wired("a", "x;y", short_first).columns == [2, 0, 1, 0]
 }
 
 test "only the wires that carry a list to a single slot are marked as squeezed" {
