@@ -66,13 +66,13 @@ test "no ASCII character is wider than its estimate" {
 
 const style_sheet: [u8] = embed "style.html"
 
-// The value that the style sheet gives a shape by its classes.
-fn style(shape: Shape, property: Str) -> Text? {
+// The value that the style sheet gives a shape with these classes.
+fn style(classes: [Text], property: Str) -> Text? {
   var value: Text? = none
   for rule in style_sheet.utf8_lossy().lines() {
     (selectors, some(body)) = rule.cut_text(" \{") else continue
     (_, some(rest)) = body.cut_text(" {property}: ") else continue
-    if selectors.split_text(", ").any(it => shape.classes.has(it.trim_prefix("."))) {
+    if selectors.split_text(", ").any(it => classes.has(it.trim_prefix("."))) {
       value = rest.cut(';').0
     }
   }
@@ -84,10 +84,11 @@ fn style(shape: Shape, property: Str) -> Text? {
 fn extent(shape: Shape) -> Area {
   if shape.tag != "text" { return shape.area() }
 
-  size = (style(shape, "font-size") else "13px").trim_suffix("px").to_int() else panic("not in px")
-  width = real_width(shape.text, size, is_bold: style(shape, "font-weight") == "bold")
+  size = (style(shape.classes, "font-size") else "13px").trim_suffix("px").to_int()
+    else panic("not in px")
+  width = real_width(shape.text, size, is_bold: style(shape.classes, "font-weight") == "bold")
   anchor = shape.points[0]
-  left = match (style(shape, "text-anchor") else "start")[..] {
+  left = match (style(shape.classes, "text-anchor") else "start")[..] {
     "end" => anchor.x - width
     "middle" => anchor.x - width / 2
     else => anchor.x
@@ -160,4 +161,15 @@ test "long, wide names fit, in every place that a name is drawn" {
   )
   check_fit(file, is_folding: each(true, false))
   check_fit("record {name}\n a\nstore x{name}\n x!")
+}
+
+test "a deep outline is as wide as its indents need" {
+  nest = List.filled_by(20, depth => " ".repeat(depth) + "g[]").join(";")
+  check_fit(helpers.file_of(nest, nest + "!", ""))
+}
+
+test "each kind of flag is filled with a color of its own, which its words don't have" {
+  expect style(["flag"], "fill") == "currentColor"
+  colors = ["unfilled", "squeezed", "contested"].filter_map(kind => style([kind], "color"))
+  expect Set.of(colors + [style(["message"], "fill") else panic("a message has a color")]).size == 4
 }

@@ -46,6 +46,8 @@ test "options choose one store, and turn folding off" with scenarios {
     expect read_file("maps/pageturn-books.svg") is none
     expect read_file("maps/inkwell-digital.svg")?.count("one to one") == 0
     expect run_command("in -s inkwell-digital").stdout.count("one to one") == 3
+    expect read_file("maps/inkwell-digital.svg")
+      == run_command("in -s inkwell-digital --no-fold").stdout
   })
 }
 

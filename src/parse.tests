@@ -71,6 +71,10 @@ test "each store needs a file name of its own" {
   expect complaint("record R\n a\nstore ?\n x") == "3: the store's name needs a letter or a digit"
   expect complaint("record R\n a\nstore B&N\n x\nstore b n\n x")
     == "5: the store on line 3 is also b-n.svg"
+
+  // Some file systems take these two spellings for one name.
+  expect complaint("record R\n a\nstore é\n x\nstore e\u{301}\n x")
+    == "5: the store on line 3 is also é.svg"
 }
 
 // The first mapping is on line 14.

@@ -1,4 +1,5 @@
 import ./helpers
+import ./shapes { areas, of_class, read_shapes }
 
 fn drawn(record: Str, form: Str, mappings: Str) -> Text {
   svg(helpers.store_of(record, form, mappings))
@@ -40,4 +41,30 @@ test "a band stands for its copies, unless folding is off" {
 test "a box's tooltip lists its inputs in the order that they're joined" {
   picture = drawn("a;b", "x", `constant("1") -> $c;join b, $c, a -> x`)
   expect picture.contains("<title>join\nfrom b\nfrom a constant\nfrom a\nto x</title>")
+}
+
+test "a split's tooltip lists its outputs in their order, not the form's" {
+  expect drawn("a", "x;y;z", "split a -> z, x, y").contains("from a\nto z\nto x\nto y</title>")
+}
+
+test "the title goes from the record to the store, and each heading is just above its outline" {
+  all = read_shapes(drawn("a;b;c;d", "x", "copy d -> x"))
+  expect of_class(all, "title").map(title => copy title.text) == ["R → S"]
+  for at, heading in areas(all, "heading") {
+    panel = areas(all, "panel")[at]
+    expect (heading.left, heading.bottom) == (panel.left, panel.top - 10)
+  }
+}
+
+test "a squeezed wire is drawn over the others" {
+  all = read_shapes(drawn("a[];b[];c", "z;y[];x", "copy a -> x;copy b -> y;copy c -> z"))
+  expect of_class(all, "wire").map(wire => wire.kind()) == ["single", "repeating", "squeezed"]
+}
+
+test "the key gives each kind of wire its meaning" {
+  key = read_shapes(drawn("a", "x", "")).filter(shape => shape.groups.has("key"))
+  expect key.filter(it => it.classes == ["wire"]).map(wire => wire.kind())
+    == ["single", "repeating", "squeezed"]
+  expect key.filter(it => it.classes == ["small"]).map(label => copy label.text)
+    == ["one value", "a list of values", "a list squeezed", "a folded group", "repeats", "required"]
 }
