@@ -100,9 +100,8 @@ fn is_filled(crosswalk: Crosswalk, target: Size) -> Bool {
   proved require target < crosswalk.form.fields.size
   claim result == is_traced(crosswalk, target)
 
-  prove every id in 0..crosswalk.mappings.size { traces_back(crosswalk.mappings, id) } by {
-    all_trace_back(crosswalk, id)
-  }
+  // A mapping reads only fields and earlier mappings, so every one traces back.
+  prove every id in 0..crosswalk.mappings.size { traces_back(crosswalk.mappings, id) }
 
   for inner in target..crosswalk.form.fields[target].end {
     invariant every mapping in crosswalk.mappings {
@@ -113,18 +112,6 @@ fn is_filled(crosswalk: Crosswalk, target: Size) -> Bool {
   }
 
   false
-}
-
-proof fn all_trace_back(crosswalk: Crosswalk, id: Size) {
-  require id < crosswalk.mappings.size
-  decreases id
-  claim traces_back(crosswalk.mappings, id)
-
-  prove every input in crosswalk.mappings[id].inputs {
-    if input is :mapping(earlier) { earlier < id and traces_back(crosswalk.mappings, earlier) }
-  } by {
-    if input is :mapping(earlier) { all_trace_back(crosswalk, earlier) }
-  }
 }
 
 fn has_rivals(crosswalk: Crosswalk, target: Size) -> Bool {

@@ -150,8 +150,10 @@ proof fn sources_do_not_nest(crosswalk: Crosswalk, outer: Fold, inner: Fold) {
     last = crosswalk.record.fields[inner.source].end - 1
     outline.spans_nest(crosswalk.record, inner.source, last)
     outline.spans_nest(crosswalk.record, outer.source, inner.source)
+
+    // The inner group's last field is that one.
     prove is_leaf_of(crosswalk.record, inner.source, last)
-    prove is_leaf_of(crosswalk.record, outer.source, last)
+      and is_leaf_of(crosswalk.record, outer.source, last)
   }
 }
 

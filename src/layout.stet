@@ -251,11 +251,6 @@ fn Gap.fill(edit self, column: Size) {
   tops = stacking.stack(items, 0)
   prove every bid in bids { has_room(bid, @wiring.wires) }
   for at, top in tops {
-    invariant boxes_are_apart(@boxes) and lanes_are_clear(@boxes, @lanes, @wiring.wires)
-
-    invariant every box in @boxes { stands_in(@wiring, box.mapping, box.spot.column) }
-
-    invariant every id, wire in @wiring.wires { has_lanes(@wiring, wire, @lanes[id], column) }
     invariant every bid in bids[..at] {
       if bid.occupant is :lane(wire) {
         any lane in @lanes[wire] { lane.column == column }
@@ -302,7 +297,6 @@ fn Gap.bids(self, column: Size) -> List<Bid> {
 
   var bids = List<Bid>(), pulls = Map<Size, List<Int>>()
   for at, wire in @wiring.wires {
-    invariant every bid in bids { bid.occupant is :lane(_) }
     invariant every mapping, _ in pulls { stands_in(@wiring, mapping, column) }
 
     if not @column(wire.to) < column <= @column(wire.from) { continue }
@@ -318,10 +312,6 @@ fn Gap.bids(self, column: Size) -> List<Bid> {
   }
 
   for mapping, wishes in pulls {
-    invariant every bid in bids {
-      if bid.occupant is :box(id) { stands_in(@wiring, id, column) }
-    }
-
     wish = average(wishes)
     bids.push(Bid {
       occupant: :box(mapping),

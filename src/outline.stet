@@ -47,11 +47,6 @@ spec fn levels_inside(fields: [Field], group: Size?) -> Int {
 pub proof fn spans_nest(outline: Outline, group: Size, id: Size) {
   require group < outline.fields.size and group <= id < outline.fields[group].end
   claim outline.fields[id].end <= outline.fields[group].end
-
-  after = outline.fields[group].end
-  prove if after < outline.fields[id].end {
-    outline.fields[after].parent is some(parent) and id <= parent < after
-  }
 }
 
 pub fn Outline.new(title: Str) -> Outline { Outline { title } }

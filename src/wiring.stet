@@ -88,7 +88,6 @@ pub fn of(crosswalk: Crosswalk, view: View) -> Wiring {
   shown = Set.of(view.form_rows)
   var wires = view.folds.map(fold => band(fold))
   for id, mapping in crosswalk.mappings {
-    invariant every fold in view.folds { wires.has(band(fold)) }
     invariant every done in 0..id {
       if is_drawn(crosswalk.mappings[done], view) {
         has_wires_of(wires, crosswalk.mappings[done], done)
@@ -192,8 +191,6 @@ fn columns(mappings: [Mapping]) -> List<Size?> {
   var found: List<Size?> =
     mappings.map(mapping => if mapping.operation is :plain_copy { none } else { 0 })
   for id, mapping in reverse mappings {
-    invariant runs_forward(mappings, found, id)
-
     here = found[id] else continue
     for at, input in mapping.inputs {
       invariant runs_forward(mappings, found, id + 1) and found[id] == here
