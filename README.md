@@ -56,16 +56,32 @@ Draws how one nested book record feeds several stores' forms, as one SVG for eac
 
 ## What's proved and what's tested
 
-Proved, for any outlines and mappings once they've been read:
+The proofs start from the outlines and mappings once they've been read, and stop before the SVG is written. They cover runs that finish, so that the program never crashes is only tested.
 
+**Proved**
+
+- A field's depth, the levels at which it repeats and the fields inside it all follow from the groups that it's in. Two fields of one group never share a name.
 - A required field is flagged as unfilled exactly when it doesn't trace back to the record or a constant.
-- A field is flagged as squeezed exactly when a field that repeats at more levels reaches it, through any chain of operations. Counting a field's levels is only tested.
-- A single slot is flagged as contested exactly when two mappings fill it.
-- A group folds only if every field on both sides is copied one to one, and no other mapping touches them.
-- Folding never takes away a flagged field's row. The rows keep their order, and only a fold leaves one out.
-- The step that stacks a column's boxes and lines never overlaps the spaces that it gives them.
-- Nothing is drawn unless the reader has accepted the whole file.
+- A field is flagged as squeezed exactly when a field that repeats at more levels reaches it, through any chain of operations.
+- A single slot is flagged as contested exactly when two or more mappings fill it.
+- A field counts as not sent exactly when it holds a value that no mapping reads.
+- Two groups fold only if every field on both sides is copied one to one, and no other mapping touches them. A store's group that's copied like that and has no flag does fold, or else one around it does.
+- Folding never takes away a flagged field's row. The rows keep their order and don't overlap, and only a fold leaves one out.
+- Each fold has a band between its own two groups, each mapping that isn't folded away has its wires, and there are no others.
+- The gap is laid out in columns. A box stands to the left of the boxes that it feeds, and a wire or a band has a lane in each column that it crosses. No box touches another box or a lane, at the heights that the layout gives them.
+- Nothing is drawn or saved unless the reader has accepted the whole file, and each picture's path is found not to be the input before it's saved.
 
-Only tested: reading the file and reporting its mistakes, that every group that can fold does, and all of the drawing. Generated files are compared with a slow model by reading the SVG back: its rows, flags, folds and losses, where each line leads, and that no box covers anything. Text widths are estimates for Helvetica and Arial.
+**Only tested**
 
-Checked at run time: a mapping reads only real fields and earlier mappings, and only a constant has no input.
+- Reading the file: which group an indent puts a field in, which mappings a line or a group copy makes, and the line and the words of each mistake.
+- Which of the record's groups folds, when several hold just the same fields.
+- All of the drawing, including that it follows the layout. Made-up files, with group copies and forms of other shapes, are compared with a slow model by reading the SVG's shapes back:
+  - each row's name, indent, star, repeat mark and flags, by where they're drawn
+  - where each band and wire starts and ends, and whether it's drawn as a value, a list or a squeeze
+  - the words of the flags and the counts, in the picture and on the terminal
+- That no box covers anything as drawn, no words collide, and nothing runs off the picture. Text is measured with Arial's real widths. For characters outside ASCII the program's widths are rough estimates.
+
+**Checked at run time**
+
+- A mapping names only real fields and earlier mappings, only a constant has no input, and a copy has one source and one target.
+- A field is added only at the end of an outline.
