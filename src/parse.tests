@@ -131,8 +131,8 @@ test mapping_complaint {
 // its own width, and there are comments and blank lines.
 fn retyped(seed: Int) -> List<Text> {
   var rng = random.new(seed), lines = List<Text>()
-  steps = List.filled_by(8, _ => copy [" ", "   ", "\t", "\u{a0}"][rng.below(4)])
   plain = sample(seed).text()
+  steps = List.filled_by(plain.lines().size, _ => copy [" ", "   ", "\t", "\u{a0}"][rng.below(4)])
   (_, some(store)) = plain.cut_text("store S") else panic("a sample has a store")
   for line in "{plain}store T{store}".lines() {
     if rng.chance(0.2) {
@@ -146,7 +146,7 @@ fn retyped(seed: Int) -> List<Text> {
   lines
 }
 
-test "indents, comments, line ends and another store don't change what's read" (seed: Int) {
+fn check_retyped(seed: Int) {
   plain = crosswalks(sample(seed).text())[0]
   stores = crosswalks(retyped(seed).join(each("\n", "\r\n")))
   expect stores.map(store => copy store.form.title) == ["S", "T"]
@@ -155,6 +155,12 @@ test "indents, comments, line ends and another store don't change what's read" (
     expect store.mappings == plain.mappings
   }
 }
+
+test "indents, comments, line ends and another store don't change what's read" (seed: Int) {
+  check_retyped(seed)
+}
+
+test "a file that's nested over eight deep reads the same when it's retyped" { check_retyped(5934) }
 
 test "a mistake on any line is reported with that line" {
   lines = retyped(each(0..8))
