@@ -27,6 +27,33 @@ def inside(group, lines):
     return [group] + [f" {line}" for line in lines]
 
 
-groups = [line for n in range(count) for line in inside(f"g{n}", ["a", "b"])]
-copies = [f"copy book.g{n} -> g{n}" for n in range(count)]
-assert is_quick("one group around the record", inside("book", groups), groups, copies)
+# Each way to fill the form's group `g{n}`: the record's fields, and the mappings that read them
+# from the group `at`.
+def copied_whole(n, at):
+    return inside(f"g{n}", ["a", "b"]), [f"copy {at}g{n} -> g{n}"]
+
+
+def gathered(n, at):
+    return [f"a{n}", f"b{n}"], [f"copy {at}a{n} -> g{n}.a", f"copy {at}b{n} -> g{n}.b"]
+
+
+def sharing_a_field(n, at):
+    return [f"a{n}"], [f"copy {at}first -> g{n}.a", f"copy {at}a{n} -> g{n}.b"]
+
+
+def by_turns(n, at):
+    return (gathered if n % 2 else sharing_a_field)(n, at)
+
+
+slow = []
+form = [line for n in range(count) for line in inside(f"g{n}", ["a", "b"])]
+for fill in [copied_whole, gathered, sharing_a_field, by_turns]:
+    for at in ["", "book."]:
+        parts = [fill(n, at) for n in range(count)]
+        record = ["first"] + [line for fields, _ in parts for line in fields]
+        mappings = [line for _, lines in parts for line in lines]
+        name = f"{fill.__name__} from {at or 'the top'}"
+        if not is_quick(name, inside("book", record) if at else record, form, mappings):
+            slow.append(name)
+
+assert not slow, slow
