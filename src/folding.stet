@@ -325,14 +325,20 @@ fn smallest_group(outline: Outline, first: Size, last: Size) -> Size? {
 
 fn can_fold(crosswalk: Crosswalk, fold: Fold) -> Bool {
   claim if result { is_one_to_one(crosswalk, fold) }
+  claim if result and crosswalk.form.is_group(fold.target) { joins_groups(crosswalk, fold) }
   claim if joins_groups(crosswalk, fold) and is_one_to_one(crosswalk, fold) { result }
 
-  crosswalk.record.leaves(fold.source).all(source => {
-    sole_copy(crosswalk, crosswalk.readers[source]) is some(pair) and fold.holds(crosswalk, pair)
+  // The record's group may be far larger than the form's, so this stops at its first stray field.
+  for source in fold.source..crosswalk.record.fields[fold.source].end {
+    if crosswalk.record.is_group(source) { continue }
+
+    pair = sole_copy(crosswalk, crosswalk.readers[source]) else return false
+    if not fold.holds(crosswalk, pair) { return false }
+  }
+
+  crosswalk.form.leaves(fold.target).all(target => {
+    sole_copy(crosswalk, crosswalk.writers[target]) is some(pair) and fold.holds(crosswalk, pair)
   })
-    and crosswalk.form.leaves(fold.target).all(target => {
-      sole_copy(crosswalk, crosswalk.writers[target]) is some(pair) and fold.holds(crosswalk, pair)
-    })
 }
 
 data Pair { source: Size, target: Size }
@@ -361,8 +367,9 @@ fn sole_copy(crosswalk: Crosswalk, ids: Set<Size>) -> Pair? {
     }
   }
 
-  [id] = ids.keys() else return none
-  mapping = crosswalk.mappings[id]
+  if ids.size != 1 { return none }
+
+  mapping = crosswalk.mappings[ids.keys()[0]]
   if mapping.operation is :plain_copy
       and mapping.inputs is [:field(source)]
       and mapping.outputs is [target]
