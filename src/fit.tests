@@ -11,7 +11,7 @@ const regular_widths: List<(Int, Text)> = [
   (19, "'"),
   (22, "ijl"),
   (26, "|"),
-  (28, ` !,./:;I[\]ft`),
+  (28, ` !,./:;I[\]ft` + "\t"),
   (33, "()-`r\{}“”"),
   (35, `"`),
   (39, "*"),
@@ -26,13 +26,14 @@ const regular_widths: List<(Int, Text)> = [
   (83, "Mm"),
   (89, "%"),
   (94, "W"),
-  (100, "…→"),
+  (100, "…→Œ"),
   (102, "@"),
+  (125, "📚"),
 ]
 
 const bold_widths: List<(Int, Text)> = [
   (24, "'"),
-  (28, ` ,./I\ijl|`),
+  (28, ` ,./I\ijl|` + "\t"),
   (33, "!()-:;[]`ft"),
   (39, "*r\{}"),
   (47, `"`),
@@ -47,7 +48,8 @@ const bold_widths: List<(Int, Text)> = [
   (89, "%m"),
   (94, "W"),
   (98, "@"),
-  (100, "→"),
+  (100, "→Œ"),
+  (125, "📚"),
 ]
 
 fn real_width(text: Str, font_size: Int, is_bold: Bool) -> Int {
@@ -161,6 +163,11 @@ test "long, wide names fit, in every place that a name is drawn" {
   )
   check_fit(file, is_folding: each(true, false))
   check_fit("record {name}\n a\nstore x{name}\n x!")
+}
+
+test "a name with a ligature, an emoji or tabs stays clear of its mark, and inside its flag" {
+  name = each("Œ", "📚", "w\tw").repeat(12)
+  check_fit(helpers.file_of("{name}[]", "x", "copy {name} -> x"))
 }
 
 test "a deep outline is as wide as its indents need" {
