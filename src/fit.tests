@@ -1,4 +1,6 @@
 // Tests that everything in a picture can be seen: nothing is cut off or covered.
+import unicode
+import ./arial
 import ./helpers
 import ./lettering
 import ./parse
@@ -6,64 +8,31 @@ import ./picture
 import ./samples { sample }
 import ./shapes { Area, Shape, areas, band_pieces, of_class, read_shapes, wire_pieces }
 
-// Arial's real widths, in hundredths of the font's size.
-const regular_widths: List<(Int, Text)> = [
-  (19, "'"),
-  (22, "ijl"),
-  (26, "|"),
-  (28, ` !,./:;I[\]ft` + "\t"),
-  (33, "()-`r\{}“”"),
-  (35, `"`),
-  (39, "*"),
-  (47, "^"),
-  (50, "Jcksvxyz"),
-  (56, "#$0123456789?L_abdeghnopqu"),
-  (58, "+<=>~"),
-  (61, "FTZ"),
-  (67, "&ABEKPSVXY"),
-  (72, "CDHNRUw"),
-  (78, "GOQ"),
-  (83, "Mm"),
-  (89, "%"),
-  (94, "W"),
-  (100, "…→Œ"),
-  (102, "@"),
-  (125, "📚"),
-]
-
-const bold_widths: List<(Int, Text)> = [
-  (24, "'"),
-  (28, ` ,./I\ijl|` + "\t"),
-  (33, "!()-:;[]`ft"),
-  (39, "*r\{}"),
-  (47, `"`),
-  (50, "z"),
-  (56, "#$0123456789J_aceksvxy"),
-  (58, "+<=>^~"),
-  (61, "?FLTZbdghnopqu"),
-  (67, "EPSVXY"),
-  (72, "&ABCDHKNRU"),
-  (78, "GOQw"),
-  (83, "M"),
-  (89, "%m"),
-  (94, "W"),
-  (98, "@"),
-  (100, "→Œ"),
-  (125, "📚"),
-]
-
-fn real_width(text: Str, font_size: Int, is_bold: Bool) -> Int {
-  widths = if is_bold { bold_widths } else { regular_widths }
-  hundredths = text.char_list().sum(c => {
-    widths.first_where(entry => entry.1.contains("{c}"))?.0 else panic("no width for {c}")
+test "no character that Arial has is wider than its estimate" {
+  is_bold = each(false, true)
+  too_wide = arial.characters().filter(c => {
+    arial.width("{c}", 100, is_bold) > lettering.width("{c}", 100, is_bold)
   })
 
-  hundredths * font_size / 100
+  expect too_wide == []
+  expect arial.characters().count(c => c is ' '..='~') == 95
 }
 
-test "no ASCII character is wider than its estimate" {
-  (text, is_bold) = ("{Char(u8(each(32..127)))}", each(false, true))
-  expect lettering.width(text, 100, is_bold) >= real_width(text, 100, is_bold)
+// The characters that have a Unicode property.
+fn having(property: Str) -> List<Char> {
+  ranges = unicode.property_ranges(property) else panic("no property {property}")
+  var found = List<Char>()
+  for range in ranges.chunks(2) {
+    for code in range[0]..=range[1] { found.push(Char.of(u32(code)) else panic("not a Char")) }
+  }
+
+  found
+}
+
+test "no emoji is wider than its estimate" {
+  // Some are drawn as emoji only before U+FE0F.
+  emoji = having("Emoji_Presentation").map(c => "{c}") + having("Emoji").map(c => "{c}\u{fe0f}")
+  expect emoji.filter(text => lettering.width(text, 100) < arial.emoji_width) == []
 }
 
 const style_sheet: [u8] = embed "style.html"
@@ -88,7 +57,7 @@ fn extent(shape: Shape) -> Area {
 
   size = (style(shape.classes, "font-size") else "13px").trim_suffix("px").to_int()
     else panic("not in px")
-  width = real_width(shape.text, size, is_bold: style(shape.classes, "font-weight") == "bold")
+  width = arial.width(shape.text, size, is_bold: style(shape.classes, "font-weight") == "bold")
   anchor = shape.points[0]
   left = match (style(shape.classes, "text-anchor") else "start")[..] {
     "end" => anchor.x - width
