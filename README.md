@@ -79,7 +79,7 @@ The proofs start from the outlines and mappings once they've been read, and stop
   - each row's name, indent, star, repeat mark and flags, by where they're drawn
   - where each band and wire starts and ends, and whether it's drawn as a value, a list or a squeeze
   - the words of the flags and the counts, in the picture and on the terminal
-- That no box covers anything as drawn, no words collide, and nothing runs off the picture. Text is measured with Arial's real widths. For characters outside ASCII the program's widths are rough estimates.
+- That no box covers anything as drawn, no words collide, and nothing runs off the picture. Text is measured with Arial's real widths, for Latin, Greek and Cyrillic letters and for signs, and with Noto's for emoji. For other scripts the program's widths are rough estimates.
 
 **Checked at run time**
 
