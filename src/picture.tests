@@ -1,4 +1,6 @@
+import unicode
 import ./helpers
+import ./parse
 import ./shapes { areas, of_class, read_shapes }
 
 fn drawn(record: Str, form: Str, mappings: Str) -> Text {
@@ -67,4 +69,26 @@ test "the key gives each kind of wire its meaning" {
     == ["single", "repeating", "squeezed"]
   expect key.filter(it => it.classes == ["small"]).map(label => copy label.text)
     == ["one value", "a list of values", "a list squeezed", "a folded group", "repeats", "required"]
+}
+
+fn is_right_to_left(c: Char) -> Bool { unicode.script(c) is :hebrew | :arabic }
+
+fn has_direction(c: Char) -> Bool { unicode.is_letter(c) or c == '\u{200e}' }
+
+// Whether a viewer swaps what's on either side of the arrow. By Unicode's rules, it does if the
+// arrow comes after right-to-left words, and before more of them or a number.
+fn is_swapped(line: Str) -> Bool {
+  (before, some(after)) = line.cut_text("→") else panic("no arrow in {line}")
+  last = before.char_list().last_where(c => has_direction(c)) else return false
+  next = after.char_list().first_where(c => has_direction(c) or c.is_digit()) else return false
+  is_right_to_left(last) and (is_right_to_left(next) or next.is_digit())
+}
+
+fn title_of(record: Str, store: Str) -> Text {
+  picture = svg(parse.crosswalks("record {record}\n a\nstore {store}\n x")[0])
+  of_class(read_shapes(picture), "title")[0].text
+}
+
+test "the title's arrow points at the store when both names are in Hebrew" {
+  expect not is_swapped(title_of("אנפה", "ספרים"))
 }
