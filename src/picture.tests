@@ -92,3 +92,11 @@ fn title_of(record: Str, store: Str) -> Text {
 test "the title's arrow points at the store when both names are in Hebrew" {
   expect not is_swapped(title_of("אנפה", "ספרים"))
 }
+
+test "the title's arrow points at the store, however each name begins and ends" {
+  names = ["Heron", "אנפה", "مكتبة", "書店", "24", "24 ספרים", "אנפה 2", "אנפה Ltd", "(مكتبة)"]
+  (record, store) = (names[each(0..9)], names[each(0..9)])
+  title = title_of(record, store)
+  expect not is_swapped(title)
+  expect title.replace("\u{200e}", "") == "{record} → {store}"
+}
