@@ -20,7 +20,7 @@ pub fn svg(crosswalk: Crosswalk, may_fold: Bool = true) -> Text {
   middle = Gap(crosswalk, placed, record.right())
   form = Panel { left: middle.right, width: panels.form_width(crosswalk.form, placed.form_rows) }
 
-  title = "{crosswalk.record.title} → {crosswalk.form.title}"
+  title = title_line(crosswalk)
   right = max(
     form.right() + panels.flags_width(crosswalk, view),
     margin + max(lettering.width(title, 22, is_bold: true), gap.key_width()),
@@ -44,4 +44,11 @@ pub fn svg(crosswalk: Crosswalk, may_fold: Bool = true) -> Text {
 
     """
   page.xml()
+}
+
+// After a name in Hebrew or Arabic, a viewer would swap the two names but not turn the arrow. A
+// left-to-right mark prevents that.
+fn title_line(crosswalk: Crosswalk) -> Text {
+  mark = if crosswalk.record.title.is_ascii() { "" } else { "\u{200e}" }
+  "{crosswalk.record.title}{mark} → {crosswalk.form.title}"
 }
