@@ -51,6 +51,14 @@ test "options choose one store, and turn folding off" with scenarios {
   })
 }
 
+test "a store is found by its picture's name, and in any case" with scenarios {
+  (title, wanted) = each(("J\u{30c}", "j\u{30c}"), ("Straße", "STRASSE"))
+  with_input("record R\n a\nstore {title}\n x\nstore Other\n x", () => {
+    expect run_command("in -o maps -s {wanted}")
+      == CommandResult { stdout: "{title}: 0 fields flagged, 1 not sent\n" }
+  })
+}
+
 test "a picture is printed only if it's clear which" with scenarios {
   titles = "Pageturn Books, Inkwell Digital, Corner Shelf Wholesale"
   with_input(heron, () => {

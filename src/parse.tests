@@ -77,6 +77,13 @@ test "each store needs a file name of its own" {
     == "5: the store on line 3 is also é.svg"
 }
 
+// A file system that ignores case may fold ß to ss and ς to σ, and compose an accent afterward.
+test "two stores can't have file names that differ only in case" {
+  (first, second) = each(("Straße", "STRASSE"), ("ΟΔΟΣ", "οδοσ"), ("J\u{30c}", "\u{1f0}"))
+  expect complaint("record R\n a\nstore {first}\n x\nstore {second}\n x")
+    .starts_with("5: the store on line 3 is also ")
+}
+
 // The first mapping is on line 14.
 const outlines = """
   record R
