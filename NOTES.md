@@ -23,6 +23,6 @@
 - Copying a group is a mistake if one of its fields has no namesake in the store's group. No other operation takes a group.
 - A `$name` belongs to one store. It has to be made once, above its uses, and has to be used. A copy can read one, but can't make one.
 - Names are matched exactly, including their case, and two fields of one group can't share one. A line with a control character other than a tab, or with a mark that changes the direction of text, is a mistake, even in a comment.
-- A picture's file name is the store's name in lower case, with hyphens for spaces and punctuation. Two stores can't share one, and `--store` takes either form. An older picture is replaced, but the input never is.
+- A picture's file name is the store's name in lower case, with hyphens for spaces and punctuation. Two stores can't share one, even in another case, as Straße and STRASSE would, and `--store` takes either form. An older picture is replaced, but the input never is.
 - Without `--out`, one picture is printed, so a file with several stores needs `--store`.
 - A box's note is cut to 24 columns. Its tooltip has all of it, and the order of its inputs and outputs.

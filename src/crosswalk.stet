@@ -109,6 +109,9 @@ pub fn slug(title: Str) -> Text {
   words.filter(word => not word.is_empty()).join("-")
 }
 
+// Two titles with the same key name the same store, since a disk may take their files for one.
+pub fn store_key(title: Str) -> Text { unicode.name_key(slug(title)) }
+
 test slug {
   "Pageturn Books" => "pageturn-books"
   "../B&N (UK)"    => "b-n-uk"

@@ -53,7 +53,8 @@ fn run(options: Options) {
 // A store goes by its name or its picture's.
 fn chosen(take stores: List<Crosswalk>, wanted: Text?) -> List<Crosswalk> {
   name = wanted else return stores
-  store = stores.first_where(it => crosswalk.slug(it.form.title) == crosswalk.slug(name))
+  key = crosswalk.store_key(name)
+  store = stores.first_where(it => crosswalk.store_key(it.form.title) == key)
     else fail Failure.cannot_start("there's no store `{name}` among {titles(stores)}")
 
   [store]

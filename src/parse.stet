@@ -23,14 +23,14 @@ pub fn crosswalks(text: Str) -> List<Crosswalk> {
   }
 
   record = read_outline(first)
-  var stores = List<Crosswalk>(), slug_lines = Map<Text, Int>()
+  var stores = List<Crosswalk>(), store_lines = Map<Text, Int>()
   for at in 1..sections.size {
     section = sections[at]
     match section.heading {
       :record => fail Mistake { line: section.line, message: "there can be only one record" }
       :store => {
         stores.push(Crosswalk(record, read_outline(section)))
-        reserve_slug(edit slug_lines, section)
+        reserve_slug(edit store_lines, section)
       }
       :mappings => {
         if sections[at - 1].heading is not :store or not section.title.is_empty() {
@@ -54,17 +54,18 @@ pub fn crosswalks(text: Str) -> List<Crosswalk> {
 }
 
 // Each store needs a file name of its own, or one picture would overwrite another.
-fn reserve_slug(edit slug_lines: Map<Text, Int>, store: Section) {
+fn reserve_slug(edit store_lines: Map<Text, Int>, store: Section) {
   slug = crosswalk.slug(store.title)
   if slug.is_empty() {
     fail Mistake { line: store.line, message: "the store's name needs a letter or a digit" }
   }
 
-  if slug_lines.get(slug) is some(earlier) {
+  key = crosswalk.store_key(store.title)
+  if store_lines.get(key) is some(earlier) {
     fail Mistake { line: store.line, message: "the store on line {earlier} is also {slug}.svg" }
   }
 
-  slug_lines[slug] = store.line
+  store_lines[key] = store.line
 }
 
 fn read_sections(text: Str) -> List<Section> {
