@@ -89,13 +89,34 @@ pub spec fn has_lanes(wired: Wiring, wire: Wire, lanes: [Spot], count: Int) -> B
   }
 }
 
+// The first `count` columns are enough for every box.
+pub spec fn fits_in(wired: Wiring, count: Int) -> Bool {
+  count >= 1 and every column in wired.columns { (column else 0) < count }
+}
+
+// If this end of a wire is a box, that box is placed, with its middle at this height.
+pub spec fn meets_box(boxes: [PlacedBox], end: End, height: Int) -> Bool {
+  if end is :box(id) {
+    any box in boxes { box.mapping == id and box.spot.middle == height }
+  } else {
+    true
+  }
+}
+
 pub fn of(crosswalk: Crosswalk, view: View) -> Layout {
   // The rows are the view's, from top to bottom, and the routes are the wiring's.
   claim are_stacked(result.record_rows, view.record_rows)
   claim are_stacked(result.form_rows, view.form_rows)
   claim result.routes.map(route => route.wire) == wiring.of(crosswalk, view).wires
 
+  // No box that a wire starts or ends at is left out, and the wire meets its middle.
+  claim every route in result.routes {
+    meets_box(result.boxes, route.wire.from, route.start)
+      and meets_box(result.boxes, route.wire.to, route.end)
+  }
+
   // A wire or a band has a lane in every column between its ends.
+  claim fits_in(wiring.of(crosswalk, view), result.column_count)
   claim every box in result.boxes {
     stands_in(wiring.of(crosswalk, view), box.mapping, box.spot.column)
   }
@@ -192,6 +213,8 @@ type Gap {
   bottom: Int = 0,
 }
   claim @lanes.size == @wiring.wires.size
+  claim fits_in(@wiring, @column_count)
+  claim every end, middle in @middles { meets_box(@boxes, end, middle) }
   claim every box in @boxes { stands_in(@wiring, box.mapping, box.spot.column) }
   claim boxes_are_apart(@boxes)
   claim lanes_are_clear(@boxes, @lanes, @wiring.wires)
