@@ -31,6 +31,9 @@ fn run(options: Options) {
   // Nothing is drawn until the whole file has been read without a mistake.
   claim before picture.svg(_, _) { parse.crosswalks returned _ }
 
+  // Nothing is saved over the input.
+  claim before io.save(path, _) { io.is_same_file(path, options.file.path()) returned false }
+
   text = io.read_text(options.file.path()) catch e { fail Failure.cannot_start("{e}") }
   all = parse.crosswalks(text) catch mistake {
     fail Failure.mistake("line {mistake.line}: {mistake.message}")
@@ -63,9 +66,6 @@ fn chosen(take stores: List<Crosswalk>, wanted: Text?) -> List<Crosswalk> {
 fn titles(stores: [Crosswalk]) -> Text { stores.map(store => copy store.form.title).join(", ") }
 
 fn save(stores: [Crosswalk], folder: Path, options: Options) {
-  // No picture is saved over the input.
-  claim before io.save(path, _) { io.is_same_file(path, options.file.path()) returned false }
-
   io.make_folders(folder)
   for store in stores {
     if io.is_same_file(picture_path(folder, store), options.file.path()) {
@@ -91,6 +91,8 @@ fn report_error(exit_code: u8, message: Str) -> u8 {
 }
 
 fn main() -> u8 {
+  claim never uses files except [run]
+
   options = cli.read<Options>("crosswalk") catch e { return cli.report(e) }
   run(options) catch failure {
     return match failure {
