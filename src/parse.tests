@@ -126,6 +126,7 @@ test mapping_complaint {
   " copy box -> x"                 => "14: `box` is a group, so name a field inside it"
   " join a -> size"                => "14: `size` is a group, so name a field inside it"
   " split a -> x, x"               => "14: a target is named twice"
+  " split a -> x, size.w, x"       => "14: a target is named twice"
   " join $v -> $v"                 => "14: no line above makes `$v`"
   " join $w -> $v\n join $v -> $w" => "14: no line above makes `$w`"
   " join a -> $v\n join a -> $v"   => "15: `$v` is already made on line 14"
@@ -186,6 +187,19 @@ test "a mistake on any line is reported with that line" {
       var broken = copy lines
       broken[at] = slip
       expect complaint(broken.join("\n")).cut(':').0 == "{at + 1}"
+    }
+  }
+}
+
+// What fed it would count as sent, though the store never gets it.
+test "a working value that nothing uses is reported, wherever it's made" (seed: Int) {
+  made = sample(seed)
+  (source, target) = (samples.leaves(made.record, "")[0], samples.leaves(made.form, "")[0])
+  lines = made.text().lines()
+  for at in lines.size - made.lines.size..=lines.size {
+    for spare in [" lookup {source} -> $spare", " split {source} -> {target}, $spare"] {
+      text = "{lines[..at].join("\n")}\n{spare}\n{lines[at..].join("\n")}"
+      expect complaint(text) == "{at + 1}: no line below uses `$spare`"
     }
   }
 }
