@@ -149,3 +149,10 @@ test "each kind of flag is filled with a color of its own, which its words don't
   colors = ["unfilled", "squeezed", "contested"].filter_map(kind => style([kind], "color"))
   expect Set.of(colors + [style(["message"], "fill") else panic("a message has a color")]).size == 4
 }
+
+test "a list's wire is thicker than one value's, whether or not it's squeezed" {
+  thin = style(["single"], "stroke-width")?.to_float() else panic("no width")
+  thick =
+    style([each("repeating", "squeezed .wire")], "stroke-width")?.to_float() else panic("no width")
+  expect thick >= 2.0 * thin
+}
