@@ -1,10 +1,13 @@
 # Notes
 
 ## Open questions about the spec
-- **Does a group fold if the store lists the same fields in another order?** Today it does. "Straight across" is taken to mean "copied one to one", whatever the names and the order.
+- **Should two different lists that fill one repeating group be flagged?** Today they aren't, since each item is assumed to get an entry of its own. If `editions[].isbn` fills `products[].ISBN` and `authors[].name` fills `products[].Author`, nothing is flagged, though each product has one slot for all the authors. The file can't say which list the entries follow. Flagging every such pair would also flag parallel lists, such as `amounts[]` and `currencies[]` into `offers[]`.
+- **Should mappings compete for a field of a repeating group?** Today they don't, for the same reason. So `prices[].amount` and a constant can both fill `offers[].amount` with no flag. Flagging it would also flag authors and editors that both go to `creators[].name`.
+- **Does a group fold if its copies cross?** Today it does. "Straight across" is taken to mean "copied one to one", whatever the names and the order. So if `width` is copied to `height` and `height` to `width`, the band looks just like the right one, and only `--no-fold` shows the slip. The alternative is to fold only copies that keep their order or their names.
 - **Is a list that's joined on purpose still "forced into a single slot"?** Today it is, and so it's flagged: the store can no longer tell the items apart.
 - **Is a required field flagged when its optional group is left out altogether?** Today it is, since the spec says "every required store field".
-- **When a list goes to one field of a repeating group, does each item get an entry of its own?** Today it's assumed to. So `subjects[]` into `products[].category` isn't flagged, even if another list fills the rest of `products`. The file can't say which list the entries follow.
+- **Does an empty constant fill a required field?** Today `constant("")` does, since the spec accepts any constant. The store may not.
+- **Should a comment that looks like a field be refused?** Today `# of pages!` is a comment unless it's in quotes, so that field is neither drawn nor flagged. Refusing it would also refuse a required field that's commented out on purpose.
 
 ## Rules that must always hold
 1. Every required store field either traces back to a field of my record or a constant, or is flagged.
@@ -16,7 +19,7 @@
 7. A mistake in my file is reported with its line, and nothing is drawn from that file.
 
 ## Other rules
-- A field repeats at one level for each `[]` on it and on the groups around it. A list of lists that goes into a plain list is flagged too, as flattened.
+- A field repeats at one level for each `[]` on it and on the groups around it. It's a single slot if it has none. A list of lists that goes into a plain list is flagged too, as flattened.
 - If several repeating fields are squeezed into one slot, its flag names one of them, and all of their lines are marked.
 - A required group is flagged if nothing inside it is filled.
 - A group stays open if one of its fields is also used by another mapping. The outermost group that can fold does, and groups inside an open one may still fold.
@@ -25,4 +28,5 @@
 - Names are matched exactly, including their case, and two fields of one group can't share one. A line with a control character other than a tab, or with a mark that changes the direction of text, is a mistake, even in a comment.
 - A picture's file name is the store's name in lower case, with hyphens for spaces and punctuation. Two stores can't share one, even in another case, as Straße and STRASSE would, and `--store` takes either form. An older picture is replaced, but the input never is.
 - Without `--out`, one picture is printed, so a file with several stores needs `--store`.
+- A folded row lists the fields inside it, cut to 36 columns.
 - A box's note is cut to 24 columns. Its tooltip has all of it, and the order of its inputs and outputs.

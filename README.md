@@ -12,7 +12,7 @@ Draws how one nested book record feeds several stores' forms, as one SVG for eac
     tmp/main examples/heron.crosswalk --out tmp/maps                    # saves three SVGs, and lists the flags
     tmp/main examples/heron.crosswalk --store "Pageturn Books" > tmp/pageturn.svg
 
-`--no-fold` draws every field. The exit code is 0 even if there are flags, 1 for a mistake in the file, 2 for a wrong command line or a file that can't be read, and 3 if a picture can't be written.
+`--no-fold` draws every field. The exit code is 0 even if there are flags, 1 for a mistake in the file, 2 for a wrong command line or a file that can't be read, and 3 if a picture or the list of flags can't be written.
 
 ## The file
 
@@ -49,7 +49,8 @@ Draws how one nested book record feeds several stores' forms, as one SVG for eac
 
 - The record comes first, then any number of stores, each followed by its `mappings`.
 - Indent a field to put it in a group. `[]` means that it repeats, `!` that the store requires it, and `[]!` both.
-- A name may hold spaces. Put it in quotes if it has any of `. , [ ] ! $ # > "`, and write a quote in it as `\"`.
+- A field's name may hold spaces. Put it in quotes if it has any of `. , [ ] ! $ # > "` or starts with `(`. In quotes, write `\"` for a quote and `\\` for a backslash.
+- The record's or a store's name is the rest of its line, just as it's typed, so it takes no quotes.
 - The text in parentheses is shown in the box. Only a constant needs one.
 - A `$name` passes a value to a later line, to chain operations.
 - Copying a group copies each of its fields to the field of the same name.
@@ -62,19 +63,21 @@ The proofs start from the outlines and mappings once they've been read, and stop
 
 - A field's depth, the levels at which it repeats and the fields inside it all follow from the groups that it's in. Two fields of one group never share a name.
 - A required field is flagged as unfilled exactly when it doesn't trace back to the record or a constant.
-- A field is flagged as squeezed exactly when a field that repeats at more levels reaches it, through any chain of operations.
-- A single slot is flagged as contested exactly when two or more mappings fill it.
+- A field is flagged as squeezed exactly when a field that repeats at more levels reaches it, through any chain of operations. Only the levels are counted, and not which list they belong to.
+- A field is flagged as contested exactly when two or more mappings fill it, and neither it nor a group around it repeats.
 - A field counts as not sent exactly when it holds a value that no mapping reads.
 - Two groups fold only if every field on both sides is copied one to one, and no other mapping touches them. A store's group that's copied like that and has no flag does fold, or else one around it does.
 - Folding never takes away a flagged field's row. The rows keep their order and don't overlap, and only a fold leaves one out.
 - Each fold has a band between its own two groups, each mapping that isn't folded away has its wires, and there are no others.
-- The gap is laid out in columns. A box stands to the left of the boxes that it feeds, and a wire or a band has a lane in each column that it crosses. No box touches another box or a lane, at the heights that the layout gives them.
+- The gap is laid out in columns. A box stands to the left of the boxes that it feeds, and a wire or a band has a lane in each column that it crosses. A wire meets the middle of each box that it starts or ends at. No box touches another box or a lane, at the heights that the layout gives them.
 - Nothing is drawn or saved unless the reader has accepted the whole file, and each picture's path is found not to be the input before it's saved.
 
 **Only tested**
 
 - Reading the file: which group an indent puts a field in, which mappings a line or a group copy makes, and the line and the words of each mistake.
-- Which of the record's groups folds, when several hold just the same fields.
+- That every operation leads on to a field of the form, so that what it reads does reach the store.
+- Which of the record's groups folds, when several hold just the same fields, and that looking for folds takes about as long as drawing.
+- That each store's picture is saved under its own name.
 - All of the drawing, including that it follows the layout. Made-up files, with group copies and forms of other shapes, are compared with a slow model by reading the SVG's shapes back:
   - each row's name, indent, star, repeat mark and flags, by where they're drawn
   - where each band and wire starts and ends, and whether it's drawn as a value, a list or a squeeze
@@ -85,3 +88,4 @@ The proofs start from the outlines and mappings once they've been read, and stop
 
 - A mapping names only real fields and earlier mappings, only a constant has no input, and a copy has one source and one target.
 - A field is added only at the end of an outline.
+- Each end of a wire has a row or a box to meet.
