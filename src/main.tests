@@ -112,3 +112,175 @@ test "two runs that save the same picture leave one of the two, whole" with scen
     check_concurrent("in -o maps", "in -o maps --no-fold")
   })
 }
+
+// How many bands the saved picture of a store has.
+fn bands(slug: Str) -> Int? { read_file("maps/{slug}.svg")?.count("one to one") }
+
+test "slots of one entry that come from separate lists are flagged" with scenarios {
+  file = """
+    record Press
+      title
+      editions[]
+        isbn
+        format
+      authors[]
+        name
+      prices[]
+        amount
+    store Feed
+      Product[]!
+        Title!
+        ISBN!
+        Format
+        Author!
+        Price!
+    mappings
+      copy prices.amount -> Product.Price
+      copy authors.name -> Product.Author
+      copy title -> Product.Title
+      copy editions.isbn -> Product.ISBN
+      copy editions.format -> Product.Format
+
+    """
+  report = """
+    Feed: 4 fields flagged, 0 not sent
+      Product.ISBN: shares an entry with Product.Author, from another list
+      Product.Format: shares an entry with Product.Author, from another list
+      Product.Author: shares an entry with Product.ISBN, from another list
+      Product.Price: shares an entry with Product.ISBN, from another list
+
+    """
+  with_input(file, () => {
+    expect run_command("in --out maps") == CommandResult { stdout: report }
+    expect read_file("maps/feed.svg")?.count(">shares an entry with Product.") == 4
+  })
+}
+
+test "parallel lists are flagged and don't fold, and operations don't hide a list" with scenarios {
+  file = """
+    record Press
+      price
+        amount[]
+        currency[]
+      authors[]
+        first
+        last
+    store Parallel
+      offers[]
+        amount
+        currency
+    mappings
+      copy price -> offers
+    store Chained
+      Item[]
+        Credit
+          Byline
+        Price
+        Label
+    mappings
+      join(" ") authors.first, authors.last -> $name
+      lookup("house style") $name -> Item.Credit.Byline
+      copy price.amount -> Item.Price
+      join(" at ") $name, price.amount -> Item.Label
+
+    """
+  report = """
+    Parallel: 2 fields flagged, 2 not sent
+      offers.amount: shares an entry with offers.currency, from another list
+      offers.currency: shares an entry with offers.amount, from another list
+    Chained: 2 fields flagged, 1 not sent
+      Item.Credit.Byline: shares an entry with Item.Price, from another list
+      Item.Price: shares an entry with Item.Credit.Byline, from another list
+
+    """
+  with_input(file, () => {
+    expect run_command("in --out maps") == CommandResult { stdout: report }
+    expect bands("parallel") == 0
+  })
+}
+
+test "one list, or two that meet only in one slot, can fill an entry" with scenarios {
+  file = """
+    record Press
+      imprint
+      editions[]
+        isbn
+      authors[]
+        name
+      editors[]
+        name
+        role
+      subjects[]
+    store Feed
+      Product[]
+        ISBN!
+        Imprint
+        Condition
+        Subjects[]
+        Creators[]
+          Name!
+          Role
+    mappings
+      copy editions.isbn -> Product.ISBN
+      copy imprint -> Product.Imprint
+      constant("New") -> Product.Condition
+      copy subjects -> Product.Subjects
+      copy authors.name -> Product.Creators.Name
+      copy editors.name -> Product.Creators.Name
+      copy editors.role -> Product.Creators.Role
+
+    """
+  report = """
+    Feed: 0 fields flagged, 0 not sent
+
+    """
+  with_input(file, () => {
+    expect run_command("in --out maps") == CommandResult { stdout: report }
+  })
+}
+
+test "two lists inside a third are separate from each other, but not from it" with scenarios {
+  file = """
+    record Press
+      editions[]
+        isbn
+        prices[]
+          amount
+        regions[]
+    store Nested
+      Product[]
+        Offer[]
+          SKU
+          Amount
+          Region
+    mappings
+      copy editions.isbn -> Product.Offer.SKU
+      copy editions.prices.amount -> Product.Offer.Amount
+      copy editions.regions -> Product.Offer.Region
+    store Flat
+      Row[]
+        SKU
+        Amount
+        Region
+    mappings
+      copy editions.isbn -> Row.SKU
+      copy editions.prices.amount -> Row.Amount
+      copy editions.regions -> Row.Region
+
+    """
+  report = """
+    Nested: 2 fields flagged, 0 not sent
+      Product.Offer.Amount: shares an entry with Product.Offer.Region, from another list
+      Product.Offer.Region: shares an entry with Product.Offer.Amount, from another list
+    Flat: 2 fields flagged, 0 not sent
+      Row.Amount: nested lists of editions.prices.amount flattened
+      Row.Amount: shares an entry with Row.Region, from another list
+      Row.Region: nested lists of editions.regions flattened
+      Row.Region: shares an entry with Row.Amount, from another list
+
+    """
+  with_input(file, () => {
+    expect run_command("in --out maps") == CommandResult { stdout: report }
+    expect bands("nested") == 0
+  })
+}
