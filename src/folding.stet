@@ -1,5 +1,6 @@
 // Decides which groups fold into bands, and so which fields get a row in the picture.
 import ./crosswalk { Crosswalk, Mapping }
+import ./entries
 import ./flags { Flags }
 import ./outline { Outline }
 
@@ -105,6 +106,18 @@ pub fn view(crosswalk: Crosswalk, may_fold: Bool = true) -> View {
   claim every target, raised in result.flags {
     if raised.is_unfilled or raised.squeezed is not none or raised.is_contested {
       result.form_rows.has(target)
+    }
+  }
+
+  // Two slots that are filled only from separate lists are both flagged, in rows of their own.
+  claim every slot, raised in result.flags {
+    every other, other_raised in result.flags {
+      if entries.clash(crosswalk, slot, other) {
+        raised.is_raised()
+          and other_raised.is_raised()
+          and result.form_rows.has(slot)
+          and result.form_rows.has(other)
+      }
     }
   }
 

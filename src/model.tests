@@ -4,7 +4,9 @@ import ./findings
 import ./parse
 import ./picture
 import ./shapes { Point, Shape, areas, around, band_pieces, of_class, read_shapes }
-import ./samples { Node, Sample, Step, is_below, is_group, last_name, leaves, sample }
+import ./samples {
+  Node, Sample, Step, entries_sample, is_below, is_group, last_name, leaves, sample,
+}
 
 fn drawn(made: Sample, is_folding: Bool = true) -> List<Shape> {
   read_shapes(picture.svg(parse.crosswalks(made.text())[0], is_folding))
@@ -43,6 +45,30 @@ fn origins(made: Sample, name: Text) -> List<Text> {
   found
 }
 
+// The nearest `[]` on a field or around it.
+fn list_of(nodes: [Node], path: Str) -> Text? {
+  (try nodes.last_where(it => it.repeats and (it.path == path or is_below(path, it.path)))).path
+}
+
+fn lists_into(made: Sample, path: Text) -> List<Text> {
+  origins(made, path).filter_map(from => list_of(made.record, from))
+}
+
+// The slots that a field clashes with, in the form's order.
+fn clashes_of(made: Sample, node: Node) -> List<Text> {
+  entry = list_of(made.form, node.path) else return []
+  own = lists_into(made, node.path)
+  if node.repeats or own.is_empty() { return [] }
+
+  leaves(made.form, entry).filter(slot => {
+    if list_of(made.form, slot) != entry { return false }
+
+    others = lists_into(made, slot)
+    not others.is_empty()
+      and own.all(a => others.all(b => a != b and not is_below(a, b) and not is_below(b, a)))
+  })
+}
+
 fn flags_of(made: Sample, node: Node) -> List<Text> {
   var kinds = List<Text>()
   room = lists_around(made.form, node.path)
@@ -54,6 +80,7 @@ fn flags_of(made: Sample, node: Node) -> List<Text> {
   }
 
   if room == 0 and made.lines.count(step => step.to.has(node.path)) > 1 { kinds.push("contested") }
+  if not clashes_of(made, node).is_empty() { kinds.push("clashing") }
   kinds
 }
 
@@ -206,7 +233,7 @@ test "the made-up files cover every mark, and the picture agrees on each" {
     }
   }
 
-  for mark in ["folded", "unfilled", "squeezed", "contested", "not sent"] {
+  for mark in ["folded", "unfilled", "squeezed", "contested", "clashing", "not sent"] {
     expect seen.get(mark) is some(count) and count >= 40
   }
 }
@@ -242,11 +269,13 @@ test "the made-up files cover group copies, reshaped folds and deep lists" {
 // What the flags say.
 
 // A squeezed field's flag may name any of the fields that don't fit.
-fn wordings(made: Sample, path: Text, kind: Str) -> List<Text> {
+fn wordings(made: Sample, node: Node, kind: Str) -> List<Text> {
+  path = node.path
   room = lists_around(made.form, path)
   match kind {
     "unfilled" => ["required, but nothing fills it"]
     "contested" => ["{made.lines.count(step => step.to.has(path))} mappings compete for one slot"]
+    "clashing" => ["shares an entry with {clashes_of(made, node)[0]}, from another list"]
     else => origins(made, path).filter(from => lists_around(made.record, from) > room).map(from => {
       if room == 0 {
         "repeating {from} forced into one slot"
@@ -259,8 +288,8 @@ fn wordings(made: Sample, path: Text, kind: Str) -> List<Text> {
 
 fn check_words(written: Sample) {
   (made, picture) = (spelled_out(written), drawn(written))
-  raised = made.form.flat_map(node => flags_of(made, node).map(kind => (copy node.path, copy kind)))
-  flagged = Set.of(raised.map(flag => copy flag.0)).size
+  raised = made.form.flat_map(node => flags_of(made, node).map(kind => (copy node, copy kind)))
+  flagged = Set.of(raised.map(flag => copy flag.0.path)).size
   lost = made.record.count(node => is_unread(made, node.path))
   summary = "{flagged} {if flagged == 1 { "field" } else { "fields" }} flagged, {lost} not sent"
   expect of_class(picture, "quiet").map(it => copy it.text) == [summary]
@@ -269,9 +298,9 @@ fn check_words(written: Sample) {
   messages = of_class(picture, "message")
   expect messages.size == raised.size
   var report = "S: {summary}\n"
-  for at, (path, kind) in raised {
-    expect messages[at].kind() == kind and wordings(made, path, kind).has(messages[at].text)
-    report.add("  {path}: {messages[at].text}\n")
+  for at, (node, kind) in raised {
+    expect messages[at].kind() == kind and wordings(made, node, kind).has(messages[at].text)
+    report.add("  {node.path}: {messages[at].text}\n")
   }
 
   expect findings.report(parse.crosswalks(written.text())[0]) == report
@@ -412,6 +441,39 @@ test "each band and wire joins what the model says, and looks as it says" (
 
 test "the bands and wires are the model's in the files that cover every kind of fold" {
   for seed in 0..300 { check_links(sample(seed), is_folding: true) }
+}
+
+fn check_picture(made: Sample) {
+  check_rows(made, is_folding: true)
+  check_words(made)
+  check_links(made, is_folding: true)
+}
+
+test "the slots that clash are the model's" (seed: Int) { check_picture(entries_sample(seed)) }
+
+test "the made-up entries cover each way that two slots can clash, or just fail to" {
+  var seen = Map<Text, Int>()
+  for seed in 0..100 {
+    made = entries_sample(seed)
+    check_words(made)
+    for node in made.form.filter(it => not it.repeats) {
+      (lists, clashes) = (Set.of(lists_into(made, node.path)), clashes_of(made, node))
+      if clashes.is_empty() {
+        if lists.size > 1 { seen.increment("several lists, and no clash") }
+        continue
+      }
+
+      if lists.size > 1 { seen.increment("several lists") }
+      if clashes.size > 1 { seen.increment("several clashes") }
+      if flags_of(made, node).size > 1 { seen.increment("squeezed too") }
+      if list_of(made.form, node.path) != "x" { seen.increment("inner entry") }
+      if made.lines.any(step => step.to.has(node.path) and step.from.any(it => it.has('$'))) {
+        seen.increment("chained")
+      }
+    }
+  }
+
+  expect seen.size == 6 and seen.all((_, count) => count >= 5)
 }
 
 // Follows the wires that end at a point, or at an arrow's length from it, back to where they begin.

@@ -8,6 +8,7 @@ pub data Field {
   end: Size,  // the id after the last field inside this one
   repeats: Bool,
   levels: Size,  // how many of this field and the groups around it repeat
+  list: Size?,   // the nearest of those
   is_required: Bool,
 }
 
@@ -22,6 +23,9 @@ pub type Outline {
     (field.parent else -1) < id
       and field.depth == depth_inside(@fields, field.parent)
       and field.levels == levels_inside(@fields, field.parent) + Int(field.repeats)
+  }
+  claim every id, field in @fields {
+    field.list == if field.repeats { id } else { list_inside(@fields, field.parent) }
   }
   // A group spans its own fields and theirs, and no others.
   claim every group, around in @fields {
@@ -41,6 +45,10 @@ spec fn depth_inside(fields: [Field], group: Size?) -> Int {
 
 spec fn levels_inside(fields: [Field], group: Size?) -> Int {
   if group is some(id) and id < fields.size { fields[id].levels } else { 0 }
+}
+
+spec fn list_inside(fields: [Field], group: Size?) -> Size? {
+  if group is some(id) and id < fields.size { fields[id].list } else { none }
 }
 
 // What's inside a group ends no later than the group does.
@@ -91,7 +99,15 @@ pub fn Outline.add(
     around = @fields[group].parent
   }
 
-  @fields.push(Field { name, parent, depth, end: id + 1, repeats, levels, is_required })
+  list: Size? = if repeats {
+    id
+  } else if parent is some(group) {
+    @fields[group].list
+  } else {
+    none
+  }
+
+  @fields.push(Field { name, parent, depth, end: id + 1, repeats, levels, list, is_required })
   @ids[(parent, name)] = id
   id
 }

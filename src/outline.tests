@@ -21,6 +21,10 @@ test "a field repeats with each repeating group around it" {
   expect book().fields.map(field => field.levels) == [0, 1, 1, 1, 1, 2, 0]
 }
 
+test "a field's list is the nearest that repeats, of itself and the groups around it" {
+  expect book().fields.map(field => field.list) == [none, 1, 1, 1, 1, 5, none]
+}
+
 test "a path names one field, even if its name is used elsewhere" {
   expect book().find(["people", "name"]) == 2
   expect book().find(["name"]) == 6

@@ -33,6 +33,22 @@ pub fn sample(seed: Int) -> Sample {
   made
 }
 
+// A file with many lists, which fill the entries of the form at random.
+pub fn entries_sample(seed: Int) -> Sample {
+  var rng = random.new(seed), made = Sample { record: [], form: [], lines: [] }
+  for prefix in ["", "more "] { grow(edit rng, prefix, 2, 0.5, edit made.record) }
+  made.add_field("x", repeats: true)
+  for prefix in ["x.", "x.more "] { grow(edit rng, prefix, 1, 0.25, edit made.form) }
+
+  for target in leaves(made.form, "") {
+    if rng.chance(0.3) { continue }
+    for source in pick(edit rng, leaves(made.record, ""), 2) { made.add_copy(source, target) }
+  }
+
+  made.disturb(edit rng)
+  made
+}
+
 // Adds one to three fields, and maybe `depth` more levels inside them.
 fn grow(edit rng: Rng, prefix: Str, depth: Int, share_repeating: F64, edit nodes: List<Node>) {
   for name in ["q", "a", "Main web text"][..1 + rng.below(3)] {
