@@ -1,8 +1,7 @@
 # Notes
 
 ## Open questions about the spec
-- **Should two different lists that fill one repeating group be flagged?** Today they aren't, since each item is assumed to get an entry of its own. If `editions[].isbn` fills `products[].ISBN` and `authors[].name` fills `products[].Author`, nothing is flagged, though each product has one slot for all the authors. The file can't say which list the entries follow. Flagging every such pair would also flag parallel lists, such as `amounts[]` and `currencies[]` into `offers[]`.
-- **Should mappings compete for a field of a repeating group?** Today they don't, for the same reason. So `prices[].amount` and a constant can both fill `offers[].amount` with no flag. Flagging it would also flag authors and editors that both go to `creators[].name`.
+- **Should mappings compete for a field of a repeating group?** Today they don't, since each item is assumed to get an entry of its own. So `prices[].amount` and a constant can both fill `offers[].amount` with no flag. Flagging it would also flag authors and editors that both go to `creators[].name`.
 - **Does a group fold if its copies cross?** Today it does. "Straight across" is taken to mean "copied one to one", whatever the names and the order. So if `width` is copied to `height` and `height` to `width`, the band looks just like the right one, and only `--no-fold` shows the slip. The alternative is to fold only copies that keep their order or their names.
 - **Is a list that's joined on purpose still "forced into a single slot"?** Today it is, and so it's flagged: the store can no longer tell the items apart.
 - **Is a required field flagged when its optional group is left out altogether?** Today it is, since the spec says "every required store field".
@@ -17,10 +16,12 @@
 5. Both outlines are drawn in the order that I wrote them, and only a fold leaves a field out.
 6. No operation box covers another box, a line or a band.
 7. A mistake in my file is reported with its line, and nothing is drawn from that file.
+8. Two slots of one entry that are filled only from separate lists are both flagged, and folding never hides that.
 
 ## Other rules
 - A field repeats at one level for each `[]` on it and on the groups around it. It's a single slot if it has none. A list of lists that goes into a plain list is flagged too, as flattened.
 - If several repeating fields are squeezed into one slot, its flag names one of them, and all of their lines are marked.
+- A slot that clashes gets that flag after its others, and counts as a flagged field. The clash doesn't change how its lines are drawn.
 - A required group is flagged if nothing inside it is filled.
 - A group stays open if one of its fields is also used by another mapping. The outermost group that can fold does, and groups inside an open one may still fold.
 - Copying a group is a mistake if one of its fields has no namesake in the store's group. No other operation takes a group.

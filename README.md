@@ -3,8 +3,17 @@
 Draws how one nested book record feeds several stores' forms, as one SVG for each store. The record is on the left, the form is on the right, and the joins, splits, lookups and constants are boxes between them. A group that's copied one to one folds into a band. A field that the store never gets is marked "not sent", and the form's fields are flagged where
 
 - a required field is unfilled,
-- a repeating field is forced into a single slot, or
-- several mappings compete for a single slot.
+- a repeating field is forced into a single slot,
+- several mappings compete for a single slot, or
+- two slots of one entry are filled from separate lists.
+
+The last is for `editions[].isbn` and `authors[].name` that both go into `Product[]`, since the file can't say which list the entries follow.
+
+- A record field's list is the nearest `[]` on it or around it. Two lists are separate unless they're the same, or one is inside the other.
+- An entry's slots are the form's fields, other than groups, that don't repeat themselves and have the same nearest `[]` around them.
+- Two slots of an entry clash when lists reach both, through any operations, and each list of the one is separate from each list of the other. Each is flagged, with the first slot that it clashes with.
+
+That rule has limits. Lists that run in parallel, such as `amount[]` and `currency[]` into `offers[]`, get flagged too. One list alone doesn't get this flag, and nor do two that meet only in one slot, though the entries may still be wrong.
 
 ## Running it
 
@@ -61,10 +70,11 @@ The proofs start from the outlines and mappings once they've been read, and stop
 
 **Proved**
 
-- A field's depth, the levels at which it repeats and the fields inside it all follow from the groups that it's in. Two fields of one group never share a name.
+- A field's depth, the levels at which it repeats, its nearest list and the fields inside it all follow from the groups that it's in. Two fields of one group never share a name.
 - A required field is flagged as unfilled exactly when it doesn't trace back to the record or a constant.
 - A field is flagged as squeezed exactly when a field that repeats at more levels reaches it, through any chain of operations. Only the levels are counted, and not which list they belong to.
 - A field is flagged as contested exactly when two or more mappings fill it, and neither it nor a group around it repeats.
+- A slot is flagged as sharing an entry exactly when it clashes with another, and the flag holds the first such slot in the form's order. Both slots are flagged, and both keep their rows.
 - A field counts as not sent exactly when it holds a value that no mapping reads.
 - Two groups fold only if every field on both sides is copied one to one, and no other mapping touches them. A store's group that's copied like that and has no flag does fold, or else one around it does.
 - Folding never takes away a flagged field's row. The rows keep their order and don't overlap, and only a fold leaves one out.

@@ -1,14 +1,12 @@
 // Finds the slots of a form's repeating groups that are filled from lists that don't go together.
 import ./crosswalk { Crosswalk }
-import ./flags { reaches }
+import ./flags { feeds, reaches }
+import ./folding { is_inside }
 import ./outline { Outline }
 
 // Two lists are separate unless they're the same, or one is inside the other.
 pub spec fn are_separate(record: Outline, a: Size, b: Size) -> Bool {
-  a < record.fields.size
-    and b < record.fields.size
-    and not a <= b < record.fields[a].end
-    and not b <= a < record.fields[b].end
+  a != b and not is_inside(record, a, b) and not is_inside(record, b, a)
 }
 
 // A field whose list is `list` reaches the form's field `target`.
@@ -39,4 +37,228 @@ pub spec fn clash(crosswalk: Crosswalk, slot: Size, other: Size) -> Bool {
         }
       }
     }
+}
+
+// `found` is the first slot that `slot` clashes with, or none if there isn't one.
+pub spec fn is_first_clash(crosswalk: Crosswalk, slot: Size, found: Size?) -> Bool {
+  (if found is some(first) { clash(crosswalk, slot, first) }) and every other: Size {
+    if clash(crosswalk, slot, other) { found is some(first) and first <= other }
+  }
+}
+
+// Some of the record's lists, in order. Mappings that pass on the same ones share them.
+type Lists = Frozen<List<Size>>
+
+// A slot's entry, and the lists that reach it.
+data Filling { entry: Size, lists: Lists }
+
+// For each field of the form, the first slot that it clashes with.
+pub fn first_clashes(crosswalk: Crosswalk) -> List<Size?> {
+  claim result.size == crosswalk.form.fields.size
+  claim every slot, found in result { is_first_clash(crosswalk, slot, found) }
+
+  carried = carried_lists(crosswalk)
+  fillings = List.filled_by(crosswalk.form.fields.size, id => filling(crosswalk, carried, id))
+  prove every slot, found in fillings { is_filling(crosswalk, slot, found) }
+  prove every slot, own in fillings {
+    every id, other in fillings {
+      clash(crosswalk, slot, id) == are_at_odds(crosswalk.record, own, other)
+    }
+  } by {
+    clash_by_fillings(crosswalk, slot, own, id, other)
+  }
+
+  first_at_odds(crosswalk.record, fillings)
+}
+
+proof fn clash_by_fillings(
+  crosswalk: Crosswalk,
+  slot: Size,
+  own: Filling?,
+  id: Size,
+  other: Filling?,
+) {
+  require is_filling(crosswalk, slot, own) and is_filling(crosswalk, id, other)
+  claim clash(crosswalk, slot, id) == are_at_odds(crosswalk.record, own, other)
+}
+
+spec fn are_at_odds(record: Outline, own: Filling?, other: Filling?) -> Bool {
+  own is some(one)
+    and other is some(two)
+    and one.entry == two.entry
+    and every a in one.lists.value {
+      every b in two.lists.value { are_separate(record, a, b) }
+    }
+}
+
+spec fn is_first_at_odds(
+  record: Outline,
+  fillings: [Filling?],
+  own: Filling?,
+  found: Size?,
+) -> Bool {
+  (if found is some(first) {
+    first < fillings.size and are_at_odds(record, own, fillings[first])
+  })
+    and every id, other in fillings {
+      if are_at_odds(record, own, other) { found is some(first) and first <= id }
+    }
+}
+
+// An entry may have a great many slots, so those that are filled alike are compared only once.
+fn first_at_odds(record: Outline, fillings: [Filling?]) -> List<Size?> {
+  claim result.size == fillings.size
+  claim every slot, found in result { is_first_at_odds(record, fillings, fillings[slot], found) }
+
+  distinct = distinct_slots(fillings)
+  var answers = List<Size?>(), known = Map<Filling, Size?>()
+  for slot, found in fillings {
+    invariant answers.size == slot
+    invariant every id, answer in answers {
+      is_first_at_odds(record, fillings, fillings[id], answer)
+    }
+
+    invariant every own, answer in known { is_first_at_odds(record, fillings, own, answer) }
+
+    own = found else {
+      answers.push(none)
+      continue
+    }
+
+    answers.push(
+      known.get_or_insert_by(own, () => search(record, fillings, distinct[own.entry], own))
+    )
+  }
+
+  answers
+}
+
+fn search(record: Outline, fillings: [Filling?], slots: [Size], own: Filling) -> Size? {
+  proved require stand_for(fillings, own.entry, slots, fillings.size)
+  claim is_first_at_odds(record, fillings, own, result)
+
+  slots.first_where(
+    id => fillings[id] is some(other) and all_separate(record, own.lists, other.lists)
+  )
+}
+
+fn all_separate(record: Outline, lists: [Size], others: [Size]) -> Bool {
+  claim result == every a in lists {
+    every b in others { are_separate(record, a, b) }
+  }
+
+  lists.all(a => others.all(b => record.fields[a].end <= b or record.fields[b].end <= a))
+}
+
+// `slots` are some of the entry's, in order, and have the first with each filling before `end`.
+spec fn stand_for(fillings: [Filling?], entry: Size, slots: [Size], end: Size) -> Bool {
+  end <= fillings.size
+    and (every at, id in slots {
+      id < end and fillings[id]?.entry == entry and every earlier in 0..at { slots[earlier] < id }
+    })
+    and every id in 0..end {
+      if fillings[id]?.entry == entry {
+        any first in slots { first <= id and fillings[first] == fillings[id] }
+      }
+    }
+}
+
+// For each entry, its first slot with each filling.
+fn distinct_slots(fillings: [Filling?]) -> List<List<Size>> {
+  claim every entry, slots in result { stand_for(fillings, entry, slots, fillings.size) }
+
+  var distinct = List.filled(fillings.size, List<Size>()), seen = Set<Filling>()
+  for slot, found in fillings {
+    invariant every entry, slots in distinct { stand_for(fillings, entry, slots, slot) }
+    invariant every own in seen {
+      own.entry < distinct.size and any first in distinct[own.entry] { fillings[first] == own }
+    }
+
+    if found is some(own) and seen.add(own) { distinct[own.entry].push(slot) }
+  }
+
+  distinct
+}
+
+spec fn is_filling(crosswalk: Crosswalk, id: Size, found: Filling?) -> Bool {
+  if found is some(own) {
+    is_slot_of(crosswalk.form, own.entry, id)
+      and not own.lists.is_empty()
+      and every list: Size { own.lists.has(list) == list_reaches(crosswalk, list, id) }
+  } else {
+    (every entry: Size { not is_slot_of(crosswalk.form, entry, id) })
+      or every list: Size { not list_reaches(crosswalk, list, id) }
+  }
+}
+
+// Returns none unless the field is a slot of an entry, and a list reaches it.
+fn filling(crosswalk: Crosswalk, carried: [Lists], id: Size) -> Filling? {
+  proved require carried.size == crosswalk.mappings.size
+  proved require every writer, lists in carried { is_carried(crosswalk, writer, lists) }
+  claim is_filling(crosswalk, id, result)
+
+  field = crosswalk.form.fields[id]
+  if field.repeats or crosswalk.form.is_group(id) { return none }
+
+  entry = try field.list
+  lists = merged(crosswalk.writers[id].map(writer => copy carried[writer]))
+  if lists.is_empty() { none } else { Filling { entry, lists } }
+}
+
+spec fn list_feeds(crosswalk: Crosswalk, list: Size, id: Size) -> Bool {
+  any source, field in crosswalk.record.fields {
+    field.list == list and feeds(crosswalk.mappings, source, id)
+  }
+}
+
+spec fn is_carried(crosswalk: Crosswalk, id: Size, lists: Lists) -> Bool {
+  every list: Size { lists.has(list) == list_feeds(crosswalk, list, id) }
+}
+
+// For each mapping, the lists of the record's fields that feed it.
+fn carried_lists(crosswalk: Crosswalk) -> List<Lists> {
+  claim result.size == crosswalk.mappings.size
+  claim every id, lists in result { is_carried(crosswalk, id, lists) }
+
+  var carried = List<Lists>()
+  for id, mapping in crosswalk.mappings {
+    invariant carried.size == id
+    invariant every earlier, lists in carried { is_carried(crosswalk, earlier, lists) }
+
+    carried.push(merged(mapping.inputs.map(input => match input {
+      :field(source) => own_list(crosswalk.record, source)
+      :mapping(earlier) => copy carried[earlier]
+    })))
+  }
+
+  carried
+}
+
+fn own_list(record: Outline, id: Size) -> Lists {
+  claim every list: Size { result.has(list) == (record.fields[id].list == list) }
+
+  lists: List<Size> = if record.fields[id].list is some(list) { [list] } else { [] }
+  Frozen.of(lists)
+}
+
+fn merged(parts: [Lists]) -> Lists {
+  claim every list: Size {
+    result.has(list) == any part in parts { part.has(list) }
+  }
+
+  if parts is [only] { return only }
+
+  var lists = List<Size>()
+  for at, part in parts {
+    invariant every list: Size {
+      lists.has(list) == any done in parts[..at] { done.has(list) }
+    }
+
+    lists.extend(part)
+  }
+
+  lists.sort()
+  lists.dedup()
+  all = Frozen.of(lists)
+  parts.first_where(part => part == all) else all
 }

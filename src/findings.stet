@@ -2,7 +2,7 @@
 import ./crosswalk { Crosswalk }
 import ./flags { Flags }
 
-pub type Kind = unfilled | squeezed | contested
+pub type Kind = unfilled | squeezed | contested | clashing
 
 pub data Finding { kind: Kind, message: Text }
 
@@ -12,6 +12,7 @@ pub fn about(crosswalk: Crosswalk, target: Size, raised: Flags) -> List<Finding>
   claim result.count(finding => finding.kind is :unfilled) == Int(raised.is_unfilled)
   claim result.count(finding => finding.kind is :squeezed) == Int(raised.squeezed is not none)
   claim result.count(finding => finding.kind is :contested) == Int(raised.is_contested)
+  claim result.count(finding => finding.kind is :clashing) == Int(raised.clashing is not none)
 
   var found = List<Finding>()
   if raised.is_unfilled {
@@ -32,6 +33,11 @@ pub fn about(crosswalk: Crosswalk, target: Size, raised: Flags) -> List<Finding>
   if raised.is_contested {
     message = "{crosswalk.writers[target].size} mappings compete for one slot"
     found.push(Finding { kind: :contested, message })
+  }
+
+  if raised.clashing is some(other) {
+    message = "shares an entry with {crosswalk.form.path(other)}, from another list"
+    found.push(Finding { kind: :clashing, message })
   }
 
   found

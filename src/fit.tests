@@ -1,6 +1,7 @@
 // Tests that everything in a picture can be seen: nothing is cut off or covered.
 import unicode
 import ./arial
+import ./findings
 import ./helpers
 import ./lettering
 import ./parse
@@ -146,8 +147,8 @@ test "a deep outline is as wide as its indents need" {
 
 test "each kind of flag is filled with a color of its own, which its words don't have" {
   expect style(["flag"], "fill") == "currentColor"
-  colors = ["unfilled", "squeezed", "contested"].filter_map(kind => style([kind], "color"))
-  expect Set.of(colors + [style(["message"], "fill") else panic("a message has a color")]).size == 4
+  colors = findings.Kind.all.filter_map(kind => style([kind.name], "color"))
+  expect Set.of(colors + [style(["message"], "fill") else panic("a message has a color")]).size == 5
 }
 
 test "a list's wire is thicker than one value's, whether or not it's squeezed" {

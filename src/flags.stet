@@ -1,13 +1,17 @@
 // Finds the fields of a store's form that need the publisher's attention.
 import ./crosswalk { Crosswalk, Mapping }
+import ./entries
 
 pub data Flags {
   is_unfilled: Bool,   // it's required, and nothing fills it
   squeezed: Size?,     // a field of the record that reaches it, and repeats at more levels
   is_contested: Bool,  // it's a single slot, and several mappings fill it
+  clashing: Size?,     // the first slot of its entry that's filled from separate lists
 }
 
-pub fn Flags.is_raised(self) -> Bool { @is_unfilled or @squeezed is not none or @is_contested }
+pub fn Flags.is_raised(self) -> Bool {
+  @is_unfilled or @squeezed is not none or @is_contested or @clashing is not none
+}
 
 // Every way back from the mapping `id` ends at a field of the record or a constant.
 pub spec fn traces_back(mappings: [Mapping], id: Size) -> Bool {
@@ -83,13 +87,19 @@ pub fn of(crosswalk: Crosswalk) -> List<Flags> {
     result[target].is_contested == (field.levels == 0 and is_filled_twice(crosswalk, target))
   }
 
+  claim every target, raised in result {
+    entries.is_first_clash(crosswalk, target, raised.clashing)
+  }
+
   deepest = deepest_sources(crosswalk)
+  clashes = entries.first_clashes(crosswalk)
   var all = List<Flags>()
   for target, field in crosswalk.form.fields {
     all.push(Flags {
       is_unfilled: field.is_required and not is_filled(crosswalk, target),
       squeezed: squeezed_into(crosswalk, deepest, target),
       is_contested: field.levels == 0 and has_rivals(crosswalk, target),
+      clashing: clashes[target],
     })
   }
 

@@ -1,6 +1,6 @@
 import ./helpers
 
-const record = "isbn;tags[];people[]; name; roles[]"
+const record = "isbn;tags[];people[]; name; roles[];prices[]"
 
 // Lists the flags of a form, as in "x unfilled, y squeezes tags".
 fn raised(form: Str, mappings: Str) -> Text {
@@ -11,6 +11,7 @@ fn raised(form: Str, mappings: Str) -> Text {
     if flags.is_unfilled { found.push("{path} unfilled") }
     if flags.squeezed is some(source) { found.push("{path} squeezes {store.record.path(source)}") }
     if flags.is_contested { found.push("{path} contested") }
+    if flags.clashing is some(other) { found.push("{path} clashes with {store.form.path(other)}") }
   }
 
   found.join(", ")
@@ -54,4 +55,22 @@ test "two mappings can share a list, but not a single slot" {
   expect raised("x[]", "copy isbn -> x;copy tags -> x") == ""
   expect raised("x", `copy isbn -> x;constant("0") -> x`) == "x contested"
   expect raised("x", "copy isbn -> x;copy tags -> x") == "x squeezes tags, x contested"
+}
+
+test "two slots don't clash if any list of the one goes with any list of the other" {
+  form = "g[]; x; y"
+  expect raised(form, "join tags, people.name -> g.x;copy prices -> g.y")
+    == "g.x clashes with g.y, g.y clashes with g.x"
+  expect raised(form, "join tags, people.name -> g.x;join prices, tags -> g.y") == ""
+  expect raised(
+    "f[]; {form.replace(";", "; ")}",
+    "join tags, people.name -> f.g.x;copy people.roles -> f.g.y",
+  ) == ""
+}
+
+test "only the slots of one entry clash" {
+  expect raised("g[]; x;h[]; y", "copy tags -> g.x;copy prices -> h.y") == ""
+  expect raised("g[]; x; h[];  y", "copy tags -> g.x;copy prices -> g.h.y") == ""
+  expect raised("g[]; x; y[]", "copy tags -> g.x;copy prices -> g.y") == ""
+  expect raised("x;y", "copy tags -> x;copy prices -> y") == "x squeezes tags, y squeezes prices"
 }

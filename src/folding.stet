@@ -71,7 +71,10 @@ pub spec fn is_foldable(crosswalk: Crosswalk, all_flags: [Flags], fold: Fold) ->
     and is_one_to_one(crosswalk, fold)
     and every id, raised in all_flags {
       if id == fold.target or is_inside(crosswalk.form, fold.target, id) {
-        not raised.is_unfilled and raised.squeezed is none and not raised.is_contested
+        not raised.is_unfilled
+          and raised.squeezed is none
+          and not raised.is_contested
+          and raised.clashing is none
       }
     }
 }
@@ -104,7 +107,10 @@ pub fn view(crosswalk: Crosswalk, may_fold: Bool = true) -> View {
 
   // Folding never hides a flag.
   claim every target, raised in result.flags {
-    if raised.is_unfilled or raised.squeezed is not none or raised.is_contested {
+    if raised.is_unfilled
+        or raised.squeezed is not none
+        or raised.is_contested
+        or raised.clashing is not none {
       result.form_rows.has(target)
     }
   }

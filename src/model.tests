@@ -224,7 +224,7 @@ test "the picture has the model's rows, folds, flags and losses" (seed: Int, is_
 
 test "the made-up files cover every mark, and the picture agrees on each" {
   var seen = Map<Text, Int>()
-  for seed in 0..300 {
+  for seed in 0..500 {
     made = spelled_out(sample(seed))
     check_rows(sample(seed), is_folding: true)
     for row in expected_rows(made, "record", true) + expected_rows(made, "form", true) {
@@ -453,7 +453,7 @@ test "the slots that clash are the model's" (seed: Int) { check_picture(entries_
 
 test "the made-up entries cover each way that two slots can clash, or just fail to" {
   var seen = Map<Text, Int>()
-  for seed in 0..100 {
+  for seed in 0..200 {
     made = entries_sample(seed)
     check_words(made)
     for node in made.form.filter(it => not it.repeats) {

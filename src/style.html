@@ -18,6 +18,7 @@ text { font: 13px Helvetica, Arial, "Liberation Sans", sans-serif; fill: #22303c
 .unfilled { color: #c22f2f; }
 .squeezed { color: #bd5d00; }
 .contested { color: #a3328c; }
+.clashing { color: #6b3fc4; }
 .tint { fill: currentColor; fill-opacity: 0.1; }
 .flag { fill: currentColor; }
 .message { fill: #fff; font-size: 12px; }

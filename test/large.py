@@ -38,6 +38,30 @@ chain = [f"join $v{n}, $v{n} -> $v{n + 1}" for n in range(5000)]
 report, counts = draw(["a[]"], ["x"], ["lookup a -> $v0", *chain, "copy $v5000 -> x"])
 assert "x: repeating a forced into one slot" in report and counts["box"] == 5001, report
 
+# Crowded: an entry with 30,000 slots. All but the last come from one list, and clash with that one.
+slots = [f"s{n}" for n in range(30_000)]
+report, counts = draw(
+    ["a[]", *(f" {slot}" for slot in slots), "b[]"],
+    ["e[]", *(f" {slot}" for slot in slots), " last"],
+    ["copy a -> e", "copy b -> e.last"],
+)
+assert report.count("shares an entry with e.last,") == 30_000, report[:200]
+assert report.endswith("e.last: shares an entry with e.s0, from another list\n"), report[-200:]
+
+# Joined: 5,000 lists go through 5,000 operations into as many slots, which clash with one more.
+lists = [f"l{n}" for n in range(5000)]
+report, counts = draw(
+    [f"{name}[]" for name in [*lists, "last"]],
+    ["e[]", *(f" {name}" for name in [*lists, "last"])],
+    [
+        f"join {', '.join(lists)} -> $v0",
+        *(f"lookup $v{n} -> $v{n + 1}" for n in range(5000)),
+        f"split $v5000 -> {', '.join(f'e.{name}' for name in lists)}",
+        "copy last -> e.last",
+    ],
+)
+assert report.startswith("S: 5,001 fields flagged"), report[:80]
+
 # Odd: characters that XML treats specially or forbids.
 name = '"<a href=\'x\'>&]]>\uffff書名"'
 report, counts = draw([name], [name + "!"], [f"lookup({name}) {name} -> {name}"])
