@@ -284,3 +284,65 @@ test "two lists inside a third are separate from each other, but not from it" wi
     expect bands("nested") == 0
   })
 }
+
+test "crossed copies stay open, and reordered or renamed ones fold" with scenarios {
+  file = """
+    record Press
+      size
+        width
+        height
+    store Crossed
+      Trim
+        width
+        height
+    mappings
+      copy size.width -> Trim.height
+      copy size.height -> Trim.width
+    store Misnamed
+      Trim
+        Height
+        Width
+    mappings
+      copy size.width -> Trim.Height
+      copy size.height -> Trim.Width
+    store Twisted
+      Trim
+        Tall
+        Wide
+    mappings
+      copy size.width -> Trim.Wide
+      copy size.height -> Trim.Tall
+    store Reordered
+      Trim
+        Height
+        Width
+    mappings
+      copy size.width -> Trim.Width
+      copy size.height -> Trim.Height
+    store Renamed
+      Trim
+        Wide
+        Tall
+    mappings
+      copy size.width -> Trim.Wide
+      copy size.height -> Trim.Tall
+
+    """
+  report = """
+    Crossed: 0 fields flagged, 0 not sent
+    Misnamed: 0 fields flagged, 0 not sent
+    Twisted: 0 fields flagged, 0 not sent
+    Reordered: 0 fields flagged, 0 not sent
+    Renamed: 0 fields flagged, 0 not sent
+
+    """
+  with_input(file, () => {
+    expect run_command("in --out maps") == CommandResult { stdout: report }
+    for slug in ["crossed", "misnamed", "twisted"] {
+      expect bands(slug) == 0
+      expect read_file("maps/{slug}.svg") == run_command("in -s {slug} --no-fold").stdout
+    }
+
+    expect bands("reordered") == 1 and bands("renamed") == 1
+  })
+}
