@@ -3,6 +3,7 @@ import ./crosswalk { Crosswalk, Mapping }
 import ./entries
 import ./flags { Flags }
 import ./outline { Outline }
+import ./straight { runs_straight }
 
 // A group of the record, and the group of the form that it's copied to.
 pub data Fold { source: Size, target: Size }
@@ -91,6 +92,7 @@ pub fn view(crosswalk: Crosswalk, may_fold: Bool = true) -> View {
     joins_groups(crosswalk, fold) and is_one_to_one(crosswalk, fold)
   }
 
+  claim every fold in result.folds { runs_straight(crosswalk, fold) }
   claim may_fold or result.folds.is_empty()
 
   // A group that's copied one to one and has no flag does fold, or else one around it does.
@@ -360,7 +362,7 @@ fn can_fold(crosswalk: Crosswalk, fold: Fold) -> Bool {
   })
 }
 
-data Pair { source: Size, target: Size }
+pub data Pair { source: Size, target: Size }
 
 fn Fold.holds(self, crosswalk: Crosswalk, pair: Pair) -> Bool {
   crosswalk.record.has_leaf(@source, pair.source) and crosswalk.form.has_leaf(@target, pair.target)

@@ -5,7 +5,7 @@ import ./parse
 import ./picture
 import ./shapes { Point, Shape, areas, around, band_pieces, of_class, read_shapes }
 import ./samples {
-  Node, Sample, Step, entries_sample, is_below, is_group, last_name, leaves, sample,
+  Node, Sample, Step, copies_sample, entries_sample, is_below, is_group, last_name, leaves, sample,
 }
 
 fn drawn(made: Sample, is_folding: Bool = true) -> List<Shape> {
@@ -88,7 +88,7 @@ fn is_unread(made: Sample, path: Text) -> Bool {
   not is_group(made.record, path) and not made.lines.any(step => step.from.has(path))
 }
 
-fn may_fold(made: Sample, source: Str, target: Str) -> Bool {
+fn is_one_to_one(made: Sample, source: Str, target: Str) -> Bool {
   (from, to) = (leaves(made.record, source), leaves(made.form, target))
   touching =
     made.lines.filter(step => step.from.any(it => from.has(it)) or step.to.any(it => to.has(it)))
@@ -96,6 +96,36 @@ fn may_fold(made: Sample, source: Str, target: Str) -> Bool {
     and touching.all(step => step.keyword == "copy")
     and touching.flat_map(step => copy step.from).sorted() == from.sorted()
     and touching.flat_map(step => copy step.to).sorted() == to.sorted()
+}
+
+// Where each field of a group that's copied one to one goes, in the record's order.
+fn copies_of(made: Sample, source: Str) -> List<(Text, Text)> {
+  leaves(made.record, source).flat_map(from => {
+    made.lines.filter(step => step.from == [from]).map(step => (copy from, copy step.to[0]))
+  })
+}
+
+fn keeps_paths(made: Sample, source: Str, target: Str) -> Bool {
+  copies_of(made, source)
+    .all(((from, to)) => from[source.size..].equals_no_case_ascii(to[target.size..]))
+}
+
+fn keeps_order(made: Sample, source: Str, target: Str) -> Bool {
+  copies_of(made, source).map(pair => copy pair.1) == leaves(made.form, target)
+}
+
+fn passes_a_namesake(made: Sample, source: Str, target: Str) -> Bool {
+  copies_of(made, source).any(((from, to)) => {
+    namesakes =
+      leaves(made.form, target).filter(it => last_name(it).equals_no_case_ascii(last_name(from)))
+    not namesakes.is_empty() and not namesakes.has(to)
+  })
+}
+
+fn may_fold(made: Sample, source: Str, target: Str) -> Bool {
+  is_one_to_one(made, source, target)
+    and (keeps_paths(made, source, target)
+      or (keeps_order(made, source, target) and not passes_a_namesake(made, source, target)))
     and made.form.all(node => not is_below(node.path, target) or flags_of(made, node).is_empty())
 }
 
@@ -474,6 +504,32 @@ test "the made-up entries cover each way that two slots can clash, or just fail 
   }
 
   expect seen.size == 6 and seen.all((_, count) => count >= 5)
+}
+
+test "the copies that fold are the model's" (seed: Int) { check_picture(copies_sample(seed)) }
+
+test "the made-up copies cover each way to run straight, and each way not to" {
+  var seen = Map<Text, Int>()
+  for seed in 0..500 {
+    made = copies_sample(seed)
+    check_rows(made, is_folding: true)
+    if not is_one_to_one(made, "g", "t") { continue }
+
+    kind = match (keeps_paths(made, "g", "t"), keeps_order(made, "g", "t")) {
+      (true, true) => "the same"
+      (true, false) if shape(made.record, "g").sorted() == shape(made.form, "t").sorted() =>
+        "reordered"
+      (true, false) => "reordered, in another case"
+      (false, true) if passes_a_namesake(made, "g", "t") => "misnamed"
+      (false, true) => "renamed"
+      (false, false) if folds(made).is_empty() => "crossed"
+      (false, false) => "crossed, around a fold"
+    }
+
+    seen.increment(kind)
+  }
+
+  expect seen.size == 7 and seen.all((_, count) => count >= 5)
 }
 
 // Follows the wires that end at a point, or at an arrow's length from it, back to where they begin.

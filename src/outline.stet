@@ -1,8 +1,10 @@
 // A nested list of fields: the publisher's record, or one store's form.
+import unicode
 
 // A field's id is its position in the outline. The fields inside a group come right after it.
 pub data Field {
   name: Text,
+  caseless_name: Text,
   parent: Size?,
   depth: Size,
   end: Size,  // the id after the last field inside this one
@@ -18,6 +20,7 @@ pub type Outline {
   ids: Map<(Size?, Text), Size> = Map(),  // by parent and name
 }
   claim every id, field in @fields { id < field.end <= @fields.size }
+  claim every field in @fields { field.caseless_name == unicode.fold_full(field.name) }
   // A field is one deeper than its group, and repeats at each of its group's levels and its own.
   claim every id, field in @fields {
     (field.parent else -1) < id
@@ -107,7 +110,18 @@ pub fn Outline.add(
     none
   }
 
-  @fields.push(Field { name, parent, depth, end: id + 1, repeats, levels, list, is_required })
+  @fields.push(Field {
+    name,
+    caseless_name: unicode.fold_full(name),
+    parent,
+    depth,
+    end: id + 1,
+    repeats,
+    levels,
+    list,
+    is_required,
+  })
+
   @ids[(parent, name)] = id
   id
 }

@@ -49,6 +49,50 @@ pub fn entries_sample(seed: Int) -> Sample {
   made
 }
 
+// A file that copies one group to another, field by field, and often makes a slip.
+pub fn copies_sample(seed: Int) -> Sample {
+  var rng = random.new(seed), made = Sample { record: [], form: [], lines: [] }
+  made.record.push(Node { path: "g", repeats: false, is_required: false })
+  grow(edit rng, "g.", 1 + rng.below(2), 0.0, edit made.record)
+  sources = leaves(made.record, "")
+
+  // The form has the record's names in any order, perhaps one group deeper, or has its own shape.
+  made.add_field("t", false)
+  group = if rng.chance(0.2) { "t.q" } else { "t" }
+  if group != "t" { made.add_field(group, false) }
+  has_namesakes = rng.chance(0.7)
+  if has_namesakes {
+    made.add_namesakes(edit rng, "g", group)
+  } else {
+    grow(edit rng, "{group}.", 1, 0.0, edit made.form)
+  }
+
+  var targets = leaves(made.form, "")
+  if has_namesakes and rng.chance(0.6) { targets = sources.map(path => "{group}{path[1..]}") }
+  if rng.chance(0.4) {
+    targets.swap(rng.below(targets.size), rng.below(targets.size))
+  }
+
+  for at in 0..min(sources.size, targets.size) { made.add_copy(sources[at], targets[at]) }
+  rng.shuffle(edit made.lines)
+
+  for name in ["q", "a", "Main web text"] {
+    if rng.chance(0.4) {
+      made.rename(name, if rng.chance(0.6) { name.upper_ascii() } else { "{name}2" })
+    }
+  }
+
+  made
+}
+
+// Changes a name throughout the form.
+fn Sample.rename(edit self, from: Str, to: Str) {
+  for edit node in @form { node.path = node.path.replace(".{from}", ".{to}") }
+  for edit step in @lines {
+    step.to = step.to.map(path => path.replace(".{from}", ".{to}"))
+  }
+}
+
 // Adds one to three fields, and maybe `depth` more levels inside them.
 fn grow(edit rng: Rng, prefix: Str, depth: Int, share_repeating: F64, edit nodes: List<Node>) {
   for name in ["q", "a", "Main web text"][..1 + rng.below(3)] {
