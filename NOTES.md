@@ -2,7 +2,6 @@
 
 ## Open questions about the spec
 - **Should mappings compete for a field of a repeating group?** Today they don't, since each item is assumed to get an entry of its own. So `prices[].amount` and a constant can both fill `offers[].amount` with no flag. Flagging it would also flag authors and editors that both go to `creators[].name`.
-- **Does a group fold if its copies cross?** Today it does. "Straight across" is taken to mean "copied one to one", whatever the names and the order. So if `width` is copied to `height` and `height` to `width`, the band looks just like the right one, and only `--no-fold` shows the slip. The alternative is to fold only copies that keep their order or their names.
 - **Is a list that's joined on purpose still "forced into a single slot"?** Today it is, and so it's flagged: the store can no longer tell the items apart.
 - **Is a required field flagged when its optional group is left out altogether?** Today it is, since the spec says "every required store field".
 - **Does an empty constant fill a required field?** Today `constant("")` does, since the spec accepts any constant. The store may not.
@@ -17,6 +16,7 @@
 6. No operation box covers another box, a line or a band.
 7. A mistake in my file is reported with its line, and nothing is drawn from that file.
 8. Two slots of one entry that are filled only from separate lists are both flagged, and folding never hides that.
+9. A group whose copies don't run straight never folds.
 
 ## Other rules
 - A field repeats at one level for each `[]` on it and on the groups around it. It's a single slot if it has none. A list of lists that goes into a plain list is flagged too, as flattened.
@@ -26,7 +26,8 @@
 - A group stays open if one of its fields is also used by another mapping. The outermost group that can fold does, and groups inside an open one may still fold.
 - Copying a group is a mistake if one of its fields has no namesake in the store's group. No other operation takes a group.
 - A `$name` belongs to one store. It has to be made once, above its uses, and has to be used. A copy can read one, but can't make one.
-- Names are matched exactly, including their case, and two fields of one group can't share one. A line with a control character other than a tab, or with a mark that changes the direction of text, is a mistake, even in a comment.
+- In deciding whether copies run straight, names may differ in case and nothing else, so `Größe` is `GRÖSSE`.
+- A mapping's names are matched exactly, including their case, and two fields of one group can't share a name. A line with a control character other than a tab, or with a mark that changes the direction of text, is a mistake, even in a comment.
 - A picture's file name is the store's name in lower case, with hyphens for spaces and punctuation. Two stores can't share one, even in another case, as Straße and STRASSE would, and `--store` takes either form. An older picture is replaced, but the input never is.
 - Without `--out`, one picture is printed, so a file with several stores needs `--store`.
 - A folded row lists the fields inside it, cut to 36 columns.

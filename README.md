@@ -1,6 +1,6 @@
 # Storefront Field Crosswalk
 
-Draws how one nested book record feeds several stores' forms, as one SVG for each store. The record is on the left, the form is on the right, and the joins, splits, lookups and constants are boxes between them. A group that's copied one to one folds into a band. A field that the store never gets is marked "not sent", and the form's fields are flagged where
+Draws how one nested book record feeds several stores' forms, as one SVG for each store. The record is on the left, the form is on the right, and the joins, splits, lookups and constants are boxes between them. A group that's copied one to one and runs straight folds into a band. A field that the store never gets is marked "not sent", and the form's fields are flagged where
 
 - a required field is unfilled,
 - a repeating field is forced into a single slot,
@@ -14,6 +14,11 @@ The last is for `editions[].isbn` and `authors[].name` that both go into `Produc
 - Two slots of an entry clash when lists reach both, through any operations, and each list of the one is separate from each list of the other. Each is flagged, with the first slot that it clashes with.
 
 That rule has limits. Lists that run in parallel, such as `amount[]` and `currency[]` into `offers[]`, get flagged too. One list alone doesn't get this flag, and nor do two that meet only in one slot, though the entries may still be wrong.
+
+A group runs straight in either of two ways, and both ignore case. Any other group stays open, with no flag for that.
+
+- Every field goes to the same path inside the other group, in any order.
+- Or the fields keep their order, and none goes to a field of another name while the store's group holds one of its own name. Here only the last name of a path counts, and only fields that hold values.
 
 ## Running it
 
@@ -76,7 +81,7 @@ The proofs start from the outlines and mappings once they've been read, and stop
 - A field is flagged as contested exactly when two or more mappings fill it, and neither it nor a group around it repeats.
 - A slot is flagged as sharing an entry exactly when it clashes with another, and the flag holds the first such slot in the form's order. Both slots are flagged, and both keep their rows.
 - A field counts as not sent exactly when it holds a value that no mapping reads.
-- Two groups fold only if every field on both sides is copied one to one, and no other mapping touches them. A store's group that's copied like that and has no flag does fold, or else one around it does.
+- Two groups fold only if every field on both sides is copied one to one, no other mapping touches them, and the copies run straight. A store's group that's copied like that and has no flag does fold, or else one around it does.
 - Folding never takes away a flagged field's row. The rows keep their order and don't overlap, and only a fold leaves one out.
 - Each fold has a band between its own two groups, each mapping that isn't folded away has its wires, and there are no others.
 - The gap is laid out in columns. A box stands to the left of the boxes that it feeds, and a wire or a band has a lane in each column that it crosses. A wire meets the middle of each box that it starts or ends at. No box touches another box or a lane, at the heights that the layout gives them.
@@ -86,6 +91,7 @@ The proofs start from the outlines and mappings once they've been read, and stop
 
 - Reading the file: which group an indent puts a field in, which mappings a line or a group copy makes, and the line and the words of each mistake.
 - That every operation leads on to a field of the form, so that what it reads does reach the store.
+- That names in different cases count as the same, which is left to Unicode's case folding.
 - Which of the record's groups folds, when several hold just the same fields, and that looking for folds takes about as long as drawing.
 - That each store's picture is saved under its own name.
 - All of the drawing, including that it follows the layout. Made-up files, with group copies and forms of other shapes, are compared with a slow model by reading the SVG's shapes back:

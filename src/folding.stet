@@ -3,7 +3,7 @@ import ./crosswalk { Crosswalk, Mapping }
 import ./entries
 import ./flags { Flags }
 import ./outline { Outline }
-import ./straight { runs_straight }
+import ./straight { are_copies_into, counts_shared_names, runs_straight }
 
 // A group of the record, and the group of the form that it's copied to.
 pub data Fold { source: Size, target: Size }
@@ -67,17 +67,21 @@ pub spec fn pairs_each_target(crosswalk: Crosswalk, fold: Fold) -> Bool {
   }
 }
 
-pub spec fn is_foldable(crosswalk: Crosswalk, all_flags: [Flags], fold: Fold) -> Bool {
+pub spec fn is_match(crosswalk: Crosswalk, fold: Fold) -> Bool {
   joins_groups(crosswalk, fold)
     and is_one_to_one(crosswalk, fold)
-    and every id, raised in all_flags {
-      if id == fold.target or is_inside(crosswalk.form, fold.target, id) {
-        not raised.is_unfilled
-          and raised.squeezed is none
-          and not raised.is_contested
-          and raised.clashing is none
-      }
+    and runs_straight(crosswalk, fold)
+}
+
+pub spec fn is_foldable(crosswalk: Crosswalk, all_flags: [Flags], fold: Fold) -> Bool {
+  is_match(crosswalk, fold) and every id, raised in all_flags {
+    if id == fold.target or is_inside(crosswalk.form, fold.target, id) {
+      not raised.is_unfilled
+        and raised.squeezed is none
+        and not raised.is_contested
+        and raised.clashing is none
     }
+  }
 }
 
 pub spec fn is_covered(form: Outline, folds: [Fold], target: Size) -> Bool {
@@ -95,7 +99,8 @@ pub fn view(crosswalk: Crosswalk, may_fold: Bool = true) -> View {
   claim every fold in result.folds { runs_straight(crosswalk, fold) }
   claim may_fold or result.folds.is_empty()
 
-  // A group that's copied one to one and has no flag does fold, or else one around it does.
+  // A group that's copied one to one, runs straight and has no flag does fold, or else one around
+  // it does.
   claim every fold: Fold {
     if may_fold and is_foldable(crosswalk, result.flags, fold) {
       is_covered(crosswalk.form, result.folds, fold.target)
@@ -207,9 +212,7 @@ fn rows(outline: Outline, folded: [Size]) -> List<Size> {
 
 // The outermost group that can fold does. If it can't, those inside it still may.
 fn find_folds(crosswalk: Crosswalk, all_flags: [Flags]) -> List<Fold> {
-  claim every fold in result {
-    joins_groups(crosswalk, fold) and is_one_to_one(crosswalk, fold)
-  }
+  claim every fold in result { is_match(crosswalk, fold) }
 
   claim every a in result {
     every b in result { a == b or are_apart(crosswalk.form, a, b) }
@@ -225,6 +228,7 @@ fn find_folds(crosswalk: Crosswalk, all_flags: [Flags]) -> List<Fold> {
     if is_foldable(crosswalk, all_flags, fold) { is_covered(crosswalk.form, result, fold.target) }
   }
 
+  shared = straight.shared_name_counts(crosswalk)
   var folds = List<Fold>(), target = 0
   while target < crosswalk.form.fields.size {
     invariant every fold: Fold {
@@ -239,7 +243,7 @@ fn find_folds(crosswalk: Crosswalk, all_flags: [Flags]) -> List<Fold> {
 
     end = crosswalk.form.fields[target].end
     if not all_flags[target..end].any(raised => raised.is_raised())
-        and matching_group(crosswalk, target) is some(source) {
+        and matching_group(crosswalk, target, shared) is some(source) {
       folds.push(Fold { source, target })
       target = end
     } else {
@@ -250,44 +254,86 @@ fn find_folds(crosswalk: Crosswalk, all_flags: [Flags]) -> List<Fold> {
   folds
 }
 
-// The outermost group of the record that's copied one to one to the form's group `target`.
-fn matching_group(crosswalk: Crosswalk, target: Size) -> Size? {
-  claim if result is some(source) {
-    joins_groups(crosswalk, Fold { source, target })
-      and is_one_to_one(crosswalk, Fold { source, target })
-  }
-
+// The outermost group of the record that's copied one to one and straight to the form's `target`.
+fn matching_group(crosswalk: Crosswalk, target: Size, shared: [Size]) -> Size? {
+  proved require counts_shared_names(crosswalk, shared)
+  claim if result is some(source) { is_match(crosswalk, Fold { source, target }) }
   claim every fold: Fold {
-    if fold.target == target and joins_groups(crosswalk, fold) and is_one_to_one(crosswalk, fold) {
-      result is not none
-    }
+    if fold.target == target and is_match(crosswalk, fold) { result is not none }
   }
 
   if not crosswalk.form.is_group(target) { return none }
 
-  var found: Size? = none, around = spanning_group(crosswalk, target)
-  spec smallest = around
-  while around is some(source) and can_fold(crosswalk, Fold { source, target }) {
-    invariant found is not none or around == smallest
+  pairs = try sole_copies(crosswalk, target)
+  is_in_order = straight.is_in_order(crosswalk, target, pairs)
+  var found: Size? = none, around = spanning_group(crosswalk, target, pairs)
+  while around is some(source) {
+    invariant if around is some(group) { group < crosswalk.record.fields.size }
+    invariant if found is some(group) { is_match(crosswalk, Fold { source: group, target }) }
+    invariant every other: Fold {
+      if other.target == target and is_match(crosswalk, other) and found is none {
+        is_within(crosswalk, other, around)
+      }
+    }
 
-    found = source
+    fold = Fold { source, target }
+    if is_in_order or straight.has_same_paths(crosswalk, fold, pairs, shared) {
+      if not can_fold(crosswalk, fold) { break }
+      found = source
+    }
+
     around = crosswalk.record.fields[source].parent
+    prove every other: Fold {
+      if other.target == target and is_match(crosswalk, other) and found is none {
+        is_within(crosswalk, other, around)
+      }
+    } by {
+      widen(crosswalk, other, source)
+    }
   }
 
   found
 }
 
+// `group` is the fold's own group of the record, or one in it that holds just the same fields.
+spec fn is_within(crosswalk: Crosswalk, fold: Fold, group: Size?) -> Bool {
+  group is some(source)
+    and (source == fold.source or is_inside(crosswalk.record, fold.source, source))
+    and joins_groups(crosswalk, Fold { ..fold, source })
+    and is_one_to_one(crosswalk, Fold { ..fold, source })
+}
+
+proof fn widen(crosswalk: Crosswalk, fold: Fold, source: Size) {
+  require pairs_each_source(crosswalk, fold)
+    and is_within(crosswalk, fold, source)
+    and source != fold.source
+  claim is_within(crosswalk, fold, crosswalk.record.fields[source].parent)
+
+  if crosswalk.record.fields[source].parent is some(parent) {
+    outline.spans_nest(crosswalk.record, parent, source)
+    narrow(crosswalk, fold, parent)
+  }
+}
+
 // The smallest group of the record that holds all that's copied to the form's group `target`.
-fn spanning_group(crosswalk: Crosswalk, target: Size) -> Size? {
+fn spanning_group(crosswalk: Crosswalk, target: Size, pairs: [Pair]) -> Size? {
+  proved require are_copies_into(crosswalk, target, pairs) and not pairs.is_empty()
+  claim if result is some(group) { group < crosswalk.record.fields.size }
   claim every fold: Fold {
     if fold.target == target and joins_groups(crosswalk, fold) and is_one_to_one(crosswalk, fold) {
-      result is some(source) and is_one_to_one(crosswalk, Fold { source, target })
+      is_within(crosswalk, fold, result)
     }
   } by {
     if result is some(source) { narrow(crosswalk, fold, source) }
   }
 
-  sources = try sole_sources(crosswalk, target)
+  sources = pairs.map(pair => pair.source)
+  prove every fold: Fold {
+    if fold.target == target and pairs_each_target(crosswalk, fold) {
+      every source in sources { is_inside(crosswalk.record, fold.source, source) }
+    }
+  }
+
   smallest_group(crosswalk.record, try sources.min(), try sources.max())
 }
 
@@ -303,32 +349,33 @@ proof fn narrow(crosswalk: Crosswalk, fold: Fold, source: Size) {
   }
 }
 
-// The field that's copied to each field inside the form's group, if each has one of its own.
-fn sole_sources(crosswalk: Crosswalk, group: Size) -> List<Size>? {
+// The copy that fills each field inside the form's group, if each has one of its own.
+fn sole_copies(crosswalk: Crosswalk, group: Size) -> List<Pair>? {
+  proved require group < crosswalk.form.fields.size and crosswalk.form.is_group(group)
+  claim if result is some(pairs) {
+    are_copies_into(crosswalk, group, pairs) and not pairs.is_empty()
+  }
+
   claim every fold: Fold {
     if fold.target == group
         and joins_groups(crosswalk, fold)
         and pairs_each_target(crosswalk, fold) {
-      result is some(sources)
-        and not sources.is_empty()
-        and every source in sources { is_inside(crosswalk.record, fold.source, source) }
+      result is not none
     }
   }
 
-  claim if result is some(sources) {
-    every target in 0..crosswalk.form.fields.size {
-      if is_leaf_of(crosswalk.form, group, target) {
-        any source in sources { is_sole_copy(crosswalk.mappings, source, target) }
-      }
+  var pairs = List<Pair>()
+  leaves = crosswalk.form.leaves(group)
+  for at, leaf in leaves {
+    invariant pairs.size == at
+    invariant every done, pair in pairs {
+      pair.target == leaves[done] and straight.is_copy_into(crosswalk, group, pair)
     }
+
+    pairs.push(try sole_copy(crosswalk, crosswalk.writers[leaf]))
   }
 
-  var sources = List<Size>()
-  for leaf in crosswalk.form.leaves(group) {
-    sources.push((try sole_copy(crosswalk, crosswalk.writers[leaf])).source)
-  }
-
-  sources
+  pairs
 }
 
 fn smallest_group(outline: Outline, first: Size, last: Size) -> Size? {
@@ -369,7 +416,7 @@ fn Fold.holds(self, crosswalk: Crosswalk, pair: Pair) -> Bool {
 }
 
 // If `ids` is one copy, between two fields that nothing else touches, returns those fields.
-fn sole_copy(crosswalk: Crosswalk, ids: Set<Size>) -> Pair? {
+pub fn sole_copy(crosswalk: Crosswalk, ids: Set<Size>) -> Pair? {
   claim if result is some(pair) {
     is_sole_copy(crosswalk.mappings, pair.source, pair.target)
       and every id in ids {

@@ -8,11 +8,40 @@ fn folded(record: Str, form: Str, mappings: Str) -> Text {
     .join(", ")
 }
 
-test "a group that's copied one to one folds, whatever its names and order" {
+test "a group that's copied one to one folds if it keeps its paths or its order" {
   expect folded("box; w; h", "size; w!; h!", "copy box -> size") == "box = size"
-  expect folded("box; w; h", "size; y; x", "copy box.w -> size.x;copy box.h -> size.y")
-    == "box = size"
+  expect folded("box; w; h", "size; h; w", "copy box -> size") == "box = size"
+  renamed = "copy box.w -> size.x;copy box.h -> size.y"
+  expect folded("box; w; h", "size; x; y", renamed) == "box = size"
+  expect folded("box; w; h", "size; y; x", renamed) == ""
   expect folded("box[]; w; h", "size[]; w; h", "copy box -> size") == "box = size"
+}
+
+test "case is ignored beyond ASCII, in both ways" {
+  (record, form) = ("box; Größe; é", "size; É; GRÖSSE")
+  expect folded(record, form, "copy box.Größe -> size.GRÖSSE;copy box.é -> size.É") == "box = size"
+  expect folded(record, form, "copy box.Größe -> size.É;copy box.é -> size.GRÖSSE") == ""
+}
+
+test "a namesake counts at any depth of the store's group, unless it's a group itself" {
+  expect folded("box; w; h", "size; x; g;  w", "copy box.w -> size.x;copy box.h -> size.g.w") == ""
+  expect folded("box; w; h", "size; x; w;  y", "copy box.w -> size.x;copy box.h -> size.w.y")
+    == "box = size"
+  expect folded("box; w; h", "size; x; y;w", "copy box.w -> size.x;copy box.h -> size.y")
+    == "box = size"
+}
+
+test "a path is compared name by name, and in full" {
+  expect folded("g; a;  w; b;  w", "g; a;  w; b;  w", "copy g.a.w -> g.b.w;copy g.b.w -> g.a.w")
+    == "g.b = g.a, g.a = g.b"
+  expect folded(`g; "a.b"; c`, "g; c; a;  b", `copy g."a.b" -> g.a.b;copy g.c -> g.c`) == ""
+}
+
+test "of several groups with the same fields, those that give the same paths fold" {
+  expect folded("a; b;  c;  d", "x; d; c", "copy a.b -> x") == "a.b = x"
+  expect folded("a; b;  c;  d", "x; b;  d;  c", "copy a -> x") == "a = x"
+  expect folded("a; c; d", "x; y;  d;  c", "copy a -> x.y") == "a = x.y"
+  expect folded("a; b;  c;  d", "x; y;  d;  c", "copy a.b -> x.y") == "a.b = x.y"
 }
 
 test "a group stays open if any field isn't copied one to one" {

@@ -173,6 +173,10 @@ pub fn Outline.leaves(self, id: Size) -> List<Size> {
     result.has(inner) == (id <= inner < @fields[id].end and field.end == inner + 1)
   }
 
+  claim every at, leaf in result {
+    id <= leaf < @fields[id].end and every earlier in 0..at { result[earlier] < leaf }
+  }
+
   var leaves = List<Size>()
   for inner in id..@fields[id].end {
     if not @is_group(inner) { leaves.push(inner) }

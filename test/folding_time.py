@@ -45,9 +45,13 @@ def by_turns(n, at):
     return (gathered if n % 2 else sharing_a_field)(n, at)
 
 
+def crossed(n, at):
+    return inside(f"g{n}", ["a", "b"]), [f"copy {at}g{n}.a -> g{n}.b", f"copy {at}g{n}.b -> g{n}.a"]
+
+
 slow = []
 form = [line for n in range(count) for line in inside(f"g{n}", ["a", "b"])]
-for fill in [copied_whole, gathered, sharing_a_field, by_turns]:
+for fill in [copied_whole, gathered, sharing_a_field, by_turns, crossed]:
     for at in ["", "book."]:
         parts = [fill(n, at) for n in range(count)]
         record = ["first"] + [line for fields, _ in parts for line in fields]
@@ -55,5 +59,13 @@ for fill in [copied_whole, gathered, sharing_a_field, by_turns]:
         name = f"{fill.__name__} from {at or 'the top'}"
         if not is_quick(name, inside("book", record) if at else record, form, mappings):
             slow.append(name)
+
+# Groups inside each other all hold the same fields, and only the last two of those are crossed.
+depth, names = 1000, [f"f{n}" for n in range(1000)]
+nest = [" " * level + "g" for level in range(depth)] + [" " * depth + name for name in names]
+path, targets = "g." * depth, names[:-2] + [names[-1], names[-2]]
+mappings = [f"copy {path}{source} -> {path}{target}" for source, target in zip(names, targets)]
+if not is_quick("crossed deep down", nest, nest, mappings):
+    slow.append("crossed deep down")
 
 assert not slow, slow
