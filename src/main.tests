@@ -346,3 +346,54 @@ test "crossed copies stay open, and reordered or renamed ones fold" with scenari
     expect bands("reordered") == 1 and bands("renamed") == 1
   })
 }
+
+test "a required field that looks like a comment is a mistake, and nothing is saved"
+    with scenarios {
+  file = """
+    record Press
+      isbn
+    store Shop
+      ISBN!
+      # of pages!
+    mappings
+      copy isbn -> ISBN
+
+    """
+  message = "line 5: if this is a required field, put its name in quotes;"
+    + " if it's a comment, start it at the margin"
+  with_input(file, () => {
+    expect run_command("in --out maps") == refusal(1, message)
+    expect read_file("maps/shop.svg") is none
+  })
+}
+
+test "other comments are skipped, and a name in quotes may begin with #" with scenarios {
+  file = """
+    record Press
+      # Keep this short!
+      keywords[]
+    store Shop
+      "# of pages"!
+    # Age range!
+      # Ask the store about this one.
+      Series
+        Name!
+      Keywords
+      Notes!
+    mappings
+      # Mind the limit!
+      join("; ") keywords -> Keywords
+      constant("") -> Notes
+
+    """
+  report = """
+    Shop: 3 fields flagged, 0 not sent
+      # of pages: required, but nothing fills it
+      Series.Name: required, but nothing fills it
+      Keywords: repeating keywords forced into one slot
+
+    """
+  with_input(file, () => {
+    expect run_command("in --out maps") == CommandResult { stdout: report }
+  })
+}
