@@ -191,6 +191,46 @@ test "a mistake on any line is reported with that line" {
   }
 }
 
+const two_forms: List<Text> = [
+  "record R", " a", "store S", " x", "mappings", " copy a -> x", "  # the end", "store T", " y",
+]
+
+const form_lines = [4, 5, 9, 10]  // where a new line would be in a form
+
+fn with_line(number: Int, line: Str) -> Text {
+  var lines = copy two_forms
+  lines.insert(number - 1, line)
+  lines.join("\n")
+}
+
+test "a form's indented line that ends in ! is either a required field or a mistake" {
+  pieces = ["", "#", "w", " ", "\t", "\u{a0}", "\"", "[]", "!"]
+  (number, after) = (form_lines[each(0..4)], each("", " \t", "\u{a0}", "\r\n"))
+  for first in pieces.filter(piece => not unicode.trim(piece).is_empty()) {
+    for second in pieces {
+      for third in pieces {
+        stores = crosswalks(with_line(number, " {first}{second}{third}!{after}")) catch mistake {
+          expect mistake.line == number
+          continue
+        }
+
+        expect stores.sum(store => store.form.fields.count(field => field.is_required)) == 1
+      }
+    }
+  }
+}
+
+test "a comment is a mistake only if it's indented, is in a form and ends in !" {
+  (number, indent) = (each(1..11), each("", " ", "\t", "     "))
+  comment = each("#!", "# a!", "# a[]! \t", "#", "# a", "# a! b", "# a!?")
+  said = complaint(with_line(number, indent + comment))
+  if form_lines.has(number) and not indent.is_empty() and comment.trim().ends_with("!") {
+    expect said.starts_with("{number}: ") and said.contains("in quotes") and said.contains("margin")
+  } else {
+    expect said == "accepted"
+  }
+}
+
 // What fed it would count as sent, though the store never gets it.
 test "a working value that nothing uses is reported, wherever it's made" (seed: Int) {
   made = sample(seed)
