@@ -5,7 +5,6 @@
 - **Is a list that's joined on purpose still "forced into a single slot"?** Today it is, and so it's flagged: the store can no longer tell the items apart.
 - **Is a required field flagged when its optional group is left out altogether?** Today it is, since the spec says "every required store field".
 - **Does an empty constant fill a required field?** Today `constant("")` does, since the spec accepts any constant. The store may not.
-- **Should a comment that looks like a field be refused?** Today `# of pages!` is a comment unless it's in quotes, so that field is neither drawn nor flagged. Refusing it would also refuse a required field that's commented out on purpose.
 
 ## Rules that must always hold
 1. Every required store field either traces back to a field of my record or a constant, or is flagged.
@@ -17,6 +16,7 @@
 7. A mistake in my file is reported with its line, and nothing is drawn from that file.
 8. Two slots of one entry that are filled only from separate lists are both flagged, and folding never hides that.
 9. A group whose copies don't run straight never folds.
+10. A form's indented line that ends in `!` is never dropped in silence.
 
 ## Other rules
 - A field repeats at one level for each `[]` on it and on the groups around it. It's a single slot if it has none. A list of lists that goes into a plain list is flagged too, as flattened.
@@ -28,6 +28,7 @@
 - A `$name` belongs to one store. It has to be made once, above its uses, and has to be used. A copy can read one, but can't make one.
 - In deciding whether copies run straight, names may differ in case and nothing else, so `Größe` is `GRÖSSE`.
 - A mapping's names are matched exactly, including their case, and two fields of one group can't share a name. A line with a control character other than a tab, or with a mark that changes the direction of text, is a mistake, even in a comment.
+- An indented comment that ends in `!` is refused in a form even if the store has no `mappings`, and whatever kind of space follows the `!`, such as a no-break space.
 - A picture's file name is the store's name in lower case, with hyphens for spaces and punctuation. Two stores can't share one, even in another case, as Straße and STRASSE would, and `--store` takes either form. An older picture is replaced, but the input never is.
 - Without `--out`, one picture is printed, so a file with several stores needs `--store`.
 - A folded row lists the fields inside it, cut to 36 columns.

@@ -64,6 +64,7 @@ A group runs straight in either of two ways, and both ignore case. Any other gro
 - The record comes first, then any number of stores, each followed by its `mappings`.
 - Indent a field to put it in a group. `[]` means that it repeats, `!` that the store requires it, and `[]!` both.
 - A field's name may hold spaces. Put it in quotes if it has any of `. , [ ] ! $ # > "` or starts with `(`. In quotes, write `\"` for a quote and `\\` for a backslash.
+- In a store's form, an indented line that begins with `#` and ends with `!` is a mistake. If it's a field, write `"# of pages"!`, and if it's a comment, start it at the margin.
 - The record's or a store's name is the rest of its line, just as it's typed, so it takes no quotes.
 - The text in parentheses is shown in the box. Only a constant needs one.
 - A `$name` passes a value to a later line, to chain operations.
@@ -89,7 +90,7 @@ The proofs start from the outlines and mappings once they've been read, and stop
 
 **Only tested**
 
-- Reading the file: which group an indent puts a field in, which mappings a line or a group copy makes, and the line and the words of each mistake.
+- Reading the file: which group an indent puts a field in, which mappings a line or a group copy makes, and the line and the words of each mistake. So it's only tested that a form's indented line that ends in `!` is never dropped.
 - That every operation leads on to a field of the form, so that what it reads does reach the store.
 - That names in different cases count as the same, which is left to Unicode's case folding.
 - Which of the record's groups folds, when several hold just the same fields, and that looking for folds takes about as long as drawing.

@@ -77,9 +77,22 @@ fn read_sections(text: Str) -> List<Section> {
     }
 
     content = unicode.trim(whole)
-    if content.is_empty() or content.starts_with("#") { continue }
+    if content.is_empty() { continue }
 
     (indent, _) = unicode.split_prefix_where(whole, c => c.is_space())
+    if content.starts_with("#") {
+      is_in_form = not indent.is_empty() and sections.last()?.heading == :store
+      if is_in_form and content.ends_with("!") {
+        fail Mistake {
+          line: number,
+          message: "if this is a required field, put its name in quotes;"
+            + " if it's a comment, start it at the margin",
+        }
+      }
+
+      continue
+    }
+
     if indent.is_empty() {
       sections.push(read_heading(content, number))
     } else {

@@ -138,15 +138,17 @@ test mapping_complaint {
 // A made-up file with a second store, as someone else might type it: each level of the indent has
 // its own width, and there are comments and blank lines.
 fn retyped(seed: Int) -> List<Text> {
-  var rng = random.new(seed), lines = List<Text>()
+  var rng = random.new(seed), lines = List<Text>(), is_in_form = false
   plain = sample(seed).text()
   steps = List.filled_by(plain.lines().size, _ => copy [" ", "   ", "\t", "\u{a0}"][rng.below(4)])
   (_, some(store)) = plain.cut_text("store S") else panic("a sample has a store")
   for line in "{plain}store T{store}".lines() {
     if rng.chance(0.2) {
-      lines.push(copy ["", "  ", "# store X", "     # a!"][rng.below(4)])
+      comment = if is_in_form { "     # a" } else { "     # a!" }
+      lines.push(copy ["", "  ", "# store X", comment][rng.below(4)])
     }
 
+    if not line.starts_with(" ") { is_in_form = line.starts_with("store") }
     content = line.trim_start()
     lines.push(steps[..line.size - content.size].join("") + content + " ".repeat(rng.below(2)))
   }
