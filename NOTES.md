@@ -1,10 +1,8 @@
 # Notes
 
 ## Open questions about the spec
-- **Should mappings compete for a field of a repeating group?** Today they don't, since each item is assumed to get an entry of its own. So `prices[].amount` and a constant can both fill `offers[].amount` with no flag. Flagging it would also flag authors and editors that both go to `creators[].name`.
-- **Is a list that's joined on purpose still "forced into a single slot"?** Today it is, and so it's flagged: the store can no longer tell the items apart.
-- **Is a required field flagged when its optional group is left out altogether?** Today it is, since the spec says "every required store field".
-- **Does an empty constant fill a required field?** Today `constant("")` does, since the spec accepts any constant. The store may not.
+- **Should groups that swap places inside a band keep it open?** Today they don't, since only last names count when the order is kept. If the record has `front.image` and then `back.image`, and the store has `back.image` first, copying first to first sends the front to the back and still folds. The alternative is to compare the names of inner groups too.
+- **Should two fields whose names differ only in case be told apart?** Today they aren't when a group folds, since both ways ignore case. So if both groups hold `id` and `ID`, crossing those two still folds.
 
 ## Rules that must always hold
 1. Every required store field either traces back to a field of my record or a constant, or is flagged.
@@ -22,7 +20,11 @@
 - A field repeats at one level for each `[]` on it and on the groups around it. It's a single slot if it has none. A list of lists that goes into a plain list is flagged too, as flattened.
 - If several repeating fields are squeezed into one slot, its flag names one of them, and all of their lines are marked.
 - A slot that clashes gets that flag after its others, and counts as a flagged field. The clash doesn't change how its lines are drawn.
+- Mappings don't compete for a field of a repeating group.
+- A list that's joined into one slot is flagged.
 - A required group is flagged if nothing inside it is filled.
+- A required field is flagged even if its optional group is left out.
+- An empty constant fills a required field.
 - A group stays open if one of its fields is also used by another mapping. The outermost group that can fold does, and groups inside an open one may still fold.
 - Copying a group is a mistake if one of its fields has no namesake in the store's group. No other operation takes a group.
 - A `$name` belongs to one store. It has to be made once, above its uses, and has to be used. A copy can read one, but can't make one.

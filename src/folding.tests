@@ -37,6 +37,12 @@ test "a path is compared name by name, and in full" {
   expect folded(`g; "a.b"; c`, "g; c; a;  b", `copy g."a.b" -> g.a.b;copy g.c -> g.c`) == ""
 }
 
+test "inner groups' names count for nothing if the order is kept, and nor does a name's case" {
+  swapped = "copy g.a.w -> g.b.w;copy g.b.w -> g.a.w"
+  expect folded("g; a;  w; b;  w", "g; b;  w; a;  w", swapped) == "g = g"
+  expect folded("g; id; ID", "g; id; ID", "copy g.id -> g.ID;copy g.ID -> g.id") == "g = g"
+}
+
 test "of several groups with the same fields, those that give the same paths fold" {
   expect folded("a; b;  c;  d", "x; d; c", "copy a.b -> x") == "a.b = x"
   expect folded("a; b;  c;  d", "x; b;  d;  c", "copy a -> x") == "a = x"
