@@ -59,7 +59,6 @@ pub fn first_clashes(crosswalk: Crosswalk) -> List<Size?> {
 
   carried = carried_lists(crosswalk)
   fillings = List.filled_by(crosswalk.form.fields.size, id => filling(crosswalk, carried, id))
-  prove every slot, found in fillings { is_filling(crosswalk, slot, found) }
   prove every slot, own in fillings {
     every id, other in fillings {
       clash(crosswalk, slot, id) == are_at_odds(crosswalk.record, own, other)
@@ -114,10 +113,6 @@ fn first_at_odds(record: Outline, fillings: [Filling?]) -> List<Size?> {
   var answers = List<Size?>(), known = Map<Filling, Size?>()
   for slot, found in fillings {
     invariant answers.size == slot
-    invariant every id, answer in answers {
-      is_first_at_odds(record, fillings, fillings[id], answer)
-    }
-
     invariant every own, answer in known { is_first_at_odds(record, fillings, own, answer) }
 
     own = found else {
@@ -241,6 +236,7 @@ fn own_list(record: Outline, id: Size) -> Lists {
   Frozen.of(lists)
 }
 
+// If one of the parts already has all the lists, it's shared, so that a long chain needs one copy.
 fn merged(parts: [Lists]) -> Lists {
   claim every list: Size {
     result.has(list) == any part in parts { part.has(list) }

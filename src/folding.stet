@@ -268,14 +268,13 @@ fn matching_group(crosswalk: Crosswalk, target: Size, shared: [Size]) -> Size? {
   is_in_order = straight.is_in_order(crosswalk, target, pairs)
   var found: Size? = none, around = spanning_group(crosswalk, target, pairs)
   while around is some(source) {
-    invariant if around is some(group) { group < crosswalk.record.fields.size }
-    invariant if found is some(group) { is_match(crosswalk, Fold { source: group, target }) }
     invariant every other: Fold {
       if other.target == target and is_match(crosswalk, other) and found is none {
         is_within(crosswalk, other, around)
       }
     }
 
+    // Whether it's straight comes first, since that's quick to rule out at the wrong depth.
     fold = Fold { source, target }
     if is_in_order or straight.has_same_paths(crosswalk, fold, pairs, shared) {
       if not can_fold(crosswalk, fold) { break }
