@@ -1,27 +1,30 @@
 # Notes
 
 ## Open questions about the spec
-- **Should groups that swap places inside a band keep it open?** Today they don't, since only last names count when the order is kept. If the record has `front.image` and then `back.image`, and the store has `back.image` first, copying first to first sends the front to the back and still folds. The alternative is to compare the names of inner groups too.
-- **Should two fields whose names differ only in case be told apart?** Today they aren't when a group folds, since both ways ignore case. So if both groups hold `id` and `ID`, crossing those two still folds.
+- **Should one operation that mixes differently picked lists be flagged?** Today it isn't, since only two slots can clash. So `join authors[2..].first, authors.last -> Others.Name` pairs the wrong names with no flag on `Others.Name`. The alternative is a new flag for lists that meet in one slot.
 
 ## Rules that must always hold
 1. Every required store field either traces back to a field of my record or a constant, or is flagged.
-2. A repeating field that ends up in a single slot is flagged, however many operations it passes through.
-3. A group folds into one band only when all of its fields are copied one to one.
+2. A repeating field that ends up in a single slot is flagged, however many operations it passes through, unless picks and merges took off every `[]` on that route.
+3. A group folds into one band only when all of its fields are copied one to one. A copy with a pick isn't one to one.
 4. Folding never hides a flag.
 5. Both outlines are drawn in the order that I wrote them, and only a fold leaves a field out.
 6. No operation box covers another box, a line or a band.
 7. A mistake in my file is reported with its line, and nothing is drawn from that file.
-8. Two slots of one entry that are filled only from separate lists are both flagged, and folding never hides that.
+8. Two slots of one entry that are filled only from separate lists are both flagged, and folding never hides that. Lists that are picked differently are separate.
 9. A group whose copies don't run straight never folds.
 10. A form's indented line that ends in `!` is never dropped in silence.
+11. No entry is dropped in silence: a field whose picks may leave one out is marked partly sent, and folding never hides that.
 
 ## Other rules
 - A field repeats at one level for each `[]` on it and on the groups around it. It's a single slot if it has none. A list of lists that goes into a plain list is flagged too, as flattened.
 - If several repeating fields are squeezed into one slot, its flag names one of them, and all of their lines are marked.
 - A slot that clashes gets that flag after its others, and counts as a flagged field. The clash doesn't change how its lines are drawn.
 - Mappings don't compete for a field of a repeating group.
-- A list that's joined into one slot is flagged.
+- A list that's joined into one slot is flagged, and one that's merged into it isn't.
+- A line is drawn as a squeeze all the way from the record if what it carries leads to a squeeze flag, even before a pick or a merge that takes off too little. Otherwise the line into a pick is a list.
+- Two picks are the same if they have the same numbers or exactly the same words. So `[01]` is `[1]`, but `["usd"]` isn't `["USD"]`.
+- A pick may have spaces around its parts. A position is written in the digits 0 to 9, and one too large for 63 bits is a mistake.
 - A required group is flagged if nothing inside it is filled.
 - A required field is flagged even if its optional group is left out.
 - An empty constant fills a required field.
@@ -35,3 +38,4 @@
 - Without `--out`, one picture is printed, so a file with several stores needs `--store`.
 - A folded row lists the fields inside it, cut to 36 columns.
 - A box's note is cut to 24 columns. Its tooltip has all of it, and the order of its inputs and outputs.
+- Each picked source has a box of its own, and so does each field of a picked group. The box shows each pick after its list's name, and is never cut.
