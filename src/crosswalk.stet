@@ -5,6 +5,7 @@ import ./outline { Outline }
 pub table Operation | keyword: Str {
   plain_copy        | "copy"
   join              | "join"
+  merge             | "merge"
   split             | "split"
   lookup            | "lookup"
   constant          | "constant"
@@ -18,6 +19,11 @@ pub data Mapping {
   note: Text? = none,  // a separator, a lookup table's name or a constant's value
   inputs: List<Input>,
   outputs: List<Size>,  // fields of the form
+}
+
+// How many `[]` a mapping takes off each field that reaches it, if the field has as many left.
+pub fn Mapping.levels_taken(self) -> Size {
+  if @operation is :merge { 1 } else { 0 }
 }
 
 pub type Crosswalk {

@@ -1,6 +1,5 @@
 // Finds the slots of a form's repeating groups that are filled from lists that don't go together.
 import ./crosswalk { Crosswalk }
-import ./flags { feeds, reaches }
 import ./folding { is_inside }
 import ./outline { Outline }
 
@@ -9,10 +8,43 @@ pub spec fn are_separate(record: Outline, a: Size, b: Size) -> Bool {
   a != b and not is_inside(record, a, b) and not is_inside(record, b, a)
 }
 
+// `list` is the next `[]` around the list `inner`.
+pub spec fn is_next_around(record: Outline, inner: Size, list: Size) -> Bool {
+  inner < record.fields.size
+    and record.fields[inner].parent is some(group)
+    and record.fields[group].list == list
+}
+
+// By some route, a field comes out of the mapping `id` with `list` as its innermost `[]` that's
+// left.
+pub spec fn list_feeds(crosswalk: Crosswalk, list: Size, id: Size) -> Bool {
+  decreases 2 * id + 1
+
+  id < crosswalk.mappings.size
+    and if crosswalk.mappings[id].operation is :merge {
+      any inner: Size {
+        list_enters(crosswalk, inner, id) and is_next_around(crosswalk.record, inner, list)
+      }
+    } else {
+      list_enters(crosswalk, list, id)
+    }
+}
+
+pub spec fn list_enters(crosswalk: Crosswalk, list: Size, id: Size) -> Bool {
+  decreases 2 * id
+
+  id < crosswalk.mappings.size and any input in crosswalk.mappings[id].inputs {
+    match input {
+      :field(source) => crosswalk.record.fields[source].list == list
+      :mapping(earlier) => earlier < id and list_feeds(crosswalk, list, earlier)
+    }
+  }
+}
+
 // A field whose list is `list` reaches the form's field `target`.
 pub spec fn list_reaches(crosswalk: Crosswalk, list: Size, target: Size) -> Bool {
-  any source, field in crosswalk.record.fields {
-    field.list == list and reaches(crosswalk, source, target)
+  any id, mapping in crosswalk.mappings {
+    mapping.outputs.has(target) and list_feeds(crosswalk, list, id)
   }
 }
 
@@ -196,21 +228,15 @@ fn filling(crosswalk: Crosswalk, carried: [Lists], id: Size) -> Filling? {
   if field.repeats or crosswalk.form.is_group(id) { return none }
 
   entry = try field.list
-  lists = merged(crosswalk.writers[id].map(writer => copy carried[writer]))
+  lists = united(crosswalk.writers[id].map(writer => copy carried[writer]))
   if lists.is_empty() { none } else { Filling { entry, lists } }
-}
-
-spec fn list_feeds(crosswalk: Crosswalk, list: Size, id: Size) -> Bool {
-  any source, field in crosswalk.record.fields {
-    field.list == list and feeds(crosswalk.mappings, source, id)
-  }
 }
 
 spec fn is_carried(crosswalk: Crosswalk, id: Size, lists: Lists) -> Bool {
   every list: Size { lists.has(list) == list_feeds(crosswalk, list, id) }
 }
 
-// For each mapping, the lists of the record's fields that feed it.
+// For each mapping, the lists of the record's fields as they come out of it.
 fn carried_lists(crosswalk: Crosswalk) -> List<Lists> {
   claim result.size == crosswalk.mappings.size
   claim every id, lists in result { is_carried(crosswalk, id, lists) }
@@ -220,10 +246,14 @@ fn carried_lists(crosswalk: Crosswalk) -> List<Lists> {
     invariant carried.size == id
     invariant every earlier, lists in carried { is_carried(crosswalk, earlier, lists) }
 
-    carried.push(merged(mapping.inputs.map(input => match input {
+    entering = united(mapping.inputs.map(input => match input {
       :field(source) => own_list(crosswalk.record, source)
       :mapping(earlier) => copy carried[earlier]
-    })))
+    }))
+
+    carried.push(
+      if mapping.operation is :merge { outer_lists(crosswalk.record, entering) } else { entering }
+    )
   }
 
   carried
@@ -236,8 +266,17 @@ fn own_list(record: Outline, id: Size) -> Lists {
   Frozen.of(lists)
 }
 
+// What's left of each list after a merge.
+fn outer_lists(record: Outline, lists: Lists) -> Lists {
+  claim every list: Size {
+    result.has(list) == any inner in lists.value { is_next_around(record, inner, list) }
+  }
+
+  united(lists.filter_map(inner => own_list(record, try record.fields[inner].parent)))
+}
+
 // If one of the parts already has all the lists, it's shared, so that a long chain needs one copy.
-fn merged(parts: [Lists]) -> Lists {
+fn united(parts: [Lists]) -> Lists {
   claim every list: Size {
     result.has(list) == any part in parts { part.has(list) }
   }

@@ -6,7 +6,7 @@ import ./helpers
 import ./lettering
 import ./parse
 import ./picture
-import ./samples { sample }
+import ./samples { lists_sample, sample }
 import ./shapes { Area, Shape, areas, band_pieces, of_class, read_shapes, wire_pieces }
 
 test "no character that Arial has is wider than its estimate" {
@@ -116,6 +116,10 @@ test "nothing is cut off or covered" (seed: Int, is_folding: Bool) {
 
 test "nothing is cut off or covered in the files that cover every kind of fold" {
   for seed in 0..300 { check_fit(sample(seed).text()) }
+}
+
+test "nothing is cut off or covered where lists are cut down" (seed: Int) {
+  check_fit(lists_sample(seed).text())
 }
 
 test "a band leaves room for a box that wants its place" {

@@ -1,10 +1,10 @@
 // Finds the fields of a store's form that need the publisher's attention.
-import ./crosswalk { Crosswalk, Mapping }
+import ./crosswalk { Crosswalk, Input, Mapping }
 import ./entries
 
 pub data Flags {
   is_unfilled: Bool,   // it's required, and nothing fills it
-  squeezed: Size?,     // a field of the record that reaches it, and repeats at more levels
+  squeezed: Size?,     // a field of the record that reaches it with more `[]` left than it has
   is_contested: Bool,  // it's a single slot, and several mappings fill it
   clashing: Size?,     // the first slot of its entry that's filled from separate lists
 }
@@ -24,21 +24,30 @@ pub spec fn traces_back(mappings: [Mapping], id: Size) -> Bool {
     }
 }
 
-// The record's field `source` reaches the mapping `id`, directly or through others.
-pub spec fn feeds(mappings: [Mapping], source: Size, id: Size) -> Bool {
+spec fn takes_off(mapping: Mapping) -> Int { Int(mapping.operation is :merge) }
+
+// By some route, the record's field `source` comes out of the mapping `id` with `left` of its `[]`.
+// That's below 0 if there was a merge with nothing left to take off.
+pub spec fn feeds(crosswalk: Crosswalk, source: Size, left: Int, id: Size) -> Bool {
   decreases id
 
-  id < mappings.size and any input in mappings[id].inputs {
-    match input {
-      :field(field) => field == source
-      :mapping(earlier) => earlier < id and feeds(mappings, source, earlier)
+  id < crosswalk.mappings.size
+    and source < crosswalk.record.fields.size
+    and any input in crosswalk.mappings[id].inputs {
+      before = left + takes_off(crosswalk.mappings[id])
+      match input {
+        :field(field) => field == source and crosswalk.record.fields[source].levels == before
+        :mapping(earlier) => earlier < id and feeds(crosswalk, source, before, earlier)
+      }
     }
-  }
 }
 
-pub spec fn reaches(crosswalk: Crosswalk, source: Size, target: Size) -> Bool {
-  any id, mapping in crosswalk.mappings {
-    mapping.outputs.has(target) and feeds(crosswalk.mappings, source, id)
+// By some route, `source` reaches the form's field `target` with more `[]` left than that has.
+pub spec fn overfills(crosswalk: Crosswalk, source: Size, target: Size) -> Bool {
+  target < crosswalk.form.fields.size and any id, mapping in crosswalk.mappings {
+    mapping.outputs.has(target) and any left: Int {
+      left > crosswalk.form.fields[target].levels and feeds(crosswalk, source, left, id)
+    }
   }
 }
 
@@ -67,20 +76,14 @@ pub fn of(crosswalk: Crosswalk) -> List<Flags> {
   }
 
   // No repeating field is squeezed without a flag, and a flag names one that is.
-  claim every target, field in crosswalk.form.fields {
-    every source, from in crosswalk.record.fields {
-      if reaches(crosswalk, source, target) and from.levels > field.levels {
-        result[target].squeezed is not none
-      }
+  claim every target, raised in result {
+    every source: Size {
+      if overfills(crosswalk, source, target) { raised.squeezed is not none }
     }
   }
 
-  claim every target, field in crosswalk.form.fields {
-    if result[target].squeezed is some(source) {
-      source < crosswalk.record.fields.size
-        and reaches(crosswalk, source, target)
-        and crosswalk.record.fields[source].levels > field.levels
-    }
+  claim every target, raised in result {
+    if raised.squeezed is some(source) { overfills(crosswalk, source, target) }
   }
 
   claim every target, field in crosswalk.form.fields {
@@ -131,75 +134,67 @@ fn has_rivals(crosswalk: Crosswalk, target: Size) -> Bool {
   crosswalk.writers[target].size > 1
 }
 
-fn squeezed_into(crosswalk: Crosswalk, deepest: [Size?], target: Size) -> Size? {
+fn squeezed_into(crosswalk: Crosswalk, deepest: [Repeating?], target: Size) -> Size? {
   proved require target < crosswalk.form.fields.size and deepest.size == crosswalk.mappings.size
   proved require every id, found in deepest { is_deepest(crosswalk, id, found) }
-  claim if result is some(source) {
-    source < crosswalk.record.fields.size
-      and reaches(crosswalk, source, target)
-      and crosswalk.record.fields[source].levels > crosswalk.form.fields[target].levels
-  }
-
+  claim if result is some(source) { overfills(crosswalk, source, target) }
   claim if result is none {
-    every source, from in crosswalk.record.fields {
-      if reaches(crosswalk, source, target) { from.levels <= crosswalk.form.fields[target].levels }
-    }
+    every source: Size { not overfills(crosswalk, source, target) }
   }
 
   for id in crosswalk.writers[target] {
-    if levels(crosswalk, deepest[id]) > crosswalk.form.fields[target].levels { return deepest[id] }
+    if levels(deepest[id]) > crosswalk.form.fields[target].levels { return deepest[id]?.source }
   }
 
   none
 }
 
-// At how many levels a field of the record repeats. A constant has no field, and doesn't repeat.
-pub fn levels(crosswalk: Crosswalk, source: Size?) -> Size {
-  if source is some(id) { crosswalk.record.fields[id].levels } else { 0 }
-}
+// A field of the record on its way to the form, and how many of its `[]` are left.
+pub data Repeating { source: Size, left: Size }
 
-spec fn is_deepest(crosswalk: Crosswalk, id: Size, found: Size?) -> Bool {
-  (if found is some(source) {
-    source < crosswalk.record.fields.size and feeds(crosswalk.mappings, source, id)
-  })
-    and every source, from in crosswalk.record.fields {
-      if feeds(crosswalk.mappings, source, id) { from.levels <= levels(crosswalk, found) }
+pub fn levels(carried: Repeating?) -> Size { carried?.left else 0 }
+
+spec fn is_deepest(crosswalk: Crosswalk, id: Size, found: Repeating?) -> Bool {
+  (if found is some(best) { feeds(crosswalk, best.source, best.left, id) }) and every source: Size {
+    every left: Int {
+      if feeds(crosswalk, source, left, id) { left <= levels(found) }
     }
+  }
 }
 
-// For each mapping, the repeating field that feeds it, or of several, the one with the most levels.
-pub fn deepest_sources(crosswalk: Crosswalk) -> List<Size?> {
+// For each mapping, the field that comes out of it with the most `[]` left, if any has one.
+pub fn deepest_sources(crosswalk: Crosswalk) -> List<Repeating?> {
   claim result.size == crosswalk.mappings.size
   claim every id, found in result { is_deepest(crosswalk, id, found) }
 
-  var deepest = List<Size?>()
+  var deepest = List<Repeating?>()
   for id, mapping in crosswalk.mappings {
     invariant deepest.size == id
     invariant every earlier, found in deepest { is_deepest(crosswalk, earlier, found) }
 
-    var best: Size? = none
+    taken = mapping.levels_taken()
+    var best: Repeating? = none
     for at, input in mapping.inputs {
-      invariant if best is some(source) {
-        source < crosswalk.record.fields.size and feeds(crosswalk.mappings, source, id)
-      }
-
+      invariant if best is some(found) { feeds(crosswalk, found.source, found.left, id) }
       invariant every seen in mapping.inputs[..at] {
-        match seen {
-          :field(field) => levels(crosswalk, field) <= levels(crosswalk, best)
-          :mapping(earlier) => levels(crosswalk, deepest[earlier]) <= levels(crosswalk, best)
-        }
+        levels(arriving(crosswalk, deepest, seen)) - taken <= levels(best)
       }
 
-      source: Size? = match input {
-        :field(field) => field
-        :mapping(earlier) => deepest[earlier]
+      if arriving(crosswalk, deepest, input) is some(next) and next.left - taken > levels(best) {
+        best = Repeating { source: next.source, left: next.left - taken }
       }
-
-      if levels(crosswalk, source) > levels(crosswalk, best) { best = source }
     }
 
     deepest.push(best)
   }
 
   deepest
+}
+
+// The field with the most `[]` that an input brings. `deepest` is from `deepest_sources`.
+pub fn arriving(crosswalk: Crosswalk, deepest: [Repeating?], input: Input) -> Repeating? {
+  match input {
+    :field(source) => Repeating { source, left: crosswalk.record.fields[source].levels }
+    :mapping(earlier) => deepest[earlier]
+  }
 }

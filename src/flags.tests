@@ -74,3 +74,26 @@ test "only the slots of one entry clash" {
   expect raised("g[]; x; y[]", "copy tags -> g.x;copy prices -> g.y") == ""
   expect raised("x;y", "copy tags -> x;copy prices -> y") == "x squeezes tags, y squeezes prices"
 }
+
+test "a merge takes off one level, if there's one left" {
+  expect raised("x", `merge(", ") tags -> x`) == ""
+  expect raised("x!", "merge isbn -> x") == ""
+  expect raised("x", "merge people.roles -> x") == "x squeezes people.roles"
+  expect raised("x;y[]", "merge people.roles -> $a;merge $a -> x;copy $a -> y") == ""
+}
+
+test "a merge counts only for the routes that pass through it" {
+  expect raised("x", "merge tags -> $a;join $a, tags -> x") == "x squeezes tags"
+  expect raised("x", "merge isbn -> $a;join $a, tags -> x") == "x squeezes tags"
+  expect raised("x", "join tags, people.roles -> $a;merge $a -> x") == "x squeezes people.roles"
+  expect raised("x", "merge people.roles -> $a;merge $a -> $b;join $b, tags -> x")
+    == "x squeezes tags"
+}
+
+test "a merged field's list is the next one out" {
+  form = "g[]; x; y"
+  expect raised(form, "merge tags -> g.x;copy prices -> g.y") == ""
+  expect raised(form, "merge people.roles -> g.x;copy people.name -> g.y") == ""
+  expect raised(form, "merge people.roles -> g.x;copy prices -> g.y")
+    == "g.x clashes with g.y, g.y clashes with g.x"
+}

@@ -5,7 +5,8 @@ import ./parse
 import ./picture
 import ./shapes { Point, Shape, areas, around, band_pieces, of_class, read_shapes }
 import ./samples {
-  Node, Sample, Step, copies_sample, entries_sample, is_below, is_group, last_name, leaves, sample,
+  Node, Sample, Step, copies_sample, entries_sample, is_below, is_group, last_name, leaves,
+  lists_sample, sample,
 }
 
 fn drawn(made: Sample, is_folding: Bool = true) -> List<Shape> {
@@ -45,13 +46,42 @@ fn origins(made: Sample, name: Text) -> List<Text> {
   found
 }
 
+// One way that a field of the record takes, and the lists that are left on it, from the outside in.
+data Route { field: Text, lists: List<Text> }
+
+// The routes that end at a store's field, or pass through a mapping's source.
+fn routes(made: Sample, name: Text, is_target: Bool = false) -> List<Route> {
+  if is_target or name.starts_with("$") {
+    return made.lines.filter(step => step.to.has(name)).flat_map(step => routes_out(made, step))
+  }
+
+  lists = made.record.filter(it => it.repeats and (it.path == name or is_below(name, it.path)))
+  [Route { field: name, lists: lists.map(node => copy node.path) }]
+}
+
+fn routes_out(made: Sample, step: Step) -> List<Route> {
+  step.from.flat_map(from => routes(made, from)).map(route => after(step, route))
+}
+
+fn after(step: Step, take route: Route) -> Route {
+  if step.keyword == "merge" { _ = route.lists.pop() }
+  route
+}
+
+// The record's fields that don't fit in a store's field.
+fn squeezed_into(made: Sample, path: Text) -> List<Text> {
+  routes(made, path, is_target: true)
+    .filter(route => route.lists.size > lists_around(made.form, path))
+    .map(route => copy route.field)
+}
+
 // The nearest `[]` on a field or around it.
 fn list_of(nodes: [Node], path: Str) -> Text? {
   (try nodes.last_where(it => it.repeats and (it.path == path or is_below(path, it.path)))).path
 }
 
 fn lists_into(made: Sample, path: Text) -> List<Text> {
-  origins(made, path).filter_map(from => list_of(made.record, from))
+  routes(made, path, is_target: true).filter_map(route => route.lists.last().map(it => copy it))
 }
 
 // The slots that a field clashes with, in the form's order.
@@ -75,9 +105,7 @@ fn flags_of(made: Sample, node: Node) -> List<Text> {
   own: List<Text> = [node.path]
   is_empty = (own + leaves(made.form, node.path)).all(path => origins(made, path).is_empty())
   if node.is_required and is_empty { kinds.push("unfilled") }
-  if origins(made, node.path).any(path => lists_around(made.record, path) > room) {
-    kinds.push("squeezed")
-  }
+  if not squeezed_into(made, node.path).is_empty() { kinds.push("squeezed") }
 
   if room == 0 and made.lines.count(step => step.to.has(node.path)) > 1 { kinds.push("contested") }
   if not clashes_of(made, node).is_empty() { kinds.push("clashing") }
@@ -306,7 +334,7 @@ fn wordings(made: Sample, node: Node, kind: Str) -> List<Text> {
     "unfilled" => ["required, but nothing fills it"]
     "contested" => ["{made.lines.count(step => step.to.has(path))} mappings compete for one slot"]
     "clashing" => ["shares an entry with {clashes_of(made, node)[0]}, from another list"]
-    else => origins(made, path).filter(from => lists_around(made.record, from) > room).map(from => {
+    else => squeezed_into(made, path).map(from => {
       if room == 0 {
         "repeating {from} forced into one slot"
       } else {
@@ -354,19 +382,19 @@ fn label(step: Step) -> Text {
   if step.keyword == "lookup" { "lookup {note}" } else { "{step.keyword} “{note}”" }
 }
 
-// The form's fields that a line leads to, directly or through others.
-fn destinations(made: Sample, step: Step) -> List<Text> {
-  step.to.flat_map(to => {
-    if not to.starts_with("$") { return [to] }
-    made.lines.filter(it => it.from.has(to)).flat_map(next => destinations(made, next))
+// Whether a route that goes into a line is squeezed in the end, there or through other lines.
+fn leads_to_flag(made: Sample, step: Step, entering: Route) -> Bool {
+  route = after(step, entering)
+  step.to.any(to => {
+    if not to.starts_with("$") { return route.lists.size > lists_around(made.form, to) }
+    made.lines.any(next => next.from.has(to) and leads_to_flag(made, next, route))
   })
 }
 
-// How a wire looks that carries the record's `sources` on their way to the form's `targets`.
-fn look(made: Sample, sources: [Text], targets: [Text]) -> Text {
-  carried = sources.map(path => lists_around(made.record, path)).max() else 0
-  if targets.any(path => lists_around(made.form, path) < carried) { return "squeezed" }
-  if carried > 0 { "repeating" } else { "single" }
+// How a wire looks that carries these routes.
+fn look(carried: [Route], is_squeezed: fn(Route) -> Bool) -> Text {
+  if carried.any(route => is_squeezed(route)) { return "squeezed" }
+  if carried.any(route => not route.lists.is_empty()) { "repeating" } else { "single" }
 }
 
 // Each band and wire, as in "record a > join “1”: single".
@@ -383,17 +411,16 @@ fn expected_links(made: Sample, is_folding: Bool) -> List<Text> {
     if is_copy and pairs.any(pair => is_below(step.to[0], pair.1)) { continue }
 
     to = if is_copy { ("form {step.to[0]}", 0) } else { (label(step), at) }
-    var carried = List<Text>()
     for name in step.from {
       maker = made.lines.find_where(it => name.starts_with("$") and it.to.has(name))
       from = if maker is some(id) { (label(made.lines[id]), id) } else { ("record {name}", 0) }
-      sources: List<Text> = if maker is none { [name] } else { origins(made, name) }
-      wires.add((from, to, look(made, sources, destinations(made, step))))
-      carried.append(sources)
+      wires.add((from, to, look(routes(made, name), route => leads_to_flag(made, step, route))))
     }
 
     for path in step.to.filter(it => not is_copy and not it.starts_with("$")) {
-      wires.add((to, ("form {path}", 0), look(made, carried, [path])))
+      room = lists_around(made.form, path)
+      kind = look(routes_out(made, step), route => route.lists.size > room)
+      wires.add((to, ("form {path}", 0), kind))
     }
   }
 
@@ -505,6 +532,8 @@ test "the made-up entries cover each way that two slots can clash, or just fail 
 
   expect seen.size == 6 and seen.all((_, count) => count >= 5)
 }
+
+test "what's left of each list is the model's" (seed: Int) { check_picture(lists_sample(seed)) }
 
 test "the copies that fold are the model's" (seed: Int) { check_picture(copies_sample(seed)) }
 

@@ -9,6 +9,7 @@ import ./lettering
 import ./panels { Panel }
 
 const style: Html = embed "style.html"
+const extra_style: Html = embed "extra_style.html"
 const margin = 32
 const header_height = 124
 const key_height = 72
@@ -30,7 +31,7 @@ pub fn svg(crosswalk: Crosswalk, may_fold: Bool = true) -> Text {
   page: Html = """
     <svg xmlns="http://www.w3.org/2000/svg" width="{width}" height="{height}" viewBox="0 0 {width} {height}">
     <title>{title}</title>
-    {style}
+    {styles(crosswalk)}
     <rect class="page" width="{width}" height="{height}"/>
     <text class="title" x="{margin}" y="46">{title}</text>
     <text class="quiet" x="{margin}" y="68">{findings.summary(crosswalk, view.flags)}</text>
@@ -44,6 +45,12 @@ pub fn svg(crosswalk: Crosswalk, may_fold: Bool = true) -> Text {
 
     """
   page.xml()
+}
+
+// Only a picture with a merge gets the styles for that, so the others don't change.
+fn styles(crosswalk: Crosswalk) -> Html {
+  has_extras = crosswalk.mappings.any(mapping => mapping.operation is :merge)
+  if has_extras { "{style}{extra_style}" } else { style }
 }
 
 // After a name in Hebrew or Arabic, a viewer would swap the two names but not turn the arrow. A

@@ -100,3 +100,9 @@ test "the title's arrow points at the store, however each name begins and ends" 
   expect not is_swapped(title)
   expect title.replace("\u{200e}", "") == "{record} → {store}"
 }
+
+test "a merge has a box of its own, whose color only such a picture carries" {
+  picture = drawn("a[]", "x", `merge(", ") a -> x`)
+  expect picture.contains(">merge<") and picture.contains(">“, ”<") and picture.contains(".merge ")
+  expect not drawn("a[]", "x", "join a -> x").contains("merge")
+}

@@ -85,6 +85,30 @@ pub fn copies_sample(seed: Int) -> Sample {
   made
 }
 
+// A file with lists inside lists, which are often merged on their way to the form.
+pub fn lists_sample(seed: Int) -> Sample {
+  var rng = random.new(seed)
+  var made = if rng.chance(0.6) { entries_sample(seed) } else { sample(seed) }
+  for at, step in replace(edit made.lines, []) {
+    var next = step
+    if step.from is [source] and not is_group(made.record, source) and rng.chance(0.25) {
+      made.lines.push(Step { keyword: "merge", note: "m{at}", from: [source], to: ["$m{at}"] })
+      next.from = ["$m{at}"]
+    }
+
+    if step.from is [source]
+        and not is_group(made.record, source)
+        and step.to.size == 1
+        and rng.chance(0.2) {
+      next.keyword = "merge"
+    }
+
+    made.lines.push(next)
+  }
+
+  made
+}
+
 // Changes a name throughout the form.
 fn Sample.rename(edit self, from: Str, to: Str) {
   for edit node in @form { node.path = node.path.replace(".{from}", ".{to}") }

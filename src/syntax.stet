@@ -42,7 +42,7 @@ pub fn mapping_line(line: Str) -> MappingLine {
   var input = scan.new(line)
   word = input.eat_word(letters)
   operation = Operation.all.first_where(known => known.keyword == word)
-    else fail Problem { message: "expected copy, join, split, lookup or constant" }
+    else fail Problem { message: "expected copy, join, merge, split, lookup or constant" }
 
   var note: Text? = none
   if input.eat_token("(") {
@@ -69,6 +69,7 @@ fn has_right_shape(line: MappingLine) -> Bool {
   match line.operation {
     :plain_copy => sources == 1 and line.targets is [:path(_)] and line.note is none
     :join | :lookup => sources >= 1 and targets == 1
+    :merge => sources == 1 and targets == 1
     :split => sources == 1
     :constant => sources == 0 and targets == 1 and line.note is not none
   }
@@ -77,6 +78,7 @@ fn has_right_shape(line: MappingLine) -> Bool {
 table usage(operation: Operation) -> Str {
   :plain_copy => "copy SOURCE -> FIELD"
   :join       => "join SOURCE, ... -> TARGET"
+  :merge      => "merge SOURCE -> TARGET"
   :split      => "split SOURCE -> TARGET, ..."
   :lookup     => "lookup SOURCE, ... -> TARGET"
   :constant   => `constant("VALUE") -> TARGET`

@@ -29,7 +29,7 @@ fn complaint(line: Str) -> Text {
 }
 
 test complaint {
-  "move a -> b"          => "expected copy, join, split, lookup or constant"
+  "move a -> b"          => "expected copy, join, merge, split, lookup or constant"
   "copy a > b"           => "expected a comma or ->"
   "copy a -> b -> c"     => "expected a comma or the end of the line"
   "copy a ->"            => "expected a name"
@@ -41,6 +41,9 @@ test complaint {
   `copy("x") a -> b`     => "expected `copy SOURCE -> FIELD`"
   "join -> c"            => "expected `join SOURCE, ... -> TARGET`"
   "lookup a -> b, c"     => "expected `lookup SOURCE, ... -> TARGET`"
+  "merge $a -> $b"       => "accepted"
+  "merge a, b -> c"      => "expected `merge SOURCE -> TARGET`"
+  "merge a -> b, c"      => "expected `merge SOURCE -> TARGET`"
   "split a, b -> c"      => "expected `split SOURCE -> TARGET, ...`"
   "constant -> c"        => "expected `constant(\"VALUE\") -> TARGET`"
   `constant("x") a -> c` => "expected `constant(\"VALUE\") -> TARGET`"

@@ -1,6 +1,6 @@
 // Works out the boxes and wires in the gap between the outlines, apart from where they go.
 import ./crosswalk { Crosswalk, Input, Mapping }
-import ./flags
+import ./flags { Repeating }
 import ./folding { Fold, View }
 
 pub type End = source(Size) | box(Size) | target(Size)  // a box has its mapping's id
@@ -125,7 +125,7 @@ pub spec fn is_warranted(crosswalk: Crosswalk, view: View, wire: Wire) -> Bool {
   }
 }
 
-fn wires_of(crosswalk: Crosswalk, id: Size, deepest: [Size?], room: Size?) -> List<Wire> {
+fn wires_of(crosswalk: Crosswalk, id: Size, deepest: [Repeating?], room: Size?) -> List<Wire> {
   proved require id < crosswalk.mappings.size
   claim has_wires_of(result, crosswalk.mappings[id], id)
   claim every wire in result {
@@ -136,18 +136,18 @@ fn wires_of(crosswalk: Crosswalk, id: Size, deepest: [Size?], room: Size?) -> Li
   is_copy = mapping.operation is :plain_copy
   to: End = if is_copy { :target(mapping.outputs[0]) } else { :box(id) }
   inward = mapping.inputs.map(input => {
-    (from, source): (End, Size?) = match input {
-      :field(field) => (:source(field), field)
-      :mapping(earlier) => (:box(earlier), deepest[earlier])
+    from: End = match input {
+      :field(field) => :source(field)
+      :mapping(earlier) => :box(earlier)
     }
 
-    Wire { from, to, load: load(flags.levels(crosswalk, source), room) }
+    Wire { from, to, load: load(flags.levels(flags.arriving(crosswalk, deepest, input)), room) }
   })
 
   if is_copy { return inward }
 
   inward + mapping.outputs.map(target => {
-    carried = load(flags.levels(crosswalk, deepest[id]), crosswalk.form.fields[target].levels)
+    carried = load(flags.levels(deepest[id]), crosswalk.form.fields[target].levels)
     Wire { from: :box(id), to: :target(target), load: carried }
   })
 }
@@ -162,14 +162,16 @@ fn load(levels: Size, room: Size?) -> Load {
   }
 }
 
-// For each mapping, the fewest levels of repeats in any field of the form that it leads to.
+// For each mapping, the most `[]` that can go into it and fit every field of the form that it leads
+// to.
 fn room_downstream(crosswalk: Crosswalk) -> List<Size?> {
   var room = crosswalk.mappings.map(mapping => {
     mapping.outputs.map(target => crosswalk.form.fields[target].levels).min()
   })
 
   for id, mapping in reverse crosswalk.mappings {
-    here = room[id] else continue
+    here = (room[id] else continue) + mapping.levels_taken()
+    room[id] = here
     for input in mapping.inputs {
       if input is :mapping(earlier) { room[earlier] = min(room[earlier] else here, here) }
     }

@@ -33,3 +33,14 @@ test "only the wires that carry a list to a single slot are marked as squeezed" 
     Wire { from: :box(1), to: :target(1), load: :repeating },
   ]
 }
+
+fn loads(record: Str, form: Str, mappings: Str) -> List<Load> {
+  wired(record, form, mappings).wires.map(wire => wire.load)
+}
+
+test "a list goes into a merge, and is a squeeze only if too much of it comes out" {
+  expect loads("a[]", "x", "merge a -> x") == [:repeating, :single]
+  expect loads("a[]; b[]", "x[]", "merge a.b -> x") == [:repeating, :repeating]
+  expect loads("a[]; b[]", "x", "merge a.b -> x") == [:squeezed, :squeezed]
+  expect loads("a[]", "x", "lookup a -> $v;merge $v -> x") == [:repeating, :repeating, :single]
+}

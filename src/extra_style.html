@@ -1,0 +1,3 @@
+<style>
+.merge { color: #2b7a3d; }
+</style>
