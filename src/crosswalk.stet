@@ -1,7 +1,9 @@
 // How the record feeds one store.
 import unicode
 import ./outline { Outline }
+import ./picks { Pick }
 
+// A pick has no line of its own. It's made for each picked source, and feeds that source's mapping.
 pub table Operation | keyword: Str {
   plain_copy        | "copy"
   join              | "join"
@@ -9,6 +11,7 @@ pub table Operation | keyword: Str {
   split             | "split"
   lookup            | "lookup"
   constant          | "constant"
+  pick              | "pick"
 }
 
 // A mapping reads fields of the record, and what earlier mappings made.
@@ -16,14 +19,15 @@ pub type Input = field(Size) | mapping(Size)
 
 pub data Mapping {
   operation: Operation,
-  note: Text? = none,  // a separator, a lookup table's name or a constant's value
+  note: Text? = none,      // a separator, a lookup table's name or a constant's value
+  picks: List<Pick> = [],  // from the outside in
   inputs: List<Input>,
   outputs: List<Size>,  // fields of the form
 }
 
 // How many `[]` a mapping takes off each field that reaches it, if the field has as many left.
 pub fn Mapping.levels_taken(self) -> Size {
-  if @operation is :merge { 1 } else { 0 }
+  if @operation is :merge { 1 } else { @picks.count(pick => pick.is_one_entry()) }
 }
 
 pub type Crosswalk {
@@ -44,6 +48,8 @@ pub type Crosswalk {
   claim every mapping in @mappings {
     if mapping.operation is :plain_copy { mapping.inputs.size == 1 and mapping.outputs.size == 1 }
   }
+  // Only a pick has picks, and it reads one field of the record.
+  claim every mapping in @mappings { has_picks_in_place(mapping) }
   // The two indexes say just what the mappings do.
   claim every field, ids in @readers {
     every id: Size {
@@ -63,6 +69,23 @@ fn is_available(input: Input, field_count: Int, mapping_count: Int) -> Bool {
   }
 }
 
+fn has_picks_in_place(mapping: Mapping) -> Bool {
+  if mapping.operation is :pick {
+    not mapping.picks.is_empty() and mapping.inputs is [:field(_)]
+  } else {
+    mapping.picks.is_empty()
+  }
+}
+
+// Each pick is on another of the field's `[]`, so none is taken off twice.
+fn fit_field(record: Outline, picks: [Pick], field: Size) -> Bool {
+  every at, pick in picks {
+    record.is_on_path(pick.list, field)
+      and record.fields[pick.list].repeats
+      and (at == 0 or picks[at - 1].list < pick.list)
+  }
+}
+
 pub fn Crosswalk.new(take record: Outline, take form: Outline) -> Crosswalk {
   readers = List.filled(record.fields.size, Set<Size>())
   writers = List.filled(form.fields.size, Set<Size>())
@@ -76,6 +99,9 @@ pub fn Crosswalk.add(edit self, take mapping: Mapping) {
   require if mapping.operation is :plain_copy {
     mapping.inputs.size == 1 and mapping.outputs.size == 1
   }
+
+  require has_picks_in_place(mapping)
+  require if mapping.inputs is [:field(field)] { fit_field(@record, mapping.picks, field) }
 
   claim @mappings == old @mappings + [mapping]
   claim identical(@record, old @record) and identical(@form, old @form)

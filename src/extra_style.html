@@ -1,3 +1,4 @@
 <style>
 .merge { color: #2b7a3d; }
+.pick { color: #3f6c99; }
 </style>

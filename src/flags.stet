@@ -24,7 +24,10 @@ pub spec fn traces_back(mappings: [Mapping], id: Size) -> Bool {
     }
 }
 
-spec fn takes_off(mapping: Mapping) -> Int { Int(mapping.operation is :merge) }
+spec fn takes_off(mapping: Mapping) -> Int {
+  if mapping.operation is :merge { return 1 }
+  mapping.picks.count(pick => pick.choice is :position(_) | :words(_))
+}
 
 // By some route, the record's field `source` comes out of the mapping `id` with `left` of its `[]`.
 // That's below 0 if there was a merge with nothing left to take off.

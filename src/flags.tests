@@ -97,3 +97,13 @@ test "a merged field's list is the next one out" {
   expect raised(form, "merge people.roles -> g.x;copy prices -> g.y")
     == "g.x clashes with g.y, g.y clashes with g.x"
 }
+
+test "picking one entry takes off a level, and a range doesn't" {
+  expect raised("x!;y!", `copy tags[2] -> x;copy people["lead"].roles[1] -> y`) == ""
+  expect raised("x", "copy tags[1..2] -> x") == "x squeezes tags"
+  expect raised("x", "copy {each("people[1].roles", "people.roles[1]")} -> x")
+    == "x squeezes people.roles"
+  expect raised("x", "merge people[1].roles[2..] -> x") == ""
+  expect raised("x", "join tags[1], tags -> x") == "x squeezes tags"
+  expect raised("x", "copy tags[1] -> x;copy tags[2] -> x") == "x contested"
+}

@@ -83,3 +83,9 @@ test "only the fields inside a fold lose their rows" {
   expect view(store).record_rows == [0, 1, 4] and view(store).form_rows == [0, 3]
   expect view(store, may_fold: false).form_rows == [0, 1, 2, 3]
 }
+
+test "a copy with a pick never folds" {
+  expect folded("g[]; w; h", "g[]; w; h", "copy g{each("[1]", "[2..]", `["a"]`)} -> g") == ""
+  expect folded("g; w; h[]", "g; w; h[]", "copy g.w -> g.w;copy g.h[1..9] -> g.h") == ""
+  expect folded("g; w; h[]", "g; w; h[];x", "copy g -> g;copy g.h[1] -> x") == ""
+}

@@ -4,6 +4,7 @@ import unicode
 import ./crosswalk { Crosswalk, Mapping }
 import ./layout { Layout, PlacedBox, Route }
 import ./lettering
+import ./outline { Outline }
 import ./panels
 import ./wiring { End }
 
@@ -15,8 +16,11 @@ const funnel_length = 18
 pub type Gap { left: Int, pub readonly right: Int, column_width: Int }
 
 pub fn Gap.new(crosswalk: Crosswalk, placed: Layout, left: Int) -> Gap {
-  column_width =
-    max(placed.boxes.map(box => box_width(crosswalk.mappings[box.mapping])).max() else 0, 120)
+  column_width = max(
+    placed.boxes.map(box => box_width(crosswalk.record, crosswalk.mappings[box.mapping])).max()
+      else 0,
+    120,
+  )
 
   // Wires do their climbing before the first column, so a long climb gets more room.
   climb = placed.routes.map(route => (route.end - route.start).abs()).max() else 0
@@ -128,7 +132,14 @@ fn band(points: [Point], field_count: Size) -> Html {
 }
 
 // A constant's value and a separator are quoted, so that spaces show. A table's name isn't.
-fn note(mapping: Mapping, columns: Int = 24) -> Text {
+// Picks aren't cut short, since it's their ends that tell them apart.
+fn note(record: Outline, mapping: Mapping, columns: Int = 24) -> Text {
+  if mapping.operation is :pick {
+    return mapping.picks
+      .map(pick => record.fields[pick.list].name + pick.choice.written())
+      .join(", ")
+  }
+
   text = unicode.truncate(mapping.note else return "", columns)
   if mapping.operation is :lookup { text } else { "“{text}”" }
 }
@@ -137,22 +148,33 @@ fn keyword_width(mapping: Mapping) -> Int {
   lettering.width(mapping.operation.keyword, 12, is_bold: true)
 }
 
-fn box_width(mapping: Mapping) -> Int {
-  keyword_width(mapping) + lettering.width(note(mapping), 12) + 26
+fn box_width(record: Outline, mapping: Mapping) -> Int {
+  keyword_width(mapping) + lettering.width(note(record, mapping), 12) + 26
 }
 
 // The wires can't show the order of a join's inputs or a split's outputs, so this does.
 fn tooltip(crosswalk: Crosswalk, mapping: Mapping) -> Text {
-  var lines: List<Text> = ["{mapping.operation.keyword} {note(mapping, Int.max_value())}".trim()]
+  var lines: List<Text> = [
+    "{mapping.operation.keyword} {note(crosswalk.record, mapping, Int.max_value())}".trim(),
+  ]
   for input in mapping.inputs {
     lines.push(match input {
       :field(source) => "from {crosswalk.record.path(source)}"
-      :mapping(earlier) => "from a {crosswalk.mappings[earlier].operation.keyword}"
+      :mapping(earlier) => "from {describe(crosswalk.record, crosswalk.mappings[earlier])}"
     })
   }
 
   for target in mapping.outputs { lines.push("to {crosswalk.form.path(target)}") }
   lines.join("\n")
+}
+
+// What a tooltip calls the box that feeds its own.
+fn describe(record: Outline, mapping: Mapping) -> Text {
+  if mapping.operation is :pick and mapping.inputs is [:field(source)] {
+    "{record.path(source)}, picking {note(record, mapping)}"
+  } else {
+    "a {mapping.operation.keyword}"
+  }
 }
 
 fn Gap.box(self, crosswalk: Crosswalk, placed: PlacedBox) -> Html {
@@ -165,7 +187,7 @@ fn Gap.box(self, crosswalk: Crosswalk, placed: PlacedBox) -> Html {
     <title>{tooltip(crosswalk, mapping)}</title>
     <rect class="box" x="{x}" y="{y - layout.box_height / 2}" width="{@column_width}" height="{layout.box_height}" rx="5"/>
     <text class="keyword" x="{x + 9}" y="{y + 4}">{keyword}</text>
-    <text class="note right" x="{x + @column_width - 9}" y="{y + 4}" xml:space="preserve">{note(mapping)}</text>
+    <text class="note right" x="{x + @column_width - 9}" y="{y + 4}" xml:space="preserve">{note(crosswalk.record, mapping)}</text>
     </g>
 
     """

@@ -397,3 +397,41 @@ test "other comments are skipped, and a name in quotes may begin with #" with sc
     expect run_command("in --out maps") == CommandResult { stdout: report }
   })
 }
+
+test "a pick on a name without [] is a mistake, and nothing is saved" with scenarios {
+  file = """
+    record R
+      authors[]
+        name
+    store Shop
+      Author
+      Editor
+    mappings
+      copy authors[1].name -> Author
+      copy authors.name[2] -> Editor
+
+    """
+  with_input(file, () => {
+    expect run_command("in --out maps")
+      == refusal(1, "line 9: `authors.name` has no [], so it can't have a pick")
+    expect read_file("maps/shop.svg") is none
+  })
+}
+
+test "a range that doesn't rise is a mistake, and nothing is saved" with scenarios {
+  file = """
+    record R
+      subjects[]
+    store Shop
+      Top[]
+      More[]
+    mappings
+      copy subjects[1..2] -> Top
+      copy subjects[3..3] -> More
+
+    """
+  with_input(file, () => {
+    expect run_command("in --out maps") == refusal(1, "line 8: a range has to end after it starts")
+    expect read_file("maps/shop.svg") is none
+  })
+}

@@ -162,6 +162,11 @@ pub fn Outline.find(self, names: [Text], start: Size? = none) -> Size? {
 
 pub fn Outline.is_group(self, id: Size) -> Bool { @fields[id].end > id + 1 }
 
+// Whether `step` is the field `id`, or a group around it.
+pub fn Outline.is_on_path(self, step: Size, id: Size) -> Bool {
+  step < @fields.size and step <= id < @fields[step].end
+}
+
 pub fn Outline.has_leaf(self, group: Size, id: Size) -> Bool {
   group < id < @fields[group].end and not @is_group(id)
 }

@@ -1,5 +1,7 @@
 import random
 import ./crosswalk { Mapping }
+import ./helpers
+import ./picks { Pick }
 import ./samples { sample }
 
 fn paths(outline: Outline) -> List<Text> {
@@ -117,6 +119,17 @@ test "copying a group pairs its fields by name" {
   ]
 }
 
+test "copying a group applies its picks to every field inside" {
+  store = helpers.store_of("g; e[];  a;  b", "x; b; a", "copy g.e[2] -> x")
+  picks = [Pick { list: 1, choice: :position(2) }]
+  expect store.mappings == [
+    Mapping { operation: :pick, picks, inputs: [:field(2)], outputs: [] },
+    Mapping { operation: :plain_copy, inputs: [:mapping(0)], outputs: [2] },
+    Mapping { operation: :pick, picks, inputs: [:field(3)], outputs: [] },
+    Mapping { operation: :plain_copy, inputs: [:mapping(2)], outputs: [1] },
+  ]
+}
+
 fn mapping_complaint(lines: Str) -> Text { complaint(outlines + lines) }
 
 test mapping_complaint {
@@ -125,6 +138,9 @@ test mapping_complaint {
   " copy box -> flat"              => "14: S has no field `flat.h`"
   " copy box -> x"                 => "14: `box` is a group, so name a field inside it"
   " join a -> size"                => "14: `size` is a group, so name a field inside it"
+  " merge box -> size"             => "14: `box` is a group, so name a field inside it"
+  " copy box[1] -> size"           => "14: `box` has no [], so it can't have a pick"
+  " join a, box.w[2..] -> x"       => "14: `box.w` has no [], so it can't have a pick"
   " split a -> x, x"               => "14: a target is named twice"
   " split a -> x, size.w, x"       => "14: a target is named twice"
   " join $v -> $v"                 => "14: no line above makes `$v`"

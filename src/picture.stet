@@ -47,9 +47,9 @@ pub fn svg(crosswalk: Crosswalk, may_fold: Bool = true) -> Text {
   page.xml()
 }
 
-// Only a picture with a merge gets the styles for that, so the others don't change.
+// Only a picture with a pick or a merge gets the styles for those, so the others don't change.
 fn styles(crosswalk: Crosswalk) -> Html {
-  has_extras = crosswalk.mappings.any(mapping => mapping.operation is :merge)
+  has_extras = crosswalk.mappings.any(mapping => mapping.operation is :pick | :merge)
   if has_extras { "{style}{extra_style}" } else { style }
 }
 

@@ -106,3 +106,16 @@ test "a merge has a box of its own, whose color only such a picture carries" {
   expect picture.contains(">merge<") and picture.contains(">“, ”<") and picture.contains(".merge ")
   expect not drawn("a[]", "x", "join a -> x").contains("merge")
 }
+
+test "a pick's box shows each pick in full, and the next box's tooltip tells them apart" {
+  picture = drawn(
+    "editions[]; prices[]",
+    "x[]",
+    `join editions[2..].prices["in dollars"], editions.prices[1..3] -> x`,
+  )
+  picks = ["editions[2..], prices[&quot;in dollars&quot;]", "prices[1..3]"]
+  expect of_class(read_shapes(picture), "note").map(it => copy it.text) == ["", picks[0], picks[1]]
+  expect picture.contains(
+    "<title>join\nfrom editions.prices, picking {picks[0]}\nfrom editions.prices, picking {picks[1]}\n"
+  )
+}

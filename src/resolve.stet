@@ -1,7 +1,8 @@
 // Turns the names in a store's mapping lines into fields and earlier mappings.
 import ./crosswalk { Crosswalk, Input, Mapping }
 import ./outline { Outline, leads_to }
-import ./syntax { MappingLine, Problem, Reference }
+import ./picks { Pick }
+import ./syntax { MappingLine, Problem, Reference, WrittenPick }
 
 data WorkingValue { maker: Size, line: Int, is_used: Bool = false }
 
@@ -11,12 +12,12 @@ pub fn Resolver.new(take crosswalk: Crosswalk) -> Resolver { Resolver { crosswal
 
 pub fn Resolver.add(edit self, line: MappingLine, number: Int) {
   if line.operation is :plain_copy
-      and line.sources is [:path(from)]
-      and line.targets is [:path(to)] {
+      and line.sources is [:path(from, written)]
+      and line.targets is [:path(to, _)] {
     source = find(@crosswalk.record, from)
     target = find(@crosswalk.form, to)
     if @crosswalk.record.is_group(source) and @crosswalk.form.is_group(target) {
-      return @copy_group(source, target)
+      return @copy_group(source, find_picks(@crosswalk.record, source, written), target)
     }
   }
 
@@ -25,7 +26,7 @@ pub fn Resolver.add(edit self, line: MappingLine, number: Int) {
   for target in line.targets {
     match target {
       :working(name) => @make(name, number)
-      :path(names) => outputs.push(find_leaf(@crosswalk.form, names))
+      :path(names, _) => outputs.push(find_leaf(@crosswalk.form, names))
     }
   }
 
@@ -43,17 +44,29 @@ pub fn Resolver.first_unused(self) -> (Text, Int)? {
 }
 
 // Copies each field of the record's group to its namesake in the store's.
-fn Resolver.copy_group(edit self, from: Size, to: Size) {
+fn Resolver.copy_group(edit self, from: Size, picks: [Pick], to: Size) {
   for source in @crosswalk.record.leaves(from) {
     names = @crosswalk.form.names(to) + @crosswalk.record.names(source, start: from)
     target = find_leaf(@crosswalk.form, names)
-    @crosswalk.add(Mapping { operation: :plain_copy, inputs: [:field(source)], outputs: [target] })
+    input = @read_field(source, picks)
+    @crosswalk.add(Mapping { operation: :plain_copy, inputs: [input], outputs: [target] })
   }
+}
+
+// A picked field is read through a mapping of its own.
+fn Resolver.read_field(edit self, source: Size, picks: [Pick]) -> Input {
+  if picks.is_empty() { return :field(source) }
+
+  @crosswalk.add(Mapping { operation: :pick, picks, inputs: [:field(source)], outputs: [] })
+  :mapping(@crosswalk.mappings.size - 1)
 }
 
 fn Resolver.read(edit self, source: Reference) -> Input {
   match source {
-    :path(names) => :field(find_leaf(@crosswalk.record, names))
+    :path(names, written) => {
+      field = find_leaf(@crosswalk.record, names)
+      @read_field(field, find_picks(@crosswalk.record, field, written))
+    }
     :working(name) => {
       edit value = @working.get(name) else fail Problem { message: "no line above makes `${name}`" }
       value.is_used = true
@@ -73,6 +86,24 @@ fn Resolver.make(edit self, name: Str, line: Int) {
 fn find(outline: Outline, names: [Text]) -> Size {
   outline.find(names)
     else fail Problem { message: "{outline.title} has no field `{names.join(".")}`" }
+}
+
+// Finds the list that each pick is on, along the path to `field`.
+fn find_picks(record: Outline, field: Size, written: [WrittenPick]) -> List<Pick> {
+  var picks = List<Pick>(), list = field
+  for pick in reverse written {
+    while record.fields[list].depth > pick.depth {
+      list = record.fields[list].parent else panic("only a field at the top has no group")
+    }
+
+    if not record.fields[list].repeats {
+      fail Problem { message: "`{record.path(list)}` has no [], so it can't have a pick" }
+    }
+
+    picks.push(Pick { list, choice: pick.choice })
+  }
+
+  picks.reversed()
 }
 
 fn find_leaf(outline: Outline, names: [Text]) -> Size {

@@ -2,14 +2,18 @@
 import scan { Scanner }
 import unicode
 import ./crosswalk { Operation }
+import ./picks { Choice, Position }
 
 // What's wrong with a line. Its reader adds the line's number.
 pub data Problem { message: Text }
 
 pub data FieldLine { name: Text, repeats: Bool, is_required: Bool }
 
+// A pick that follows the name at `depth` in a path.
+pub data WrittenPick { depth: Size, choice: Choice }
+
 // A field's path, or a `$name` that passes a value from one mapping to a later one.
-pub type Reference = path(List<Text>) | working(Text)
+pub type Reference = path(List<Text>, List<WrittenPick>) | working(Text)
 
 pub data MappingLine {
   operation: Operation,
@@ -19,6 +23,7 @@ pub data MappingLine {
 }
 
 const letters = ascii_set_where(c => c.is_letter())
+const digits = ascii_set("0123456789")
 const punctuation = ascii_set(".,\"[]!$#>")
 
 // Reads a line such as `authors[]!`.
@@ -41,7 +46,7 @@ pub fn field_line(line: Str) -> FieldLine {
 pub fn mapping_line(line: Str) -> MappingLine {
   var input = scan.new(line)
   word = input.eat_word(letters)
-  operation = Operation.all.first_where(known => known.keyword == word)
+  operation = Operation.all.first_where(known => known.keyword == word and known is not :pick)
     else fail Problem { message: "expected copy, join, merge, split, lookup or constant" }
 
   var note: Text? = none
@@ -55,6 +60,10 @@ pub fn mapping_line(line: Str) -> MappingLine {
   if not input.eat_token("->") { fail Problem { message: "expected a comma or ->" } }
 
   targets = read_references(edit input)
+  if targets.any(target => target is :path(_, [_, ..])) {
+    fail Problem { message: "only a source can have a pick" }
+  }
+
   if input.skip_to_token() is not none {
     fail Problem { message: "expected a comma or the end of the line" }
   }
@@ -67,11 +76,12 @@ pub fn mapping_line(line: Str) -> MappingLine {
 fn has_right_shape(line: MappingLine) -> Bool {
   (sources, targets) = (line.sources.size, line.targets.size)
   match line.operation {
-    :plain_copy => sources == 1 and line.targets is [:path(_)] and line.note is none
+    :plain_copy => sources == 1 and line.targets is [:path(_, _)] and line.note is none
     :join | :lookup => sources >= 1 and targets == 1
     :merge => sources == 1 and targets == 1
     :split => sources == 1
     :constant => sources == 0 and targets == 1 and line.note is not none
+    :pick => false
   }
 }
 
@@ -82,6 +92,7 @@ table usage(operation: Operation) -> Str {
   :split      => "split SOURCE -> TARGET, ..."
   :lookup     => "lookup SOURCE, ... -> TARGET"
   :constant   => `constant("VALUE") -> TARGET`
+  :pick       => "LIST[PICK]"
 }
 
 fn read_references(edit input: Scanner) -> List<Reference> {
@@ -91,11 +102,55 @@ fn read_references(edit input: Scanner) -> List<Reference> {
 }
 
 fn read_reference(edit input: Scanner) -> Reference {
-  if input.eat_token("$") { return :working(read_name(edit input)) }
+  if input.eat_token("$") {
+    name = read_name(edit input)
+    if input.eat_token("[") { fail Problem { message: "`${name}` can't have a pick" } }
+    return :working(name)
+  }
 
-  var names: List<Text> = [read_name(edit input)]
-  while input.eat_token(".") { names.push(read_name(edit input)) }
-  :path(names)
+  var names = List<Text>(), written = List<WrittenPick>()
+  loop {
+    names.push(read_name(edit input))
+    if input.eat_token("[") {
+      written.push(WrittenPick { depth: names.size - 1, choice: read_choice(edit input) })
+      if not input.eat_token("]") { fail Problem { message: "expected ] after the pick" } }
+    }
+
+    if not input.eat_token(".") { return :path(names, written) }
+  }
+}
+
+// Reads what's between a pick's brackets.
+fn read_choice(edit input: Scanner) -> Choice {
+  if input.skip_to_token() == '"' {
+    words = read_quoted(edit input)
+    if unicode.trim(words).is_empty() { fail Problem { message: "a pick's words can't be blank" } }
+    return :words(words)
+  }
+
+  first = read_position(edit input)
+    else fail Problem { message: `expected a pick, such as [1], [1..3], [2..] or ["WORDS"]` }
+  if not input.eat_token("..") { return :position(first) }
+
+  last = read_position(edit input)
+  if last is some(end) and end <= first {
+    fail Problem { message: "a range has to end after it starts" }
+  }
+
+  if first == 1 and last is none {
+    fail Problem { message: "[1..] is the whole list, so leave it out" }
+  }
+
+  :range(first, last)
+}
+
+fn read_position(edit input: Scanner) -> Position? {
+  word = input.eat_word(digits)
+  if word.is_empty() { return none }
+
+  number = word.parse_digits(10) else fail Problem { message: "position {word} is too large" }
+  position = Position.of(number) else fail Problem { message: "positions count from 1" }
+  position
 }
 
 // A name may hold spaces, as a form's labels do. It needs quotes only to hold punctuation.

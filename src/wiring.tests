@@ -44,3 +44,10 @@ test "a list goes into a merge, and is a squeeze only if too much of it comes ou
   expect loads("a[]; b[]", "x", "merge a.b -> x") == [:squeezed, :squeezed]
   expect loads("a[]", "x", "lookup a -> $v;merge $v -> x") == [:repeating, :repeating, :single]
 }
+
+test "a list goes into a pick, and is a squeeze only if too much of it comes out" {
+  expect loads("a[]", "x", "copy a[1] -> x") == [:repeating, :single]
+  expect loads("a[]", "x", "copy a[1..2] -> x") == [:squeezed, :squeezed]
+  expect loads("a[]; b[]", "x", "copy a[1].b[1] -> x") == [:repeating, :single]
+  expect loads("a[]; b[]", "x", "copy a[1].b -> x") == [:squeezed, :squeezed]
+}
