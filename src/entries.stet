@@ -2,27 +2,55 @@
 import ./crosswalk { Crosswalk }
 import ./folding { is_inside }
 import ./outline { Outline }
+import ./picks { Pick }
 
-// Two lists are separate unless they're the same, or one is inside the other.
-pub spec fn are_separate(record: Outline, a: Size, b: Size) -> Bool {
-  a != b and not is_inside(record, a, b) and not is_inside(record, b, a)
+// A list of the record, with a route's picks at it and at the names around it.
+pub data PickedList { id: Size, picks: List<Pick> }
+
+// Two lists are separate unless they're the same, or one is inside the other. They're also separate
+// if they're picked differently at a name that both of their paths share.
+pub spec fn are_separate(record: Outline, a: PickedList, b: PickedList) -> Bool {
+  not (is_at_or_around(record, a.id, b.id) or is_at_or_around(record, b.id, a.id))
+    or any pick: Pick {
+      is_at_or_around(record, pick.list, a.id)
+        and is_at_or_around(record, pick.list, b.id)
+        and a.picks.has(pick) != b.picks.has(pick)
+    }
 }
 
-// `list` is the next `[]` around the list `inner`.
-pub spec fn is_next_around(record: Outline, inner: Size, list: Size) -> Bool {
-  inner < record.fields.size
-    and record.fields[inner].parent is some(group)
-    and record.fields[group].list == list
+pub spec fn is_at_or_around(record: Outline, step: Size, id: Size) -> Bool {
+  step < record.fields.size and (step == id or is_inside(record, step, id))
+}
+
+// The innermost `[]` on the field `from` or around it, of those where no single entry is picked.
+pub spec fn innermost_left(record: Outline, from: Size?, picks: [Pick]) -> Size? {
+  decreases (from else -1) + 1
+
+  id = try from
+  field = try record.fields.get(id)
+  is_taken = any pick in picks { pick.list == id and pick.choice is :position(_) | :words(_) }
+  if field.repeats and not is_taken { id } else { innermost_left(record, field.parent, picks) }
+}
+
+pub spec fn is_list_of(record: Outline, from: Size?, picks: [Pick], list: PickedList) -> Bool {
+  innermost_left(record, from, picks) == list.id
+    and list.picks == picks.filter(pick => pick.list <= list.id)
+}
+
+// `list` is what a merge leaves of `inner`.
+pub spec fn is_next_around(record: Outline, inner: PickedList, list: PickedList) -> Bool {
+  inner.id < record.fields.size
+    and is_list_of(record, record.fields[inner.id].parent, inner.picks, list)
 }
 
 // By some route, a field comes out of the mapping `id` with `list` as its innermost `[]` that's
 // left.
-pub spec fn list_feeds(crosswalk: Crosswalk, list: Size, id: Size) -> Bool {
+pub spec fn list_feeds(crosswalk: Crosswalk, list: PickedList, id: Size) -> Bool {
   decreases 2 * id + 1
 
   id < crosswalk.mappings.size
     and if crosswalk.mappings[id].operation is :merge {
-      any inner: Size {
+      any inner: PickedList {
         list_enters(crosswalk, inner, id) and is_next_around(crosswalk.record, inner, list)
       }
     } else {
@@ -30,19 +58,19 @@ pub spec fn list_feeds(crosswalk: Crosswalk, list: Size, id: Size) -> Bool {
     }
 }
 
-pub spec fn list_enters(crosswalk: Crosswalk, list: Size, id: Size) -> Bool {
+pub spec fn list_enters(crosswalk: Crosswalk, list: PickedList, id: Size) -> Bool {
   decreases 2 * id
 
   id < crosswalk.mappings.size and any input in crosswalk.mappings[id].inputs {
     match input {
-      :field(source) => crosswalk.record.fields[source].list == list
+      :field(source) => is_list_of(crosswalk.record, source, crosswalk.mappings[id].picks, list)
       :mapping(earlier) => earlier < id and list_feeds(crosswalk, list, earlier)
     }
   }
 }
 
 // A field whose list is `list` reaches the form's field `target`.
-pub spec fn list_reaches(crosswalk: Crosswalk, list: Size, target: Size) -> Bool {
+pub spec fn list_reaches(crosswalk: Crosswalk, list: PickedList, target: Size) -> Bool {
   any id, mapping in crosswalk.mappings {
     mapping.outputs.has(target) and list_feeds(crosswalk, list, id)
   }
@@ -60,10 +88,10 @@ pub spec fn clash(crosswalk: Crosswalk, slot: Size, other: Size) -> Bool {
   (any entry: Size {
     is_slot_of(crosswalk.form, entry, slot) and is_slot_of(crosswalk.form, entry, other)
   })
-    and (any list: Size { list_reaches(crosswalk, list, slot) })
-    and (any list: Size { list_reaches(crosswalk, list, other) })
-    and every a: Size {
-      every b: Size {
+    and (any list: PickedList { list_reaches(crosswalk, list, slot) })
+    and (any list: PickedList { list_reaches(crosswalk, list, other) })
+    and every a: PickedList {
+      every b: PickedList {
         if list_reaches(crosswalk, a, slot) and list_reaches(crosswalk, b, other) {
           are_separate(crosswalk.record, a, b)
         }
@@ -79,7 +107,7 @@ pub spec fn is_first_clash(crosswalk: Crosswalk, slot: Size, found: Size?) -> Bo
 }
 
 // Some of the record's lists, in order. Mappings that pass on the same ones share them.
-type Lists = Frozen<List<Size>>
+type Lists = Frozen<List<PickedList>>
 
 // A slot's entry, and the lists that reach it.
 data Filling { entry: Size, lists: Lists }
@@ -169,12 +197,22 @@ fn search(record: Outline, fillings: [Filling?], slots: [Size], own: Filling) ->
   )
 }
 
-fn all_separate(record: Outline, lists: [Size], others: [Size]) -> Bool {
+fn all_separate(record: Outline, lists: [PickedList], others: [PickedList]) -> Bool {
   claim result == every a in lists {
     every b in others { are_separate(record, a, b) }
   }
 
-  lists.all(a => others.all(b => record.fields[a].end <= b or record.fields[b].end <= a))
+  lists.all(a => others.all(b => is_separate(record, a, b)))
+}
+
+fn is_separate(record: Outline, a: PickedList, b: PickedList) -> Bool {
+  claim result == are_separate(record, a, b)
+
+  if not record.is_on_path(a.id, b.id) and not record.is_on_path(b.id, a.id) { return true }
+
+  shared = min(a.id, b.id)
+  a.picks.any(pick => record.is_on_path(pick.list, shared) and not b.picks.has(pick))
+    or b.picks.any(pick => record.is_on_path(pick.list, shared) and not a.picks.has(pick))
 }
 
 // `slots` are some of the entry's, in order, and have the first with each filling before `end`.
@@ -211,10 +249,10 @@ spec fn is_filling(crosswalk: Crosswalk, id: Size, found: Filling?) -> Bool {
   if found is some(own) {
     is_slot_of(crosswalk.form, own.entry, id)
       and not own.lists.is_empty()
-      and every list: Size { own.lists.has(list) == list_reaches(crosswalk, list, id) }
+      and every list: PickedList { own.lists.has(list) == list_reaches(crosswalk, list, id) }
   } else {
     (every entry: Size { not is_slot_of(crosswalk.form, entry, id) })
-      or every list: Size { not list_reaches(crosswalk, list, id) }
+      or every list: PickedList { not list_reaches(crosswalk, list, id) }
   }
 }
 
@@ -233,7 +271,7 @@ fn filling(crosswalk: Crosswalk, carried: [Lists], id: Size) -> Filling? {
 }
 
 spec fn is_carried(crosswalk: Crosswalk, id: Size, lists: Lists) -> Bool {
-  every list: Size { lists.has(list) == list_feeds(crosswalk, list, id) }
+  every list: PickedList { lists.has(list) == list_feeds(crosswalk, list, id) }
 }
 
 // For each mapping, the lists of the record's fields as they come out of it.
@@ -247,7 +285,7 @@ fn carried_lists(crosswalk: Crosswalk) -> List<Lists> {
     invariant every earlier, lists in carried { is_carried(crosswalk, earlier, lists) }
 
     entering = united(mapping.inputs.map(input => match input {
-      :field(source) => own_list(crosswalk.record, source)
+      :field(source) => own_list(crosswalk.record, source, mapping.picks)
       :mapping(earlier) => copy carried[earlier]
     }))
 
@@ -259,41 +297,50 @@ fn carried_lists(crosswalk: Crosswalk) -> List<Lists> {
   carried
 }
 
-fn own_list(record: Outline, id: Size) -> Lists {
-  claim every list: Size { result.has(list) == (record.fields[id].list == list) }
+// The list of the field `from`, if these picks leave it one.
+fn own_list(record: Outline, from: Size?, picks: [Pick]) -> Lists {
+  claim every list: PickedList { result.has(list) == is_list_of(record, from, picks, list) }
 
-  lists: List<Size> = if record.fields[id].list is some(list) { [list] } else { [] }
-  Frozen.of(lists)
+  var around = from
+  while around is some(field) and record.fields[field].list is some(id) {
+    invariant innermost_left(record, around, picks) == innermost_left(record, from, picks)
+
+    if not picks.any(pick => pick.list == id and pick.is_one_entry()) {
+      return Frozen.of([PickedList { id, picks: picks.filter(pick => pick.list <= id) }])
+    }
+
+    around = record.fields[id].parent
+  }
+
+  Frozen.of([])
 }
 
 // What's left of each list after a merge.
 fn outer_lists(record: Outline, lists: Lists) -> Lists {
-  claim every list: Size {
+  claim every list: PickedList {
     result.has(list) == any inner in lists.value { is_next_around(record, inner, list) }
   }
 
-  united(lists.filter_map(inner => own_list(record, try record.fields[inner].parent)))
+  united(lists.map(inner => own_list(record, record.fields[inner.id].parent, inner.picks)))
 }
 
 // If one of the parts already has all the lists, it's shared, so that a long chain needs one copy.
 fn united(parts: [Lists]) -> Lists {
-  claim every list: Size {
+  claim every list: PickedList {
     result.has(list) == any part in parts { part.has(list) }
   }
 
   if parts is [only] { return only }
 
-  var lists = List<Size>()
+  var seen = Set<PickedList>()
   for at, part in parts {
-    invariant every list: Size {
-      lists.has(list) == any done in parts[..at] { done.has(list) }
+    invariant every list: PickedList {
+      seen.has(list) == any done in parts[..at] { done.has(list) }
     }
 
-    lists.extend(part)
+    seen.extend(part)
   }
 
-  lists.sort()
-  lists.dedup()
-  all = Frozen.of(lists)
+  all = Frozen.of(seen.keys().sorted_by(list => list.id))
   parts.first_where(part => part == all) else all
 }

@@ -107,3 +107,24 @@ test "picking one entry takes off a level, and a range doesn't" {
   expect raised("x", "join tags[1], tags -> x") == "x squeezes tags"
   expect raised("x", "copy tags[1] -> x;copy tags[2] -> x") == "x contested"
 }
+
+fn clashes(first: Str, second: Str) -> Bool {
+  raised("f[]; g[];  x;  y", "{first} -> f.g.x;{second} -> f.g.y").contains("clashes")
+}
+
+test "a field's list is the innermost that its picks leave" {
+  expect not clashes("copy tags[1]", "copy prices")
+  expect not clashes("copy people.roles[1]", "copy people.roles[2]")
+  expect not clashes("merge people[1].roles", "copy prices")
+  expect clashes("copy people.roles[1]", "copy prices")
+  expect clashes("copy people[1].roles", "copy prices")
+}
+
+test "lists are separate if they're picked differently at a name that they share" {
+  expect clashes("copy tags[2..]", "copy {each("tags", "tags[3..]", "tags[2..9]")}")
+  expect clashes("copy people[1].roles", "copy {each("people.name", "people[2].roles")}")
+  expect clashes("merge people[2..].roles", "copy people.name")
+  expect not clashes("copy people[2..].name", "copy people[2..].roles")
+  expect not clashes("copy people.roles[2..]", "copy people.name")
+  expect not clashes("merge people.roles[2..]", "copy people.roles")
+}

@@ -6,7 +6,7 @@ import ./picture
 import ./shapes { Point, Shape, areas, around, band_pieces, of_class, read_shapes }
 import ./samples {
   Node, Sample, Step, copies_sample, entries_sample, is_below, is_group, last_name, leaves,
-  lists_sample, sample,
+  lists_sample, prefixes, steps_of, without_picks, sample,
 }
 
 fn drawn(made: Sample, is_folding: Bool = true) -> List<Shape> {
@@ -18,9 +18,13 @@ fn drawn(made: Sample, is_folding: Bool = true) -> List<Shape> {
 // The same file, with a copy for each field in place of a copy of a group.
 fn spelled_out(made: Sample) -> Sample {
   lines = made.lines.flat_map(step => {
-    if step.from is [group] and is_group(made.record, group) {
-      leaves(made.record, group)
-        .map(path => Step { keyword: "copy", from: [path], to: [step.to[0] + path[group.size..]] })
+    if step.from is [source] and is_group(made.record, without_picks(source)) {
+      group = without_picks(source)
+      leaves(made.record, group).map(path => Step {
+        keyword: "copy",
+        from: [source + path[group.size..]],
+        to: [step.to[0] + path[group.size..]],
+      })
     } else {
       [step]
     }
@@ -39,7 +43,11 @@ fn origins(made: Sample, name: Text) -> List<Text> {
   for step in made.lines.filter(it => it.to.has(name)) {
     if step.keyword == "constant" { found.push("") }
     for from in step.from {
-      if from.starts_with("$") { found.append(origins(made, from)) } else { found.push(from) }
+      if from.starts_with("$") {
+        found.append(origins(made, from))
+      } else {
+        found.push(without_picks(from))
+      }
     }
   }
 
@@ -47,6 +55,7 @@ fn origins(made: Sample, name: Text) -> List<Text> {
 }
 
 // One way that a field of the record takes, and the lists that are left on it, from the outside in.
+// A list is written with the picks on its path, as in "a[1].b[2..]".
 data Route { field: Text, lists: List<Text> }
 
 // The routes that end at a store's field, or pass through a mapping's source.
@@ -55,8 +64,16 @@ fn routes(made: Sample, name: Text, is_target: Bool = false) -> List<Route> {
     return made.lines.filter(step => step.to.has(name)).flat_map(step => routes_out(made, step))
   }
 
-  lists = made.record.filter(it => it.repeats and (it.path == name or is_below(name, it.path)))
-  [Route { field: name, lists: lists.map(node => copy node.path) }]
+  (field, steps) = (without_picks(name), steps_of(name))
+  var lists = List<Text>()
+  for at, path in prefixes(field) {
+    is_left = steps[at].1.is_empty() or steps[at].1.contains("..")
+    if is_left and made.record.any(node => node.path == path and node.repeats) {
+      lists.push(steps[..=at].map(step => step.0 + step.1).join("."))
+    }
+  }
+
+  [Route { field, lists }]
 }
 
 fn routes_out(made: Sample, step: Step) -> List<Route> {
@@ -84,6 +101,12 @@ fn lists_into(made: Sample, path: Text) -> List<Text> {
   routes(made, path, is_target: true).filter_map(route => route.lists.last().map(it => copy it))
 }
 
+// Two lists go together only if the shorter path, with its picks, is how the other begins.
+fn are_separate(a: Str, b: Str) -> Bool {
+  (one, two) = (steps_of(a), steps_of(b))
+  one.first_items(two.size) != two.first_items(one.size)
+}
+
 // The slots that a field clashes with, in the form's order.
 fn clashes_of(made: Sample, node: Node) -> List<Text> {
   entry = list_of(made.form, node.path) else return []
@@ -94,8 +117,7 @@ fn clashes_of(made: Sample, node: Node) -> List<Text> {
     if list_of(made.form, slot) != entry { return false }
 
     others = lists_into(made, slot)
-    not others.is_empty()
-      and own.all(a => others.all(b => a != b and not is_below(a, b) and not is_below(b, a)))
+    not others.is_empty() and own.all(a => others.all(b => are_separate(a, b)))
   })
 }
 
@@ -112,14 +134,20 @@ fn flags_of(made: Sample, node: Node) -> List<Text> {
   kinds
 }
 
+// The sources that read a field of the record, as they're written.
+fn sources_of(made: Sample, path: Text) -> List<Text> {
+  made.lines.flat_map(step => step.from.filter(source => without_picks(source) == path))
+}
+
 fn is_unread(made: Sample, path: Text) -> Bool {
-  not is_group(made.record, path) and not made.lines.any(step => step.from.has(path))
+  not is_group(made.record, path) and sources_of(made, path).is_empty()
 }
 
 fn is_one_to_one(made: Sample, source: Str, target: Str) -> Bool {
   (from, to) = (leaves(made.record, source), leaves(made.form, target))
-  touching =
-    made.lines.filter(step => step.from.any(it => from.has(it)) or step.to.any(it => to.has(it)))
+  touching = made.lines.filter(
+    step => step.from.any(it => from.has(without_picks(it))) or step.to.any(it => to.has(it))
+  )
   not from.is_empty()
     and touching.all(step => step.keyword == "copy")
     and touching.flat_map(step => copy step.from).sorted() == from.sorted()
@@ -382,6 +410,12 @@ fn label(step: Step) -> Text {
   if step.keyword == "lookup" { "lookup {note}" } else { "{step.keyword} “{note}”" }
 }
 
+// What the box of a picked source says.
+fn pick_label(source: Str) -> Text {
+  picks = steps_of(source).filter(step => not step.1.is_empty()).map(step => step.0 + step.1)
+  "pick {picks.join(", ")}"
+}
+
 // Whether a route that goes into a line is squeezed in the end, there or through other lines.
 fn leads_to_flag(made: Sample, step: Step, entering: Route) -> Bool {
   route = after(step, entering)
@@ -413,8 +447,16 @@ fn expected_links(made: Sample, is_folding: Bool) -> List<Text> {
     to = if is_copy { ("form {step.to[0]}", 0) } else { (label(step), at) }
     for name in step.from {
       maker = made.lines.find_where(it => name.starts_with("$") and it.to.has(name))
-      from = if maker is some(id) { (label(made.lines[id]), id) } else { ("record {name}", 0) }
-      wires.add((from, to, look(routes(made, name), route => leads_to_flag(made, step, route))))
+      var from = if maker is some(id) { (label(made.lines[id]), id) } else { ("record {name}", 0) }
+      kind = look(routes(made, name), route => leads_to_flag(made, step, route))
+      if name.has('[') {
+        // The whole list goes into the pick's box. Each such source has its own.
+        from = (pick_label(name), wires.size)
+        whole = if kind == "squeezed" { "squeezed" } else { "repeating" }
+        wires.add((("record {without_picks(name)}", 0), from, whole))
+      }
+
+      wires.add((from, to, kind))
     }
 
     for path in step.to.filter(it => not is_copy and not it.starts_with("$")) {
@@ -486,7 +528,8 @@ fn shown_links(picture: [Shape]) -> List<Text> {
 fn check_links(made: Sample, is_folding: Bool) {
   picture = drawn(made, is_folding)
   expect shown_links(picture) == expected_links(spelled_out(made), is_folding)
-  expect areas(picture, "box").size == made.lines.count(step => step.keyword != "copy")
+  picked = spelled_out(made).lines.sum(step => step.from.count(source => source.has('[')))
+  expect areas(picture, "box").size == made.lines.count(step => step.keyword != "copy") + picked
 }
 
 test "each band and wire joins what the model says, and looks as it says" (

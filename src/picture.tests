@@ -113,9 +113,9 @@ test "a pick's box shows each pick in full, and the next box's tooltip tells the
     "x[]",
     `join editions[2..].prices["in dollars"], editions.prices[1..3] -> x`,
   )
-  picks = ["editions[2..], prices[&quot;in dollars&quot;]", "prices[1..3]"]
+  picks = [`editions[2..], prices["in dollars"]`, "prices[1..3]"]
   expect of_class(read_shapes(picture), "note").map(it => copy it.text) == ["", picks[0], picks[1]]
-  expect picture.contains(
+  expect picture.replace("&quot;", "\"").contains(
     "<title>join\nfrom editions.prices, picking {picks[0]}\nfrom editions.prices, picking {picks[1]}\n"
   )
 }

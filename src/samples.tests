@@ -21,6 +21,22 @@ pub fn leaves(nodes: [Node], group: Str) -> List<Text> {
 
 pub fn last_name(path: Str) -> Text { path.split('.').last() else path }
 
+// The names of a source, each with any pick, as in [("a", "[2..]"), ("b", "")].
+pub fn steps_of(source: Str) -> List<(Text, Text)> {
+  source.replace("..", "~").split('.').map(part => {
+    name = part.cut('[').0
+    (copy name, part[name.size..].replace("~", ".."))
+  })
+}
+
+pub fn without_picks(source: Str) -> Text { steps_of(source).map(step => copy step.0).join(".") }
+
+// The paths that lead down to a field, as in ["a", "a.b"].
+pub fn prefixes(path: Str) -> List<Text> {
+  names = path.split('.').list()
+  List.filled_by(names.size, at => names[..=at].join("."))
+}
+
 pub fn sample(seed: Int) -> Sample {
   var rng = random.new(seed), made = Sample { record: [], form: [], lines: [] }
   grow(edit rng, "", 2 + rng.below(2), if rng.chance(0.25) { 0.7 } else { 0.15 }, edit made.record)
@@ -85,7 +101,7 @@ pub fn copies_sample(seed: Int) -> Sample {
   made
 }
 
-// A file with lists inside lists, which are often merged on their way to the form.
+// A file with lists inside lists, which are often picked or merged on their way to the form.
 pub fn lists_sample(seed: Int) -> Sample {
   var rng = random.new(seed)
   var made = if rng.chance(0.6) { entries_sample(seed) } else { sample(seed) }
@@ -106,7 +122,41 @@ pub fn lists_sample(seed: Int) -> Sample {
     made.lines.push(next)
   }
 
+  // A file has only a few choices, so that its picks are often the same.
+  choices = rng.sample(pick_choices, 1 + rng.below(3))
+  share = if rng.chance(0.5) { 0.25 } else { 0.7 }
+  for edit step in made.lines {
+    for edit source in step.from {
+      if rng.chance(0.8) {
+        source = with_picks(edit rng, made.record, source, choices, share)
+      }
+    }
+  }
+
   made
+}
+
+const pick_choices: List<Text> = [
+  "[1]",
+  "[2]",
+  `["x"]`,
+  `["1"]`,
+  "[1..2]",
+  "[2..3]",
+  "[2..]",
+  "[3..]",
+]
+
+fn with_picks(edit rng: Rng, record: [Node], source: Str, choices: [Text], share: F64) -> Text {
+  var written = List<Text>()
+  for path in prefixes(source) {
+    is_picked = record.any(node => node.path == path and node.repeats) and rng.chance(share)
+    written.push(
+      last_name(path) + if is_picked { choices[rng.below(choices.size)][..] } else { "" }
+    )
+  }
+
+  written.join(".")
 }
 
 // Changes a name throughout the form.

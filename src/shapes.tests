@@ -53,7 +53,7 @@ pub fn read_shapes(svg: Str) -> List<Shape> {
         classes: class.words().map(word => copy word),
         groups,
         points: corners(tag, markup).map(point => Point { x: point.x, y: point.y + shift }),
-        text,
+        text: text.replace("&quot;", "\""),
       })
     }
   }
