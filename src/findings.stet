@@ -1,6 +1,7 @@
 // Puts a store's flags and losses into words, for the picture and the terminal.
-import ./crosswalk { Crosswalk }
+import ./crosswalk { Crosswalk, Mapping }
 import ./flags { Flags }
+import ./picks { Pick, includes }
 
 pub type Kind = unfilled | squeezed | contested | clashing
 
@@ -52,10 +53,61 @@ pub fn is_lost(crosswalk: Crosswalk, source: Size) -> Bool {
   not crosswalk.record.is_group(source) and crosswalk.readers[source].is_empty()
 }
 
+pub spec fn is_only_picked(mappings: [Mapping], source: Size) -> Bool {
+  (any mapping in mappings { mapping.inputs.has(:field(source)) }) and every mapping in mappings {
+    if mapping.inputs.has(:field(source)) { not mapping.picks.is_empty() }
+  }
+}
+
+// Each position of `list` is read by a source of the field that has no other pick.
+pub spec fn is_covered(mappings: [Mapping], source: Size, list: Size) -> Bool {
+  every position: Size {
+    position == 0 or any mapping in mappings {
+      mapping.inputs.has(:field(source))
+        and mapping.picks is [pick]
+        and pick.list == list
+        and includes(pick.choice, position)
+    }
+  }
+}
+
+// Whether a field of the record is read only through picks, which may leave an entry out.
+pub fn is_partly_sent(crosswalk: Crosswalk, source: Size) -> Bool {
+  claim result
+    == (is_only_picked(crosswalk.mappings, source)
+      and every list: Size { not is_covered(crosswalk.mappings, source, list) })
+
+  if crosswalk.readers[source].is_empty() { return false }
+
+  var lone = List<Pick>()
+  for id in crosswalk.readers[source] {
+    match crosswalk.mappings[id].picks {
+      [] => return false
+      [pick] => lone.push(pick)
+      else => {}
+    }
+  }
+
+  not Set.of(lone.map(pick => pick.list)).any(list => {
+    picks.cover_all(lone.filter(pick => pick.list == list).map(pick => copy pick.choice))
+  })
+}
+
+fn partly_sent(crosswalk: Crosswalk) -> List<Size> {
+  var found = List<Size>()
+  for source in 0..crosswalk.record.fields.size {
+    if is_partly_sent(crosswalk, source) { found.push(source) }
+  }
+
+  found
+}
+
 pub fn summary(crosswalk: Crosswalk, all_flags: [Flags]) -> Text {
   flagged = all_flags.count(raised => raised.is_raised())
   lost = List.filled_by(crosswalk.record.fields.size, id => is_lost(crosswalk, id)).count(it => it)
-  "{flagged.with_noun("field", "fields")} flagged, {lost.with_commas()} not sent"
+  counts = "{flagged.with_noun("field", "fields")} flagged, {lost.with_commas()} not sent"
+  partial = partly_sent(crosswalk).size
+  if partial == 0 { counts } else { "{counts}, {partial.with_commas()} partly sent" }
 }
 
 pub fn report(crosswalk: Crosswalk) -> Text {
@@ -65,6 +117,10 @@ pub fn report(crosswalk: Crosswalk) -> Text {
     for finding in about(crosswalk, target, raised) {
       text.add("  {crosswalk.form.path(target)}: {finding.message}\n")
     }
+  }
+
+  for source in partly_sent(crosswalk) {
+    text.add("  {crosswalk.record.path(source)}: partly sent\n")
   }
 
   text

@@ -139,6 +139,11 @@ test "long, wide names fit, in every place that a name is drawn" {
   check_fit("record {name}\n a\nstore x{name}\n x!")
 }
 
+test "a long name stays clear of its partly sent mark, and a long pick fits its box" {
+  name = each("W", "O", "%", "m", "i").repeat(each(30, 200))
+  check_fit(helpers.file_of("{name}[]", "x", "copy {name}[\"{name}\"] -> x"))
+}
+
 test "a name with a ligature, an emoji or tabs stays clear of its mark, and inside its flag" {
   name = each("Œ", "📚", "w\tw").repeat(12)
   check_fit(helpers.file_of("{name}[]", "x", "copy {name} -> x"))

@@ -122,6 +122,13 @@ pub fn view(crosswalk: Crosswalk, may_fold: Bool = true) -> View {
     }
   }
 
+  // Nor does it hide a field that's read through a pick, as any that's partly sent is.
+  claim every mapping in crosswalk.mappings {
+    if not mapping.picks.is_empty() and mapping.inputs is [:field(source)] {
+      result.record_rows.has(source)
+    }
+  }
+
   // Two slots that are filled only from separate lists are both flagged, in rows of their own.
   claim every slot, raised in result.flags {
     every other, other_raised in result.flags {

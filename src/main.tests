@@ -435,3 +435,113 @@ test "a range that doesn't rise is a mistake, and nothing is saved" with scenari
     expect read_file("maps/shop.svg") is none
   })
 }
+
+test "a field is partly sent unless its picks cover every position, or it's also read whole"
+    with scenarios {
+  file = """
+    record R
+      tags[]
+    store Gap
+      Main
+      More[]
+    mappings
+      copy tags[1] -> Main
+      copy tags[3..] -> More
+    store Overlap
+      Top[]
+      More[]
+    mappings
+      copy tags[3..] -> More
+      copy tags[1..4] -> Top
+    store Closed
+      Main
+      More[]
+    mappings
+      copy tags[1] -> Main
+      copy tags[2..50] -> More
+    store Words
+      Main
+      More[]
+    mappings
+      copy tags["1"] -> Main
+      copy tags[2..] -> More
+    store Also whole
+      Main!
+      All
+    mappings
+      copy tags[2] -> Main
+      merge tags -> All
+
+    """
+  report = """
+    Gap: 0 fields flagged, 0 not sent, 1 partly sent
+      tags: partly sent
+    Overlap: 0 fields flagged, 0 not sent
+    Closed: 0 fields flagged, 0 not sent, 1 partly sent
+      tags: partly sent
+    Words: 0 fields flagged, 0 not sent, 1 partly sent
+      tags: partly sent
+    Also whole: 0 fields flagged, 0 not sent
+
+    """
+  with_input(file, () => {
+    expect run_command("in --out maps") == CommandResult { stdout: report }
+  })
+}
+
+test "each pick and each merge takes off one list of several" with scenarios {
+  file = """
+    record R
+      editions[]
+        prices[]
+          amount
+    store One price
+      Both picked!
+      Outer picked
+      Inner picked
+    mappings
+      copy editions[1].prices["USD"].amount -> Both picked
+      copy editions[1].prices.amount -> Outer picked
+      copy editions.prices[2..].amount -> Inner picked
+    store Merged
+      Once
+      Twice
+      For each edition[]
+    mappings
+      merge("/") editions.prices.amount -> $each
+      copy $each -> Once
+      merge("; ") $each -> Twice
+      copy $each -> For each edition
+    store Split by edition
+      First[]
+      Later[]
+    mappings
+      copy editions[1].prices.amount -> First
+      copy editions[2..].prices.amount -> Later
+    store Several picks
+      Lead
+      First[]
+      Later[]
+    mappings
+      copy editions[1].prices[1].amount -> Lead
+      copy editions[1].prices[2..].amount -> First
+      merge editions[2..].prices.amount -> Later
+
+    """
+  report = """
+    One price: 2 fields flagged, 0 not sent, 1 partly sent
+      Outer picked: repeating editions.prices.amount forced into one slot
+      Inner picked: repeating editions.prices.amount forced into one slot
+      editions.prices.amount: partly sent
+    Merged: 1 field flagged, 0 not sent
+      Once: repeating editions.prices.amount forced into one slot
+    Split by edition: 1 field flagged, 0 not sent
+      Later: nested lists of editions.prices.amount flattened
+    Several picks: 0 fields flagged, 0 not sent, 1 partly sent
+      editions.prices.amount: partly sent
+
+    """
+  with_input(file, () => {
+    expect run_command("in --out maps") == CommandResult { stdout: report }
+  })
+}

@@ -143,6 +143,29 @@ fn is_unread(made: Sample, path: Text) -> Bool {
   not is_group(made.record, path) and sources_of(made, path).is_empty()
 }
 
+// Whether a pick such as "[2..]" is sure to read a position.
+fn reads_position(pick: Str, position: Int) -> Bool {
+  (first, last) = pick[1..pick.size - 1].cut_text("..")
+  start = first.to_int() else return false
+  start <= position and position <= ((last else first).to_int() else position)
+}
+
+// No made-up pick names a position above 3, so the first nine stand for them all.
+fn is_partly_sent(made: Sample, path: Text) -> Bool {
+  sources = sources_of(made, path)
+  if sources.is_empty() or sources.has(path) { return false }
+
+  lone = sources.filter(source => source.count("[") == 1).map(source => steps_of(source))
+  for at in 0..prefixes(path).size {
+    picks = lone.map(steps => copy steps[at].1).filter(pick => not pick.is_empty())
+    if [1, 2, 3, 4, 5, 6, 7, 8, 9].all(position => picks.any(it => reads_position(it, position))) {
+      return false
+    }
+  }
+
+  true
+}
+
 fn is_one_to_one(made: Sample, source: Str, target: Str) -> Bool {
   (from, to) = (leaves(made.record, source), leaves(made.form, target))
   touching = made.lines.filter(
@@ -217,6 +240,7 @@ fn expected_rows(made: Sample, side: Str, is_folding: Bool) -> List<Row> {
     is_lost = side == "record" and is_unread(made, node.path)
     var marks: List<Text> = if side == "form" { flags_of(made, node) } else { [] }
     if is_lost { marks.push("not sent") }
+    if side == "record" and is_partly_sent(made, node.path) { marks.push("partly sent") }
 
     inside = leaves(nodes, node.path).map(path => last_name(path)).join(", ")
     Row {
@@ -377,7 +401,9 @@ fn check_words(written: Sample) {
   raised = made.form.flat_map(node => flags_of(made, node).map(kind => (copy node, copy kind)))
   flagged = Set.of(raised.map(flag => copy flag.0.path)).size
   lost = made.record.count(node => is_unread(made, node.path))
-  summary = "{flagged} {if flagged == 1 { "field" } else { "fields" }} flagged, {lost} not sent"
+  partial = made.record.filter(node => is_partly_sent(made, node.path))
+  var summary = "{flagged} {if flagged == 1 { "field" } else { "fields" }} flagged, {lost} not sent"
+  if not partial.is_empty() { summary.add(", {partial.size} partly sent") }
   expect of_class(picture, "quiet").map(it => copy it.text) == [summary]
   expect of_class(picture, "heading").map(it => copy it.text) == ["R", "S"]
 
@@ -389,6 +415,7 @@ fn check_words(written: Sample) {
     report.add("  {node.path}: {messages[at].text}\n")
   }
 
+  for node in partial { report.add("  {node.path}: partly sent\n") }
   expect findings.report(parse.crosswalks(written.text())[0]) == report
 }
 
@@ -577,6 +604,44 @@ test "the made-up entries cover each way that two slots can clash, or just fail 
 }
 
 test "what's left of each list is the model's" (seed: Int) { check_picture(lists_sample(seed)) }
+
+test "the made-up picks and merges cover each way that they change a flag or a mark" {
+  var seen = Map<Text, Int>()
+  for seed in 0..200 {
+    check_picture(lists_sample(seed))
+    made = spelled_out(lists_sample(seed))
+    if lists_sample(seed).lines.any(
+      step => step.from.any(it => it.has('[') and is_group(made.record, without_picks(it)))
+    ) {
+      seen.increment("picked group")
+    }
+
+    for path in leaves(made.record, "") {
+      sources = sources_of(made, path)
+      if is_partly_sent(made, path) {
+        seen.increment(if folds(made).is_empty() { "partly sent" } else { "beside a fold" })
+      } else if not sources.is_empty() {
+        if not sources.has(path) { seen.increment("covered") }
+        if sources.has(path) and sources.any(it => it != path) { seen.increment("also whole") }
+      }
+    }
+
+    for node in made.form {
+      room = lists_around(made.form, node.path)
+      if origins(made, node.path).any(path => lists_around(made.record, path) > room) {
+        seen.increment(if squeezed_into(made, node.path).is_empty() { "fits" } else { "squeezed" })
+      }
+
+      own = lists_into(made, node.path).map(list => without_picks(list))
+      if clashes_of(made, node)
+          .any(other => lists_into(made, other).any(it => own.has(without_picks(it)))) {
+        seen.increment("picked differently")
+      }
+    }
+  }
+
+  expect seen.size == 8 and seen.all((_, count) => count >= 5)
+}
 
 test "the copies that fold are the model's" (seed: Int) { check_picture(copies_sample(seed)) }
 

@@ -11,7 +11,7 @@ import ./outline { Outline }
 const padding = 14
 const indent = 18
 const marks_width = 34  // after a name, for the marks that it repeats and is required
-const lost_width = 66
+const lost_width = 66   // for "not sent" or "partly sent"
 const flag_gap = 14
 
 // The horizontal extent of an outline.
@@ -55,6 +55,11 @@ pub fn record(crosswalk: Crosswalk, rows: [Row], panel: Panel) -> Html {
       drawn.add("""
         <text class="small lost right" x="{panel.right() - 8}" y="{row.middle() + 4}">not sent</text>
         {cross(panel.right() + 10, row.middle())}
+
+        """)
+    } else if findings.is_partly_sent(crosswalk, row.field) {
+      drawn.add("""
+        <text class="small partial right" x="{panel.right() - 8}" y="{row.middle() + 4}">partly sent</text>
 
         """)
     }

@@ -103,8 +103,14 @@ pub fn copies_sample(seed: Int) -> Sample {
 
 // A file with lists inside lists, which are often picked or merged on their way to the form.
 pub fn lists_sample(seed: Int) -> Sample {
-  var rng = random.new(seed)
-  var made = if rng.chance(0.6) { entries_sample(seed) } else { sample(seed) }
+  var rng = random.new(seed), made = sample(seed)
+  if seed % 2 == 0 {
+    made = entries_sample(seed)
+  } else {
+    for edit node in made.record { node.repeats = node.repeats or rng.chance(0.3) }
+    for edit node in made.form { node.repeats = node.repeats or rng.chance(0.5) }
+  }
+
   for at, step in replace(edit made.lines, []) {
     var next = step
     if step.from is [source] and not is_group(made.record, source) and rng.chance(0.25) {
@@ -123,7 +129,7 @@ pub fn lists_sample(seed: Int) -> Sample {
   }
 
   // A file has only a few choices, so that its picks are often the same.
-  choices = rng.sample(pick_choices, 1 + rng.below(3))
+  choices = rng.sample(pick_choices, 1 + rng.below(3)) + [pick_choices[0]]
   share = if rng.chance(0.5) { 0.25 } else { 0.7 }
   for edit step in made.lines {
     for edit source in step.from {
@@ -131,6 +137,13 @@ pub fn lists_sample(seed: Int) -> Sample {
         source = with_picks(edit rng, made.record, source, choices, share)
       }
     }
+  }
+
+  // Some copies are repeated for the later entries, which may or may not leave a gap.
+  for step in made.lines.filter(it => it.keyword == "copy") {
+    rest = copy ["[2..]", "[3..]"][rng.below(2)]
+    later = step.from[0].replace("[1]", rest).replace("[1..2]", rest)
+    if later != step.from[0] and rng.chance(0.6) { made.add_copy(later, step.to[0]) }
   }
 
   made
