@@ -1,6 +1,7 @@
 // These tests run the real main on a simulated machine.
 import server/scenarios { CommandResult, check_concurrent, read_file, run_command, write_file }
 import ./helpers
+import ./shapes
 
 const heron: [u8] = embed "../examples/heron.crosswalk"
 
@@ -543,5 +544,230 @@ test "each pick and each merge takes off one list of several" with scenarios {
     """
   with_input(file, () => {
     expect run_command("in --out maps") == CommandResult { stdout: report }
+  })
+}
+
+test "picks and a merge clear the squeezes of a retailer's form" with scenarios {
+  file = """
+    record Larkspur
+      title
+      contributors[]
+        given name
+        family name
+      subjects[]
+        code
+      keywords[]
+      size
+        width
+        height
+      prices[]
+        amount
+        currency
+    store Retail
+      Title!
+      Primary author!
+        First!
+        Last!
+      Others[]
+        First!
+        Last!
+      Category 1!
+      Category 2
+      Category 3
+      Keywords
+      Trim
+        width
+        height
+      US price!
+      UK price
+    mappings
+      copy title -> Title
+      copy contributors[1].given name -> Primary author.First
+      copy contributors[1].family name -> Primary author.Last
+      copy contributors[2..].given name -> Others.First
+      copy contributors[2..].family name -> Others.Last
+      lookup("shelves") subjects[1].code -> Category 1
+      lookup("shelves") subjects[2].code -> Category 2
+      lookup("shelves") subjects[3].code -> Category 3
+      merge("; ") keywords -> Keywords
+      copy size -> Trim
+      copy prices["USD"].amount -> US price
+      copy prices["GBP"].amount -> UK price
+
+    """
+  report = """
+    Retail: 0 fields flagged, 1 not sent, 2 partly sent
+      subjects.code: partly sent
+      prices.amount: partly sent
+
+    """
+  with_input(file, () => {
+    expect run_command("in --out maps") == CommandResult { stdout: report }
+    shown = shapes.read_shapes(read_file("maps/retail.svg") else "")
+    expect shapes.of_class(shown, "wire").all(wire => wire.kind() != "squeezed")
+    expect bands("retail") == 1
+      and shapes.of_class(shown, "small").count(it => it.text == "width, height") == 2
+  })
+}
+
+test "a list is still flagged on any route that keeps it" with scenarios {
+  file = """
+    record R
+      isbn
+      authors[]
+        first
+        last
+      subjects[]
+    store Shop
+      SKU
+      Byline!
+      Joined
+      Half picked
+      Two routes
+      Top three
+      Top three merged
+      Category
+    mappings
+      merge isbn -> SKU
+      join(" ") authors.first, authors.last -> $names
+      merge(" & ") $names -> Byline
+      join(" & ") authors.last -> Joined
+      join(" ") authors[1].first, authors.last -> Half picked
+      merge(", ") authors.first -> $firsts
+      join(" ") $firsts, authors.first -> Two routes
+      copy subjects[1..3] -> Top three
+      merge("; ") subjects[1..3] -> Top three merged
+      copy subjects[1] -> Category
+      copy subjects[2] -> Category
+
+    """
+  report = """
+    Shop: 5 fields flagged, 0 not sent, 1 partly sent
+      Joined: repeating authors.last forced into one slot
+      Half picked: repeating authors.last forced into one slot
+      Two routes: repeating authors.first forced into one slot
+      Top three: repeating subjects forced into one slot
+      Category: 2 mappings compete for one slot
+      subjects: partly sent
+
+    """
+  with_input(file, () => {
+    expect run_command("in --out maps") == CommandResult { stdout: report }
+  })
+}
+
+test "slots clash by the lists that are left, and by how those are picked" with scenarios {
+  file = """
+    record R
+      authors[]
+        first
+        last
+      editions[]
+        isbn
+        prices[]
+    store Feed
+      Product[]
+        ISBN!
+        Lead author!
+        Surnames
+        US price
+        UK price
+    mappings
+      copy editions.isbn -> Product.ISBN
+      copy authors[1].first -> Product.Lead author
+      merge(", ") authors.last -> Product.Surnames
+      copy editions.prices["USD"] -> Product.US price
+      copy editions.prices["GBP"] -> Product.UK price
+    store Off by one
+      Others[]
+        First
+        Last
+    mappings
+      copy authors[2..].first -> Others.First
+      copy authors.last -> Others.Last
+    store Still a list
+      Product[]
+        Author
+        Prices
+    mappings
+      copy authors.last -> Product.Author
+      merge("/") editions.prices -> Product.Prices
+    store Wrong edition
+      Product[]
+        ISBN
+        Price
+    mappings
+      copy editions.isbn -> Product.ISBN
+      copy editions[1].prices -> Product.Price
+
+    """
+  report = """
+    Feed: 0 fields flagged, 0 not sent, 2 partly sent
+      authors.first: partly sent
+      editions.prices: partly sent
+    Off by one: 2 fields flagged, 2 not sent, 1 partly sent
+      Others.First: shares an entry with Others.Last, from another list
+      Others.Last: shares an entry with Others.First, from another list
+      authors.first: partly sent
+    Still a list: 2 fields flagged, 2 not sent
+      Product.Author: shares an entry with Product.Prices, from another list
+      Product.Prices: shares an entry with Product.Author, from another list
+    Wrong edition: 2 fields flagged, 2 not sent, 1 partly sent
+      Product.ISBN: shares an entry with Product.Price, from another list
+      Product.Price: shares an entry with Product.ISBN, from another list
+      editions.prices: partly sent
+
+    """
+  with_input(file, () => {
+    expect run_command("in --out maps") == CommandResult { stdout: report }
+  })
+}
+
+test "a group's picks apply to each of its fields, and keep it open" with scenarios {
+  file = """
+    record R
+      editions[]
+        isbn
+        size
+          width
+          height
+    store Whole
+      Editions[]
+        isbn
+        size
+          width
+          height
+    mappings
+      copy editions -> Editions
+    store First two
+      Editions[]
+        isbn
+        size
+          width
+          height
+    mappings
+      copy editions[1..2] -> Editions
+    store Paperback
+      Trim!
+        width!
+        height!
+    mappings
+      copy editions["paperback"].size -> Trim
+
+    """
+  report = """
+    Whole: 0 fields flagged, 0 not sent
+    First two: 0 fields flagged, 0 not sent, 3 partly sent
+      editions.isbn: partly sent
+      editions.size.width: partly sent
+      editions.size.height: partly sent
+    Paperback: 0 fields flagged, 1 not sent, 2 partly sent
+      editions.size.width: partly sent
+      editions.size.height: partly sent
+
+    """
+  with_input(file, () => {
+    expect run_command("in --out maps") == CommandResult { stdout: report }
+    expect bands("whole") == 1 and bands("first-two") == 0 and bands("paperback") == 0
   })
 }
