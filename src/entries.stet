@@ -208,11 +208,16 @@ fn all_separate(record: Outline, lists: [PickedList], others: [PickedList]) -> B
 fn is_separate(record: Outline, a: PickedList, b: PickedList) -> Bool {
   claim result == are_separate(record, a, b)
 
-  if not record.is_on_path(a.id, b.id) and not record.is_on_path(b.id, a.id) { return true }
+  if record.fields[a.id].end <= b.id or record.fields[b.id].end <= a.id { return true }
+  if a.picks.is_empty() and b.picks.is_empty() { return false }  // only for speed
 
-  shared = min(a.id, b.id)
-  a.picks.any(pick => record.is_on_path(pick.list, shared) and not b.picks.has(pick))
-    or b.picks.any(pick => record.is_on_path(pick.list, shared) and not a.picks.has(pick))
+  has_pick_of_its_own(record, a, b) or has_pick_of_its_own(record, b, a)
+}
+
+fn has_pick_of_its_own(record: Outline, list: PickedList, other: PickedList) -> Bool {
+  list.picks.any(
+    pick => record.is_on_path(pick.list, min(list.id, other.id)) and not other.picks.has(pick)
+  )
 }
 
 // `slots` are some of the entry's, in order, and have the first with each filling before `end`.
@@ -330,17 +335,22 @@ fn united(parts: [Lists]) -> Lists {
     result.has(list) == any part in parts { part.has(list) }
   }
 
-  if parts is [only] { return only }
+  if parts is [first, ..] and parts[1..].all(part => part == first) { return first }
 
-  var seen = Set<PickedList>()
+  var lists = List<PickedList>()
   for at, part in parts {
     invariant every list: PickedList {
-      seen.has(list) == any done in parts[..at] { done.has(list) }
+      lists.has(list) == any done in parts[..at] { done.has(list) }
     }
 
-    seen.extend(part)
+    lists.extend(part)
   }
 
-  all = Frozen.of(seen.keys().sorted_by(list => list.id))
+  // Sorting is quicker than a Set, but picks have no order, so it may leave their repeats apart.
+  lists.sort_by_int(list => list.id)
+  lists.dedup()
+  if lists.any(list => not list.picks.is_empty()) { lists = Set.of(lists).keys() }
+
+  all = Frozen.of(lists)
   parts.first_where(part => part == all) else all
 }

@@ -62,6 +62,37 @@ report, counts = draw(
 )
 assert report.startswith("S: 5,001 fields flagged"), report[:80]
 
+# Picked: 30,000 picks, last first, cover an inner list. A picked group fills as many slots again.
+report, counts = draw(
+    ["a[]", " p[]", "b[]", *(f" {slot}" for slot in slots)],
+    ["e[]", *(f" {slot}" for slot in slots), "f[]", *(f" {slot}" for slot in slots)],
+    [
+        "merge a.p[30001..] -> e.s0",
+        *(f"copy a.p[{30_000 - n}] -> e.{slot}" for n, slot in enumerate(slots)),
+        "copy b[2..] -> f",
+    ],
+)
+assert report.startswith("S: 0 fields flagged, 0 not sent, 30,000 partly sent\n"), report[:80]
+assert counts["pick"] == 60_001 and counts["small partial right"] == 30_000, counts
+
+# Merged: 1,000 lists inside each other, each picked, need as many merges to fit one slot.
+report, counts = draw(
+    [f"{line}[]" for line in nest],
+    ["x", "y"],
+    [
+        f"merge {'.'.join(['g[2..]'] * 1000)} -> $v1",
+        *(f"merge $v{n} -> $v{n + 1}" for n in range(1, 1000)),
+        "copy $v999 -> x",
+        "copy $v1000 -> y",
+    ],
+)
+assert report.startswith("S: 1 field flagged, 0 not sent, 1 partly sent\n  x: "), report[:80]
+
+# Doubled: two picks of one list stay two through 1,000 operations that each use them twice.
+chain = [f"join $v{n}, a[2..], $v{n} -> $v{n + 1}" for n in range(1000)]
+report, counts = draw(["a[]"], ["x[]"], ["lookup a[1..2] -> $v0", *chain, "copy $v1000 -> x"])
+assert report == "S: 0 fields flagged, 0 not sent\n", report
+
 # Odd: characters that XML treats specially or forbids.
 name = '"<a href=\'x\'>&]]>\uffff書名"'
 report, counts = draw([name], [name + "!"], [f"lookup({name}) {name} -> {name}"])
