@@ -99,6 +99,16 @@ pub spec fn clash(crosswalk: Crosswalk, slot: Size, other: Size) -> Bool {
     }
 }
 
+pub proof fn clash_is_mutual(crosswalk: Crosswalk, slot: Size, other: Size) {
+  claim if clash(crosswalk, slot, other) { clash(crosswalk, other, slot) }
+
+  prove every a: PickedList {
+    every b: PickedList {
+      are_separate(crosswalk.record, a, b) == are_separate(crosswalk.record, b, a)
+    }
+  }
+}
+
 // `found` is the first slot that `slot` clashes with, or none if there isn't one.
 pub spec fn is_first_clash(crosswalk: Crosswalk, slot: Size, found: Size?) -> Bool {
   (if found is some(first) { clash(crosswalk, slot, first) }) and every other: Size {
@@ -215,9 +225,17 @@ fn is_separate(record: Outline, a: PickedList, b: PickedList) -> Bool {
 }
 
 fn has_pick_of_its_own(record: Outline, list: PickedList, other: PickedList) -> Bool {
-  list.picks.any(
-    pick => record.is_on_path(pick.list, min(list.id, other.id)) and not other.picks.has(pick)
-  )
+  claim result == any pick in list.picks {
+    is_at_or_around(record, pick.list, list.id)
+      and is_at_or_around(record, pick.list, other.id)
+      and not other.picks.has(pick)
+  }
+
+  list.picks.any(pick => {
+    record.is_on_path(pick.list, list.id)
+      and record.is_on_path(pick.list, other.id)
+      and not other.picks.has(pick)
+  })
 }
 
 // `slots` are some of the entry's, in order, and have the first with each filling before `end`.
@@ -307,10 +325,11 @@ fn own_list(record: Outline, from: Size?, picks: [Pick]) -> Lists {
   claim every list: PickedList { result.has(list) == is_list_of(record, from, picks, list) }
 
   var around = from
-  while around is some(field) and record.fields[field].list is some(id) {
+  while around is some(id) {
     invariant innermost_left(record, around, picks) == innermost_left(record, from, picks)
 
-    if not picks.any(pick => pick.list == id and pick.is_one_entry()) {
+    if record.fields[id].repeats
+        and not picks.any(pick => pick.list == id and pick.is_one_entry()) {
       return Frozen.of([PickedList { id, picks: picks.filter(pick => pick.list <= id) }])
     }
 
@@ -346,11 +365,17 @@ fn united(parts: [Lists]) -> Lists {
     lists.extend(part)
   }
 
-  // Sorting is quicker than a Set, but picks have no order, so it may leave their repeats apart.
-  lists.sort_by_int(list => list.id)
-  lists.dedup()
-  if lists.any(list => not list.picks.is_empty()) { lists = Set.of(lists).keys() }
-
-  all = Frozen.of(lists)
+  all = Frozen.of(without_repeats(lists))
   parts.first_where(part => part == all) else all
+}
+
+// Sorting is quicker than a Set, but picks have no order, so it may leave their repeats apart.
+fn without_repeats(take lists: List<PickedList>) -> List<PickedList> {
+  claim every list: PickedList { result.has(list) == (old lists).has(list) }
+
+  lists.sort_by_int(list => list.id)
+  prove every list: PickedList { lists.has(list) == (old lists).has(list) }
+  lists.dedup()
+  prove every list: PickedList { lists.has(list) == (old lists).has(list) }
+  if lists.any(list => not list.picks.is_empty()) { Set.of(lists).keys() } else { lists }
 }

@@ -1,7 +1,7 @@
 // Puts a store's flags and losses into words, for the picture and the terminal.
 import ./crosswalk { Crosswalk, Mapping }
 import ./flags { Flags }
-import ./picks { Pick, includes }
+import ./picks { Place, Position, includes, is_read }
 
 pub type Kind = unfilled | squeezed | contested | clashing
 
@@ -59,15 +59,46 @@ pub spec fn is_only_picked(mappings: [Mapping], source: Size) -> Bool {
   }
 }
 
-// Each position of `list` is read by a source of the field that has no other pick.
+// A source of the field that has no other pick reads this place of `list`.
+pub spec fn is_picked_alone(mappings: [Mapping], source: Size, list: Size, place: Place) -> Bool {
+  any mapping in mappings {
+    mapping.inputs.has(:field(source))
+      and mapping.picks is [pick]
+      and pick.list == list
+      and includes(pick.choice, place.position)
+  }
+}
+
 pub spec fn is_covered(mappings: [Mapping], source: Size, list: Size) -> Bool {
-  every position: Size {
-    position == 0 or any mapping in mappings {
-      mapping.inputs.has(:field(source))
-        and mapping.picks is [pick]
-        and pick.list == list
-        and includes(pick.choice, position)
+  every place: Place {
+    place.position < 1 or is_picked_alone(mappings, source, list, place)
+  }
+}
+
+// A mapping is sure to read the field's value at this position in each of the record's lists.
+pub spec fn is_value_read(
+  mappings: [Mapping],
+  source: Size,
+  positions: Map<Size, Position>,
+) -> Bool {
+  any mapping in mappings {
+    mapping.inputs.has(:field(source))
+      and every pick in mapping.picks { includes(pick.choice, positions.get(pick.list) else 1) }
+  }
+}
+
+proof fn cover_reads_all(crosswalk: Crosswalk, source: Size, positions: Map<Size, Position>) {
+  claim (every list: Size { not is_covered(crosswalk.mappings, source, list) })
+    or is_value_read(crosswalk.mappings, source, positions)
+
+  prove every list: Size {
+    if is_covered(crosswalk.mappings, source, list) {
+      is_value_read(crosswalk.mappings, source, positions)
     }
+  } by {
+    prove is_picked_alone(crosswalk.mappings, source, list, Place {
+      position: positions.get(list) else 1,
+    })
   }
 }
 
@@ -77,20 +108,47 @@ pub fn is_partly_sent(crosswalk: Crosswalk, source: Size) -> Bool {
     == (is_only_picked(crosswalk.mappings, source)
       and every list: Size { not is_covered(crosswalk.mappings, source, list) })
 
-  if crosswalk.readers[source].is_empty() { return false }
-
-  var lone = List<Pick>()
-  for id in crosswalk.readers[source] {
-    match crosswalk.mappings[id].picks {
-      [] => return false
-      [pick] => lone.push(pick)
-      else => {}
-    }
+  // No entry is dropped in silence: with no mark, a field that's read at all is read everywhere.
+  claim every positions: Map<Size, Position> {
+    result
+      or crosswalk.readers[source].is_empty()
+      or is_value_read(crosswalk.mappings, source, positions)
+  } by {
+    cover_reads_all(crosswalk, source, positions)
   }
 
-  not Set.of(lone.map(pick => pick.list)).any(list => {
-    picks.cover_all(lone.filter(pick => pick.list == list).map(pick => copy pick.choice))
+  readers = crosswalk.readers[source]
+  if readers.is_empty() or readers.any(id => crosswalk.mappings[id].picks.is_empty()) {
+    return false
+  }
+
+  prove is_only_picked(crosswalk.mappings, source)
+  lists = Set.of(readers.map(id => crosswalk.mappings[id].picks[0].list))
+  prove every list: Size {
+    if is_covered(crosswalk.mappings, source, list) { lists.has(list) }
+  } by {
+    prove is_picked_alone(crosswalk.mappings, source, list, Place { position: 1 })
+  }
+
+  not lists.any(list => covers(crosswalk, source, list))
+}
+
+fn covers(crosswalk: Crosswalk, source: Size, list: Size) -> Bool {
+  claim result == is_covered(crosswalk.mappings, source, list)
+
+  choices = crosswalk.readers[source].filter_map(id => {
+    if crosswalk.mappings[id].picks is [pick] and pick.list == list {
+      copy pick.choice
+    } else {
+      none
+    }
   })
+
+  prove every place: Place {
+    is_read(choices, place) == is_picked_alone(crosswalk.mappings, source, list, place)
+  }
+
+  picks.cover_all(choices)
 }
 
 fn partly_sent(crosswalk: Crosswalk) -> List<Size> {

@@ -33,6 +33,9 @@ spec fn takes_off(mapping: Mapping) -> Int {
 // That's below 0 if there was a merge with nothing left to take off.
 pub spec fn feeds(crosswalk: Crosswalk, source: Size, left: Int, id: Size) -> Bool {
   decreases id
+  claim if result {
+    source < crosswalk.record.fields.size and left <= crosswalk.record.fields[source].levels
+  }
 
   id < crosswalk.mappings.size
     and source < crosswalk.record.fields.size

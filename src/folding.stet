@@ -90,6 +90,12 @@ pub spec fn is_covered(form: Outline, folds: [Fold], target: Size) -> Bool {
   }
 }
 
+pub spec fn is_picked(mappings: [Mapping], source: Size) -> Bool {
+  any mapping in mappings {
+    mapping.inputs.has(:field(source)) and not mapping.picks.is_empty()
+  }
+}
+
 pub fn view(crosswalk: Crosswalk, may_fold: Bool = true) -> View {
   claim result.flags == flags.of(crosswalk)
   claim every fold in result.folds {
@@ -122,9 +128,9 @@ pub fn view(crosswalk: Crosswalk, may_fold: Bool = true) -> View {
     }
   }
 
-  // Nor does it hide a field that's read through a pick, as any that's partly sent is.
-  claim every mapping in crosswalk.mappings {
-    if not mapping.picks.is_empty() and mapping.inputs is [:field(source)] {
+  // Nor does it hide a value that's read through a pick, as any that's partly sent is.
+  claim every source, field in crosswalk.record.fields {
+    if field.end == source + 1 and is_picked(crosswalk.mappings, source) {
       result.record_rows.has(source)
     }
   }
@@ -139,6 +145,8 @@ pub fn view(crosswalk: Crosswalk, may_fold: Bool = true) -> View {
           and result.form_rows.has(other)
       }
     }
+  } by {
+    entries.clash_is_mutual(crosswalk, slot, other)
   }
 
   // The rows keep their order, and only a fold leaves one out.
@@ -159,6 +167,16 @@ pub fn view(crosswalk: Crosswalk, may_fold: Bool = true) -> View {
     every outer in folds { not is_inside(crosswalk.record, outer.source, inner.source) }
   } by {
     sources_do_not_nest(crosswalk, outer, inner)
+  }
+
+  prove every fold in folds {
+    every source: Size {
+      if is_leaf_of(crosswalk.record, fold.source, source) {
+        not is_picked(crosswalk.mappings, source)
+      }
+    }
+  } by {
+    picks_do_not_fold(crosswalk, fold, source)
   }
 
   record_rows = rows(crosswalk.record, folds.map(fold => fold.source))
@@ -188,6 +206,11 @@ proof fn sources_do_not_nest(crosswalk: Crosswalk, outer: Fold, inner: Fold) {
     prove is_leaf_of(crosswalk.record, inner.source, last)
       and is_leaf_of(crosswalk.record, outer.source, last)
   }
+}
+
+proof fn picks_do_not_fold(crosswalk: Crosswalk, fold: Fold, source: Size) {
+  require pairs_each_source(crosswalk, fold) and is_leaf_of(crosswalk.record, fold.source, source)
+  claim not is_picked(crosswalk.mappings, source)
 }
 
 pub spec fn is_rising(ids: [Size]) -> Bool {

@@ -30,25 +30,51 @@ pub spec fn includes(choice: Choice, position: Int) -> Bool {
   }
 }
 
+// A position in a list of any length, which may be past all that a pick can name.
+pub spec data Place { position: Int }
+
+pub spec fn is_read(choices: [Choice], place: Place) -> Bool {
+  any choice in choices { includes(choice, place.position) }
+}
+
 // Whether the choices together read every position, however long the list is.
 pub fn cover_all(choices: [Choice]) -> Bool {
-  claim result == every position: Size {
-    position == 0 or any choice in choices { includes(choice, position) }
+  claim result == every place: Place { place.position < 1 or is_read(choices, place) }
+
+  spans = choices.filter_map(choice => choice.span()).sorted_by(span => span.first)
+  prove every place: Place {
+    is_read(choices, place) == any span in spans { span.holds(place.position) }
   }
 
   var covered = 0  // all the positions up to this one
-  for (first, last) in choices.filter_map(choice => choice.span()).sorted_by(span => span.0) {
-    if first - 1 > covered { return false }
-    covered = max(covered, last else return true)
+  for at, span in spans {
+    invariant covered >= 0
+    invariant every place: Place {
+      if 1 <= place.position <= covered { is_read(choices, place) }
+    }
+
+    invariant every done in spans[..at] { done.last is some(last) and last <= covered }
+
+    if span.first - 1 > covered {
+      prove not is_read(choices, Place { position: covered + 1 })
+      return false
+    }
+
+    covered = max(covered, span.last else return true)
   }
 
+  prove not is_read(choices, Place { position: covered + 1 })
   false
 }
 
-fn Choice.span(self) -> (Position, Position?)? {
+data Span { first: Position, last: Position? }
+
+spec fn Span.holds(self, position: Int) -> Bool { @first <= position <= (@last else position) }
+
+fn Choice.span(self) -> Span? {
   match self {
-    :position(at) => (at, at)
+    :position(at) => Span { first: at, last: at }
     :words(_) => none
-    :range(first, last) => (first, last)
+    :range(first, last) => Span { first, last }
   }
 }
