@@ -101,12 +101,6 @@ pub spec fn clash(crosswalk: Crosswalk, slot: Size, other: Size) -> Bool {
 
 pub proof fn clash_is_mutual(crosswalk: Crosswalk, slot: Size, other: Size) {
   claim if clash(crosswalk, slot, other) { clash(crosswalk, other, slot) }
-
-  prove every a: PickedList {
-    every b: PickedList {
-      are_separate(crosswalk.record, a, b) == are_separate(crosswalk.record, b, a)
-    }
-  }
 }
 
 // `found` is the first slot that `slot` clashes with, or none if there isn't one.

@@ -144,10 +144,6 @@ fn covers(crosswalk: Crosswalk, source: Size, list: Size) -> Bool {
     }
   })
 
-  prove every place: Place {
-    is_read(choices, place) == is_picked_alone(crosswalk.mappings, source, list, place)
-  }
-
   picks.cover_all(choices)
 }
 

@@ -169,16 +169,6 @@ pub fn view(crosswalk: Crosswalk, may_fold: Bool = true) -> View {
     sources_do_not_nest(crosswalk, outer, inner)
   }
 
-  prove every fold in folds {
-    every source: Size {
-      if is_leaf_of(crosswalk.record, fold.source, source) {
-        not is_picked(crosswalk.mappings, source)
-      }
-    }
-  } by {
-    picks_do_not_fold(crosswalk, fold, source)
-  }
-
   record_rows = rows(crosswalk.record, folds.map(fold => fold.source))
   form_rows = rows(crosswalk.form, folds.map(fold => fold.target))
   View { flags: all_flags, folds, record_rows, form_rows }
@@ -206,11 +196,6 @@ proof fn sources_do_not_nest(crosswalk: Crosswalk, outer: Fold, inner: Fold) {
     prove is_leaf_of(crosswalk.record, inner.source, last)
       and is_leaf_of(crosswalk.record, outer.source, last)
   }
-}
-
-proof fn picks_do_not_fold(crosswalk: Crosswalk, fold: Fold, source: Size) {
-  require pairs_each_source(crosswalk, fold) and is_leaf_of(crosswalk.record, fold.source, source)
-  claim not is_picked(crosswalk.mappings, source)
 }
 
 pub spec fn is_rising(ids: [Size]) -> Bool {

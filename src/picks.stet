@@ -42,9 +42,6 @@ pub fn cover_all(choices: [Choice]) -> Bool {
   claim result == every place: Place { place.position < 1 or is_read(choices, place) }
 
   spans = choices.filter_map(choice => choice.span()).sorted_by(span => span.first)
-  prove every place: Place {
-    is_read(choices, place) == any span in spans { span.holds(place.position) }
-  }
 
   var covered = 0  // all the positions up to this one
   for at, span in spans {
@@ -56,6 +53,7 @@ pub fn cover_all(choices: [Choice]) -> Bool {
     invariant every done in spans[..at] { done.last is some(last) and last <= covered }
 
     if span.first - 1 > covered {
+      // The spans that are left begin later still, so none reads the next position.
       prove not is_read(choices, Place { position: covered + 1 })
       return false
     }
@@ -63,13 +61,10 @@ pub fn cover_all(choices: [Choice]) -> Bool {
     covered = max(covered, span.last else return true)
   }
 
-  prove not is_read(choices, Place { position: covered + 1 })
   false
 }
 
 data Span { first: Position, last: Position? }
-
-spec fn Span.holds(self, position: Int) -> Bool { @first <= position <= (@last else position) }
 
 fn Choice.span(self) -> Span? {
   match self {
