@@ -21,7 +21,7 @@
 - If several repeating fields are squeezed into one slot, its flag names one of them, and all of their lines are marked.
 - A slot that clashes gets that flag after its others, and counts as a flagged field. The clash doesn't change how its lines are drawn.
 - Mappings don't compete for a field of a repeating group.
-- A list that's joined into one slot is flagged, and one that's merged into it isn't.
+- A list that's joined into one slot is flagged, and a merged one only if it has a `[]` left.
 - A line is drawn as a squeeze all the way from the record if what it carries leads to a squeeze flag, even before a pick or a merge that takes off too little. Otherwise the line into a pick is a list.
 - Two picks are the same if they have the same numbers or exactly the same words. So `[01]` is `[1]`, but `["usd"]` isn't `["USD"]`.
 - A pick may have spaces around its parts. A position is written in the digits 0 to 9, and one too large for 63 bits is a mistake.

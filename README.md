@@ -1,6 +1,6 @@
 # Storefront Field Crosswalk
 
-Draws how one nested book record feeds several stores' forms, as one SVG for each store. The record is on the left, the form is on the right, and the joins, splits, lookups and constants are boxes between them. A group that's copied one to one and runs straight folds into a band. A field that the store never gets is marked "not sent", and the form's fields are flagged where
+Draws how one nested book record feeds several stores' forms, as one SVG for each store. The record is on the left, the form is on the right, and the picks, joins, merges, splits, lookups and constants are boxes between them. A group that's copied one to one and runs straight folds into a band. A field that the store never gets is marked "not sent", and one whose picks may leave an entry out is marked "partly sent". The form's fields are flagged where
 
 - a required field is unfilled,
 - a repeating field is forced into a single slot,
@@ -9,7 +9,7 @@ Draws how one nested book record feeds several stores' forms, as one SVG for eac
 
 The last is for `editions[].isbn` and `authors[].name` that both go into `Product[]`, since the file can't say which list the entries follow.
 
-- A record field's list is the nearest `[]` on it or around it. Two lists are separate unless they're the same, or one is inside the other.
+- A record field's list is the innermost `[]` on it or around it that picks and merges have left. Two lists are separate unless they're the same, or one is inside the other. They're also separate if they're picked differently at a name that both of their paths share, as `authors[2..]` and `authors` are.
 - An entry's slots are the form's fields, other than groups, that don't repeat themselves and have the same nearest `[]` around them.
 - Two slots of an entry clash when lists reach both, through any operations, and each list of the one is separate from each list of the other. Each is flagged, with the first slot that it clashes with.
 
@@ -19,6 +19,8 @@ A group runs straight in either of two ways, and both ignore case. Any other gro
 
 - Every field goes to the same path inside the other group, in any order.
 - Or the fields keep their order, and none goes to a field of another name while the store's group holds one of its own name. Here only the last name of a path counts, and only fields that hold values.
+
+So two slips still fold. The names of inner groups don't count when the order is kept, so `front.image` can go to `back.image`, and the reverse, if the store lists `back` first. And names that differ only in case aren't told apart, so `id` and `ID` can be crossed if both groups hold both.
 
 ## Running it
 
@@ -36,6 +38,7 @@ A group runs straight in either of two ways, and both ignore case. Any other gro
       authors[]
         first name
         last name
+      keywords[]
       published
       size
         width
@@ -44,6 +47,7 @@ A group runs straight in either of two ways, and both ignore case. Any other gro
     store Pageturn Books
       ISBN!
       Author!
+      Keywords
       Year
       Month
       Shelf
@@ -54,8 +58,9 @@ A group runs straight in either of two ways, and both ignore case. Any other gro
         height
     mappings
       copy isbn -> ISBN
-      join(" ") authors.first name, authors.last name -> $name
+      join(" ") authors[1].first name, authors[1].last name -> $name
       copy $name -> Author
+      merge("; ") keywords -> Keywords
       split("-") published -> Year, Month
       lookup("shelf codes") isbn -> Shelf
       constant("New") -> Condition
@@ -70,6 +75,25 @@ A group runs straight in either of two ways, and both ignore case. Any other gro
 - A `$name` passes a value to a later line, to chain operations.
 - Copying a group copies each of its fields to the field of the same name.
 
+### Picks and merges
+
+In a source, any name that has `[]` in the record may carry a pick. Positions count from 1.
+
+| Source | What it reads |
+|-|-|
+| `authors[1].name` | one entry, by position |
+| `prices["USD"].amount` | one entry, described in your own words |
+| `subjects[1..3]`, `authors[2..].name` | a range, which is still a list |
+
+- Picking one entry takes that `[]` off. A path may have several picks, and copying a group applies its picks to every field inside. A copy with a pick never folds.
+- `merge` joins a list's entries on purpose. It has one source and one target, and either may be a `$name`. From each field that reaches it, it takes off the innermost `[]` that's left, if any. A `join` takes off none.
+- Flags count only the `[]` that are left, on each route that a field takes.
+- These are mistakes: a pick on a target, a `$name` or a name without `[]`; position 0; `[]` or `[1..]`; blank words; and a range that doesn't rise, such as `[2..2]`.
+
+A field that's read only through picks is partly sent, unless its sources that have a single pick cover every position of one list, as `[1]` and `[2..]` do. It counts as neither flagged nor not sent, and is listed after the store's flags.
+
+That rule has limits, so a field may be marked though the store does get all of it. Words cover nothing, even if `["USD"]` and `["GBP"]` are your only prices. Nor do sources with several picks, such as `editions[1].prices[2..]`. And a list may be of any length, so `[1..50]` doesn't cover it.
+
 ## What's proved and what's tested
 
 The proofs start from the outlines and mappings once they've been read, and stop before the SVG is written. They cover runs that finish, so that the program never crashes is only tested.
@@ -78,25 +102,27 @@ The proofs start from the outlines and mappings once they've been read, and stop
 
 - A field's depth, the levels at which it repeats, its nearest list and the fields inside it all follow from the groups that it's in. Two fields of one group never share a name.
 - A required field is flagged as unfilled exactly when it doesn't trace back to the record or a constant.
-- A field is flagged as squeezed exactly when a field that repeats at more levels reaches it, through any chain of operations. Only the levels are counted, and not which list they belong to.
+- A field is flagged as squeezed exactly when, by some chain of operations, a field reaches it with more `[]` left than it has itself. A merge takes off one, and so does each pick of one entry. Only the levels are counted, and not which list they belong to.
 - A field is flagged as contested exactly when two or more mappings fill it, and neither it nor a group around it repeats.
-- A slot is flagged as sharing an entry exactly when it clashes with another, and the flag holds the first such slot in the form's order. Both slots are flagged, and both keep their rows.
+- A slot is flagged as sharing an entry exactly when it clashes with another, by the lists that picks and merges leave, and the flag holds the first such slot in the form's order. Both slots are flagged, and both keep their rows.
 - A field counts as not sent exactly when it holds a value that no mapping reads.
+- A field counts as partly sent exactly when the rule above says so. If a field is read and isn't partly sent, then each of its values is read, at any position in its lists.
 - Two groups fold only if every field on both sides is copied one to one, no other mapping touches them, and the copies run straight. A store's group that's copied like that and has no flag does fold, or else one around it does.
-- Folding never takes away a flagged field's row. The rows keep their order and don't overlap, and only a fold leaves one out.
+- Folding never takes away a flagged field's row, or that of a value that's read through a pick. The rows keep their order and don't overlap, and only a fold leaves one out.
 - Each fold has a band between its own two groups, each mapping that isn't folded away has its wires, and there are no others.
 - The gap is laid out in columns. A box stands to the left of the boxes that it feeds, and a wire or a band has a lane in each column that it crosses. A wire meets the middle of each box that it starts or ends at. No box touches another box or a lane, at the heights that the layout gives them.
 - Nothing is drawn or saved unless the reader has accepted the whole file, and each picture's path is found not to be the input before it's saved.
 
 **Only tested**
 
-- Reading the file: which group an indent puts a field in, which mappings a line or a group copy makes, and the line and the words of each mistake. So it's only tested that a form's indented line that ends in `!` is never dropped.
+- Reading the file: which group an indent puts a field in, which mappings and picks a line or a group copy makes, and the line and the words of each mistake. So it's only tested that a form's indented line that ends in `!` is never dropped.
 - That every operation leads on to a field of the form, so that what it reads does reach the store.
 - That names in different cases count as the same, which is left to Unicode's case folding.
 - Which of the record's groups folds, when several hold just the same fields, and that looking for folds takes about as long as drawing.
 - That each store's picture is saved under its own name.
-- All of the drawing, including that it follows the layout. Made-up files, with group copies and forms of other shapes, are compared with a slow model by reading the SVG's shapes back:
-  - each row's name, indent, star, repeat mark and flags, by where they're drawn
+- All of the drawing, including that it follows the layout. Made-up files, with group copies, picks, merges and forms of other shapes, are compared with a slow model by reading the SVG's shapes back:
+  - each row's name, indent, star, repeat mark, flags, and "not sent" or "partly sent", by where they're drawn
+  - the picks that each box shows
   - where each band and wire starts and ends, and whether it's drawn as a value, a list or a squeeze
   - the words of the flags and the counts, in the picture and on the terminal
 - That no box covers anything as drawn, no words collide, and nothing runs off the picture. Text is measured with Arial's real widths, for Latin, Greek and Cyrillic letters and for signs, and with Noto's for emoji. For other scripts the program's widths are rough estimates.
@@ -104,5 +130,6 @@ The proofs start from the outlines and mappings once they've been read, and stop
 **Checked at run time**
 
 - A mapping names only real fields and earlier mappings, only a constant has no input, and a copy has one source and one target.
+- Each of a source's picks is on a different `[]` of its path.
 - A field is added only at the end of an outline.
 - Each end of a wire has a row or a box to meet.
