@@ -1,20 +1,21 @@
 # Notes
 
 ## Open questions about the spec
-- **Should one operation that mixes differently picked lists be flagged?** Today it isn't, since only two slots can clash. So `join authors[2..].first, authors.last -> Others.Name` pairs the wrong names with no flag on `Others.Name`. The alternative is a new flag for lists that meet in one slot.
+- **Should `--used-only` hide a required field that nothing fills?** No line ends at one, so the ticket's words would hide it, and its flag too. Today its row stays, with the groups around it, because rule 1 says that it's flagged. The alternative is a picture that counts a flag but doesn't show it.
 
 ## Rules that must always hold
-1. Every required store field either traces back to a field of my record or a constant, or is flagged.
+1. Every required store field either traces back to a field of my record or a constant, or is flagged. `--used-only` never hides a flag.
 2. A repeating field that ends up in a single slot is flagged, however many operations it passes through, unless picks and merges took off every `[]` on that route.
 3. A group folds into one band only when all of its fields are copied one to one. A copy with a pick isn't one to one.
 4. Folding never hides a flag.
-5. Both outlines are drawn in the order that I wrote them, and only a fold leaves a field out.
+5. Both outlines are drawn in the order that I wrote them, and only a fold or `--used-only` leaves a field out.
 6. No operation box covers another box, a line or a band.
 7. A mistake in my file is reported with its line, and nothing is drawn from that file.
 8. Two slots of one entry that are filled only from separate lists are both flagged, and folding never hides that. Lists that are picked differently are separate.
 9. A group whose copies don't run straight never folds.
 10. A form's indented line that ends in `!` is never dropped in silence.
 11. No entry is dropped in silence: a field whose picks may leave one out is marked partly sent, and folding never hides that.
+12. With `--used-only`, every line, box and band is still drawn, between the same fields.
 
 ## Other rules
 - A field repeats at one level for each `[]` on it and on the groups around it. It's a single slot if it has none. A list of lists that goes into a plain list is flagged too, as flattened.
@@ -36,6 +37,8 @@
 - An indented comment that ends in `!` is refused in a form even if the store has no `mappings`, and whatever kind of space follows the `!`, such as a no-break space.
 - A picture's file name is the store's name in lower case, with hyphens for spaces and punctuation. Two stores can't share one, even in another case, as Straße and STRASSE would, and `--store` takes either form. An older picture is replaced, but the input never is.
 - Without `--out`, one picture is printed, so a file with several stores needs `--store`.
+- With `--used-only`, a required group that nothing fills keeps its row for its flag, but the optional fields inside it are hidden.
+- The panel of an outline with no rows left is one row high.
 - A folded row lists the fields inside it, cut to 36 columns.
 - A box's note is cut to 24 columns. Its tooltip has all of it, and the order of its inputs and outputs.
 - Each picked source has a box of its own, and so does each field of a picked group. The box shows each pick after its list's name, and is never cut.

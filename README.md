@@ -13,7 +13,7 @@ The last is for `editions[].isbn` and `authors[].name` that both go into `Produc
 - An entry's slots are the form's fields, other than groups, that don't repeat themselves and have the same nearest `[]` around them.
 - Two slots of an entry clash when lists reach both, through any operations, and each list of the one is separate from each list of the other. Each is flagged, with the first slot that it clashes with.
 
-That rule has limits. Lists that run in parallel, such as `amount[]` and `currency[]` into `offers[]`, get flagged too. One list alone doesn't get this flag, and nor do two that meet only in one slot, though the entries may still be wrong.
+That rule has limits. Lists that run in parallel, such as `amount[]` and `currency[]` into `offers[]`, get flagged too. One list alone doesn't get this flag, and nor do two that meet only in one slot, though the entries may still be wrong. Nor does one operation that mixes differently picked lists, so `join authors[2..].first, authors.last -> Others.Name` pairs the wrong names with no flag on `Others.Name`.
 
 A group runs straight in either of two ways, and both ignore case. Any other group stays open, with no flag for that.
 
