@@ -1,6 +1,7 @@
 // Puts a store's flags and losses into words, for the picture and the terminal.
 import ./crosswalk { Crosswalk, Mapping }
 import ./flags { Flags }
+import ./folding { View }
 import ./picks { Place, Position, includes, is_read }
 
 pub type Kind = unfilled | squeezed | contested | clashing
@@ -156,18 +157,17 @@ fn partly_sent(crosswalk: Crosswalk) -> List<Size> {
   found
 }
 
-pub fn summary(crosswalk: Crosswalk, all_flags: [Flags]) -> Text {
-  flagged = all_flags.count(raised => raised.is_raised())
+pub fn summary(crosswalk: Crosswalk, view: View) -> Text {
+  flagged = view.flags.count(raised => raised.is_raised())
   lost = List.filled_by(crosswalk.record.fields.size, id => is_lost(crosswalk, id)).count(it => it)
   counts = "{flagged.with_noun("field", "fields")} flagged, {lost.with_commas()} not sent"
   partial = partly_sent(crosswalk).size
   if partial == 0 { counts } else { "{counts}, {partial.with_commas()} partly sent" }
 }
 
-pub fn report(crosswalk: Crosswalk) -> Text {
-  all_flags = flags.of(crosswalk)
-  var text = "{crosswalk.form.title}: {summary(crosswalk, all_flags)}\n"
-  for target, raised in all_flags {
+pub fn report(crosswalk: Crosswalk, view: View) -> Text {
+  var text = "{crosswalk.form.title}: {summary(crosswalk, view)}\n"
+  for target, raised in view.flags {
     for finding in about(crosswalk, target, raised) {
       text.add("  {crosswalk.form.path(target)}: {finding.message}\n")
     }

@@ -2,6 +2,7 @@
 import unicode
 import ./arial
 import ./findings
+import ./folding
 import ./helpers
 import ./lettering
 import ./parse
@@ -76,7 +77,8 @@ fn check_apart(items: [Area], obstacles: [Area]) {
 }
 
 fn check_fit(file: Str, is_folding: Bool = true) {
-  all = read_shapes(picture.svg(parse.crosswalks(file)[0], is_folding))
+  store = parse.crosswalks(file)[0]
+  all = read_shapes(picture.svg(store, folding.view(store, is_folding)))
   page = all[0].area()
   expect all.filter(shape => not page.holds(extent(shape))) == []
 

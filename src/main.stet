@@ -3,6 +3,7 @@ import io
 import system
 import ./crosswalk { Crosswalk }
 import ./findings
+import ./folding { View }
 import ./parse
 import ./picture
 
@@ -48,7 +49,7 @@ fn run(options: Options) {
   [store] = stores
     else fail Failure.cannot_start("give --out FOLDER, or choose a --store from {titles(stores)}")
 
-  io.write_stdout(picture.svg(store, not options.no_fold)) catch e {
+  io.write_stdout(picture.svg(store, view_of(store, options))) catch e {
     fail Failure.write_failed("{e}")
   }
 }
@@ -65,6 +66,8 @@ fn chosen(take stores: List<Crosswalk>, wanted: Text?) -> List<Crosswalk> {
 
 fn titles(stores: [Crosswalk]) -> Text { stores.map(store => copy store.form.title).join(", ") }
 
+fn view_of(store: Crosswalk, options: Options) -> View { folding.view(store, not options.no_fold) }
+
 fn save(stores: [Crosswalk], folder: Path, options: Options) {
   io.make_folders(folder)
   for store in stores {
@@ -73,12 +76,15 @@ fn save(stores: [Crosswalk], folder: Path, options: Options) {
     }
   }
 
+  var report = ""
   for store in stores {
-    io.save(picture_path(folder, store), picture.svg(store, not options.no_fold))
+    view = view_of(store, options)
+    io.save(picture_path(folder, store), picture.svg(store, view))
+    report.add(findings.report(store, view))
   }
 
   // The list comes last, so that a reader who stops early, as `head` does, costs no pictures.
-  io.write_stdout(stores.map(store => findings.report(store)).join(""))
+  io.write_stdout(report)
 }
 
 fn picture_path(folder: Path, store: Crosswalk) -> Path {

@@ -1,6 +1,7 @@
 // Compares the whole program with a slow model, on made-up files. The model works on the paths that
 // the file was written from, and calls nothing of the program's.
 import ./findings
+import ./folding
 import ./parse
 import ./picture
 import ./shapes { Point, Shape, areas, around, band_pieces, of_class, read_shapes }
@@ -10,7 +11,8 @@ import ./samples {
 }
 
 fn drawn(made: Sample, is_folding: Bool = true) -> List<Shape> {
-  read_shapes(picture.svg(parse.crosswalks(made.text())[0], is_folding))
+  store = parse.crosswalks(made.text())[0]
+  read_shapes(picture.svg(store, folding.view(store, is_folding)))
 }
 
 // The model.
@@ -416,7 +418,8 @@ fn check_words(written: Sample) {
   }
 
   for node in partial { report.add("  {node.path}: partly sent\n") }
-  expect findings.report(parse.crosswalks(written.text())[0]) == report
+  store = parse.crosswalks(written.text())[0]
+  expect findings.report(store, folding.view(store)) == report
 }
 
 test "the picture and the terminal give the model's counts, and word each flag rightly" (

@@ -2,7 +2,7 @@
 import markup
 import ./crosswalk { Crosswalk }
 import ./findings
-import ./folding
+import ./folding { View }
 import ./gap { Gap }
 import ./layout
 import ./lettering
@@ -14,8 +14,7 @@ const margin = 32
 const header_height = 124
 const key_height = 72
 
-pub fn svg(crosswalk: Crosswalk, may_fold: Bool = true) -> Text {
-  view = folding.view(crosswalk, may_fold)
+pub fn svg(crosswalk: Crosswalk, view: View) -> Text {
   placed = layout.of(crosswalk, view)
   record = Panel { left: margin, width: panels.record_width(crosswalk.record, placed.record_rows) }
   middle = Gap(crosswalk, placed, record.right())
@@ -34,7 +33,7 @@ pub fn svg(crosswalk: Crosswalk, may_fold: Bool = true) -> Text {
     {styles(crosswalk)}
     <rect class="page" width="{width}" height="{height}"/>
     <text class="title" x="{margin}" y="46">{title}</text>
-    <text class="quiet" x="{margin}" y="68">{findings.summary(crosswalk, view.flags)}</text>
+    <text class="quiet" x="{margin}" y="68">{findings.summary(crosswalk, view)}</text>
     <g transform="translate(0 {header_height})">
     {panels.record(crosswalk, placed.record_rows, record)}
     {panels.form(crosswalk, view, placed.form_rows, form)}

@@ -3,8 +3,12 @@ import ./helpers
 import ./parse
 import ./shapes { areas, of_class, read_shapes }
 
+fn svg_of(store: Crosswalk, may_fold: Bool = true) -> Text {
+  svg(store, folding.view(store, may_fold))
+}
+
 fn drawn(record: Str, form: Str, mappings: Str) -> Text {
-  svg(helpers.store_of(record, form, mappings))
+  svg_of(helpers.store_of(record, form, mappings))
 }
 
 test "flags and lost fields are written in the picture" {
@@ -35,9 +39,9 @@ test "a long note is cut short in its box, and is whole in its tooltip" {
 
 test "a band stands for its copies, unless folding is off" {
   store = helpers.store_of("box; w; h", "size; w; h", "copy box -> size")
-  expect svg(store).contains(">2 fields, one to one<") and svg(store).count("<circle") == 0
-  expect not svg(store, may_fold: false).contains("one to one")
-  expect svg(store, may_fold: false).count("<circle") == 2
+  expect svg_of(store).contains(">2 fields, one to one<") and svg_of(store).count("<circle") == 0
+  expect not svg_of(store, may_fold: false).contains("one to one")
+  expect svg_of(store, may_fold: false).count("<circle") == 2
 }
 
 test "a box's tooltip lists its inputs in the order that they're joined" {
@@ -85,7 +89,7 @@ fn is_swapped(line: Str) -> Bool {
 }
 
 fn title_of(record: Str, store: Str) -> Text {
-  picture = svg(parse.crosswalks("record {record}\n a\nstore {store}\n x")[0])
+  picture = svg_of(parse.crosswalks("record {record}\n a\nstore {store}\n x")[0])
   of_class(read_shapes(picture), "title")[0].text
 }
 
