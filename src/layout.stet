@@ -146,7 +146,7 @@ pub fn of(crosswalk: Crosswalk, view: View) -> Layout {
   }
 
   routes = List.filled_by(gap.wiring.wires.size, at => gap.route(at))
-  height = max(gap.bottom, max(bottom(record_rows), bottom(form_rows)))
+  height = max(gap.bottom, max(panel_bottom(record_rows), panel_bottom(form_rows)))
   Layout {
     record_rows,
     form_rows,
@@ -201,6 +201,9 @@ fn average(values: [Int]) -> Int { values.sum() / values.size }
 pub fn bottom(placed: [Row]) -> Int {
   if placed.last() is some(row) { row.top + row.height } else { 0 }
 }
+
+// An outline with no rows still has a panel, which is one row high.
+pub fn panel_bottom(placed: [Row]) -> Int { max(bottom(placed), row_height) }
 
 // The columns are filled from the form's side. Everything tries to line up with what it leads to,
 // so most wires bend just once, as they leave the record.

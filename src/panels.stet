@@ -80,10 +80,10 @@ pub fn form(crosswalk: Crosswalk, view: View, rows: [Row], panel: Panel) -> Html
 }
 
 fn frame(outline: Outline, rows: [Row], panel: Panel) -> Html {
-  top = rows[0].top
+  top = rows.first()?.top else 0
   """
     <text class="heading" x="{panel.left}" y="{top - 16}">{outline.title}</text>
-    <rect class="panel" x="{panel.left}" y="{top - 6}" width="{panel.width}" height="{layout.bottom(rows) - top + 12}" rx="6"/>
+    <rect class="panel" x="{panel.left}" y="{top - 6}" width="{panel.width}" height="{layout.panel_bottom(rows) - top + 12}" rx="6"/>
 
     """
 }

@@ -62,6 +62,17 @@ test "the title goes from the record to the store, and each heading is just abov
   }
 }
 
+test "an outline with no rows is its title over an empty panel, in the room of one row" {
+  store = helpers.store_of("a", "x", "")
+  whole = folding.view(store)
+  full = read_shapes(svg(store, whole))
+  empty = read_shapes(svg(store, View { ..whole, record_rows: [], form_rows: [] }))
+  expect of_class(empty, "name") == []
+  expect of_class(empty, "heading") == of_class(full, "heading")
+  expect areas(empty, "panel") == areas(full, "panel")
+  expect areas(empty, "page") == areas(full, "page")
+}
+
 test "a squeezed wire is drawn over the others" {
   all = read_shapes(drawn("a[];b[];c", "z;y[];x", "copy a -> x;copy b -> y;copy c -> z"))
   expect of_class(all, "wire").map(wire => wire.kind()) == ["single", "repeating", "squeezed"]
