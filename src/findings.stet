@@ -160,9 +160,14 @@ fn partly_sent(crosswalk: Crosswalk) -> List<Size> {
 pub fn summary(crosswalk: Crosswalk, view: View) -> Text {
   flagged = view.flags.count(raised => raised.is_raised())
   lost = List.filled_by(crosswalk.record.fields.size, id => is_lost(crosswalk, id)).count(it => it)
-  counts = "{flagged.with_noun("field", "fields")} flagged, {lost.with_commas()} not sent"
+  var counts = "{flagged.with_noun("field", "fields")} flagged, {lost.with_commas()} not sent"
   partial = partly_sent(crosswalk).size
-  if partial == 0 { counts } else { "{counts}, {partial.with_commas()} partly sent" }
+  if partial > 0 { counts.add(", {partial.with_commas()} partly sent") }
+  if view.hidden_count > 0 {
+    counts.add(", {view.hidden_count.with_noun("row", "rows")} hidden")
+  }
+
+  counts
 }
 
 pub fn report(crosswalk: Crosswalk, view: View) -> Text {

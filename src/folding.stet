@@ -13,6 +13,7 @@ pub data View {
   folds: List<Fold>,
   record_rows: List<Size>,
   form_rows: List<Size>,
+  hidden_count: Size = 0,  // the rows that `--used-only` took out of those two
 }
 
 pub spec fn is_inside(outline: Outline, group: Size, id: Int) -> Bool {

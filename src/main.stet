@@ -4,15 +4,17 @@ import system
 import ./crosswalk { Crosswalk }
 import ./findings
 import ./folding { View }
+import ./hiding
 import ./parse
 import ./picture
 
 // Draws how a book record feeds each store's form, as one SVG for each store.
 data Options {
   file: cli.File,
-  out: cli.File?,  // save the pictures in this folder and list the flags, instead of printing one
-  store: Text?,    // draw only this store
-  no_fold: Bool,   // draw every field, with no bands
+  out: cli.File?,   // save the pictures in this folder and list the flags, instead of printing one
+  store: Text?,     // draw only this store
+  no_fold: Bool,    // draw every field, with no bands
+  used_only: Bool,  // hide the rows that the store doesn't use, unless they're flagged
 }
 
 Options is cli.Cli {
@@ -66,7 +68,10 @@ fn chosen(take stores: List<Crosswalk>, wanted: Text?) -> List<Crosswalk> {
 
 fn titles(stores: [Crosswalk]) -> Text { stores.map(store => copy store.form.title).join(", ") }
 
-fn view_of(store: Crosswalk, options: Options) -> View { folding.view(store, not options.no_fold) }
+fn view_of(store: Crosswalk, options: Options) -> View {
+  whole = folding.view(store, not options.no_fold)
+  if options.used_only { hiding.used_only(store, whole) } else { whole }
+}
 
 fn save(stores: [Crosswalk], folder: Path, options: Options) {
   io.make_folders(folder)

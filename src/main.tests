@@ -771,3 +771,21 @@ test "a group's picks apply to each of its fields, and keep it open" with scenar
     expect bands("whole") == 1 and bands("first-two") == 0 and bands("paperback") == 0
   })
 }
+
+// The texts of one class in a store's saved picture, with the record's before the form's.
+fn texts(slug: Str, class: Str) -> Text {
+  shown = shapes.read_shapes(read_file("maps/{slug}.svg") else panic("no picture of {slug}"))
+  shapes.of_class(shown, class).map(it => copy it.text).join(", ")
+}
+
+test "--used-only never hides the flag of a required field that nothing fills" with scenarios {
+  with_input(helpers.file_of("a;b", "x;y;g; price!; note", "copy a -> x"), () => {
+    counts = "1 field flagged, 1 not sent, 3 rows hidden"
+    expect run_command("in --out maps --used-only")
+      == CommandResult { stdout: "S: {counts}\n  g.price: required, but nothing fills it\n" }
+    expect texts("s", "name") == "a, x, g, price *"
+    expect texts("s", "message") == "required, but nothing fills it"
+    expect texts("s", "quiet") == counts
+    expect read_file("maps/s.svg") == run_command("in --used-only").stdout
+  })
+}
