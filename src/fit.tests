@@ -4,6 +4,7 @@ import ./arial
 import ./findings
 import ./folding
 import ./helpers
+import ./hiding
 import ./lettering
 import ./parse
 import ./picture
@@ -76,9 +77,11 @@ fn check_apart(items: [Area], obstacles: [Area]) {
   }
 }
 
-fn check_fit(file: Str, is_folding: Bool = true) {
+fn check_fit(file: Str, is_folding: Bool = true, is_hiding: Bool = false) {
   store = parse.crosswalks(file)[0]
-  all = read_shapes(picture.svg(store, folding.view(store, is_folding)))
+  whole = folding.view(store, is_folding)
+  view = if is_hiding { hiding.used_only(store, whole) } else { whole }
+  all = read_shapes(picture.svg(store, view))
   page = all[0].area()
   expect all.filter(shape => not page.holds(extent(shape))) == []
 
@@ -122,6 +125,14 @@ test "nothing is cut off or covered in the files that cover every kind of fold" 
 
 test "nothing is cut off or covered where lists are cut down" (seed: Int) {
   check_fit(lists_sample(seed).text())
+}
+
+test "nothing is cut off or covered when rows are hidden" (seed: Int, is_folding: Bool) {
+  check_fit(lists_sample(seed).text(), is_folding, is_hiding: true)
+}
+
+test "nothing is cut off or covered when an outline has no rows left" {
+  check_fit(helpers.file_of("a", each("x", "x!"), each("", `constant("1") -> x`)), is_hiding: true)
 }
 
 test "a band leaves room for a box that wants its place" {

@@ -1,7 +1,9 @@
 // Compares the whole program with a slow model, on made-up files. The model works on the paths that
 // the file was written from, and calls nothing of the program's.
+import ./crosswalk { Crosswalk }
 import ./findings
-import ./folding
+import ./folding { View }
+import ./hiding
 import ./parse
 import ./picture
 import ./shapes { Point, Shape, areas, around, band_pieces, of_class, read_shapes }
@@ -10,9 +12,14 @@ import ./samples {
   lists_sample, prefixes, steps_of, without_picks, sample,
 }
 
-fn drawn(made: Sample, is_folding: Bool = true) -> List<Shape> {
+fn view_of(store: Crosswalk, is_folding: Bool, is_hiding: Bool) -> View {
+  whole = folding.view(store, is_folding)
+  if is_hiding { hiding.used_only(store, whole) } else { whole }
+}
+
+fn drawn(made: Sample, is_folding: Bool = true, is_hiding: Bool = false) -> List<Shape> {
   store = parse.crosswalks(made.text())[0]
-  read_shapes(picture.svg(store, folding.view(store, is_folding)))
+  read_shapes(picture.svg(store, view_of(store, is_folding, is_hiding)))
 }
 
 // The model.
@@ -234,11 +241,26 @@ data Row {
   marks: List<Text>,
 }
 
-fn expected_rows(made: Sample, side: Str, is_folding: Bool) -> List<Row> {
+// The paths that a line or a band starts or ends at, and those that have a flag.
+fn used_paths(made: Sample, side: Str, is_folding: Bool) -> List<Text> {
+  ends = expected_links(made, is_folding)
+    .flat_map(link => link.cut(':').0.split_text(" > ").map(end => copy end))
+    .filter_map(end => end.strip_prefix("{side} ").map(path => copy path))
+  flagged = made.form.filter(node => side == "form" and not flags_of(made, node).is_empty())
+  ends + flagged.map(node => copy node.path)
+}
+
+fn expected_rows(made: Sample, side: Str, is_folding: Bool, is_hiding: Bool = false) -> List<Row> {
   nodes = if side == "record" { made.record } else { made.form }
   pairs: List<(Text, Text)> = if is_folding { folds(made) } else { [] }
   folded = pairs.map(pair => if side == "record" { copy pair.0 } else { copy pair.1 })
-  nodes.filter(node => not folded.any(group => is_below(node.path, group))).map(node => {
+  var shown = nodes.filter(node => not folded.any(group => is_below(node.path, group)))
+  if is_hiding {
+    used = used_paths(made, side, is_folding).flat_map(path => prefixes(path))
+    shown.retain(node => used.has(node.path))
+  }
+
+  shown.map(node => {
     is_lost = side == "record" and is_unread(made, node.path)
     var marks: List<Text> = if side == "form" { flags_of(made, node) } else { [] }
     if is_lost { marks.push("not sent") }
@@ -323,10 +345,11 @@ fn shown_rows(picture: [Shape], side: Str) -> List<Row> {
   rows
 }
 
-fn check_rows(made: Sample, is_folding: Bool) {
-  picture = drawn(made, is_folding)
+fn check_rows(made: Sample, is_folding: Bool, is_hiding: Bool = false) {
+  picture = drawn(made, is_folding, is_hiding)
   for side in ["record", "form"] {
-    expect shown_rows(picture, side) == expected_rows(spelled_out(made), side, is_folding)
+    expect shown_rows(picture, side)
+      == expected_rows(spelled_out(made), side, is_folding, is_hiding)
   }
 }
 
@@ -398,14 +421,21 @@ fn wordings(made: Sample, node: Node, kind: Str) -> List<Text> {
   }
 }
 
-fn check_words(written: Sample) {
-  (made, picture) = (spelled_out(written), drawn(written))
+fn check_words(written: Sample, is_folding: Bool = true, is_hiding: Bool = false) {
+  (made, picture) = (spelled_out(written), drawn(written, is_folding, is_hiding))
   raised = made.form.flat_map(node => flags_of(made, node).map(kind => (copy node, copy kind)))
   flagged = Set.of(raised.map(flag => copy flag.0.path)).size
   lost = made.record.count(node => is_unread(made, node.path))
   partial = made.record.filter(node => is_partly_sent(made, node.path))
   var summary = "{flagged} {if flagged == 1 { "field" } else { "fields" }} flagged, {lost} not sent"
   if not partial.is_empty() { summary.add(", {partial.size} partly sent") }
+  if is_hiding {
+    hidden = of_class(drawn(written, is_folding), "name").size - of_class(picture, "name").size
+    if hidden > 0 {
+      summary.add(", {hidden} {if hidden == 1 { "row" } else { "rows" }} hidden")
+    }
+  }
+
   expect of_class(picture, "quiet").map(it => copy it.text) == [summary]
   expect of_class(picture, "heading").map(it => copy it.text) == ["R", "S"]
 
@@ -419,7 +449,7 @@ fn check_words(written: Sample) {
 
   for node in partial { report.add("  {node.path}: partly sent\n") }
   store = parse.crosswalks(written.text())[0]
-  expect findings.report(store, folding.view(store)) == report
+  expect findings.report(store, view_of(store, is_folding, is_hiding)) == report
 }
 
 test "the picture and the terminal give the model's counts, and word each flag rightly" (
@@ -555,8 +585,8 @@ fn shown_links(picture: [Shape]) -> List<Text> {
   links.sorted()
 }
 
-fn check_links(made: Sample, is_folding: Bool) {
-  picture = drawn(made, is_folding)
+fn check_links(made: Sample, is_folding: Bool, is_hiding: Bool = false) {
+  picture = drawn(made, is_folding, is_hiding)
   expect shown_links(picture) == expected_links(spelled_out(made), is_folding)
   picked = spelled_out(made).lines.sum(step => step.from.count(source => source.has('[')))
   expect areas(picture, "box").size == made.lines.count(step => step.keyword != "copy") + picked
@@ -573,10 +603,10 @@ test "the bands and wires are the model's in the files that cover every kind of 
   for seed in 0..300 { check_links(sample(seed), is_folding: true) }
 }
 
-fn check_picture(made: Sample) {
-  check_rows(made, is_folding: true)
-  check_words(made)
-  check_links(made, is_folding: true)
+fn check_picture(made: Sample, is_folding: Bool = true, is_hiding: Bool = false) {
+  check_rows(made, is_folding, is_hiding)
+  check_words(made, is_folding, is_hiding)
+  check_links(made, is_folding, is_hiding)
 }
 
 test "the slots that clash are the model's" (seed: Int) { check_picture(entries_sample(seed)) }
@@ -667,6 +697,44 @@ test "the made-up copies cover each way to run straight, and each way not to" {
     }
 
     seen.increment(kind)
+  }
+
+  expect seen.size == 7 and seen.all((_, count) => count >= 5)
+}
+
+test "hiding leaves the model's rows, and every line, box, band and flag" (
+  seed: Int,
+  is_folding: Bool,
+  has_picks: Bool,
+) {
+  check_picture(
+    if has_picks { lists_sample(seed) } else { sample(seed) },
+    is_folding,
+    is_hiding: true,
+  )
+}
+
+test "the made-up files cover each reason to hide a row or keep it" {
+  var seen = Map<Text, Int>()
+  for seed in 0..200 {
+    written = if seed % 4 == 0 { lists_sample(seed) } else { sample(seed) }
+    check_picture(written, is_hiding: true)
+    for side in ["record", "form"] {
+      all = expected_rows(spelled_out(written), side, is_folding: true)
+      left = expected_rows(spelled_out(written), side, is_folding: true, is_hiding: true)
+      if left.size == all.size { continue }
+
+      if left.is_empty() { seen.increment("no rows") }
+      if left.count(row => row.style == "group") < all.count(row => row.style == "group") {
+        seen.increment("hidden group of the {side}")
+      }
+
+      for row in left {
+        if row.contents is not none { seen.increment("beside a fold") }
+        if row.marks.has("partly sent") { seen.increment("partly sent") }
+        if row.marks.has("unfilled") { seen.increment("unfilled {row.style}") }
+      }
+    }
   }
 
   expect seen.size == 7 and seen.all((_, count) => count >= 5)
