@@ -5,12 +5,12 @@ import subprocess
 import xml.etree.ElementTree as tree
 
 
-def draw(record, form, mappings):
+def draw(record, form, mappings, *options):
     """Returns the report, and how many elements of each class the picture has."""
     with open("in", "w", encoding="utf-8") as file:
         for heading, lines in [("record R", record), ("store S", form), ("mappings", mappings)]:
             file.write(heading + "\n" + "".join(f" {line}\n" for line in lines))
-    command = [os.environ["PROGRAM"], "in", "--out", "maps"]
+    command = [os.environ["PROGRAM"], "in", "--out", "maps", *options]
     report = subprocess.run(command, check=True, stdout=subprocess.PIPE, encoding="utf-8").stdout
     counts = {}
     for element in tree.parse("maps/s.svg").iter():
@@ -92,6 +92,16 @@ assert report.startswith("S: 1 field flagged, 0 not sent, 1 partly sent\n  x: ")
 chain = [f"join $v{n}, a[2..], $v{n} -> $v{n + 1}" for n in range(1000)]
 report, counts = draw(["a[]"], ["x[]"], ["lookup a[1..2] -> $v0", *chain, "copy $v1000 -> x"])
 assert report == "S: 0 fields flagged, 0 not sent\n", report
+
+# Sparse: of 30,000 fields inside 1,000 groups, and as many slots, only two pairs are used.
+report, counts = draw(
+    [*nest, *(" " * 1000 + slot for slot in slots)],
+    ["e", *(f" {slot}" for slot in slots), " last!"],
+    [f"copy {'g.' * 1000}{slot} -> e.{slot}" for slot in slots[-2:]],
+    "--used-only",
+)
+assert report.startswith("S: 1 field flagged, 29,998 not sent, 59,996 rows hidden\n"), report[:80]
+assert counts["name group"] == 1001 and counts["name leaf"] == 5 and counts["flag"] == 1, counts
 
 # Odd: characters that XML treats specially or forbids.
 name = '"<a href=\'x\'>&]]>\uffff書名"'
