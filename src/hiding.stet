@@ -1,7 +1,7 @@
 // Hides the rows that a store doesn't use, for `--used-only`.
 import ./crosswalk { Crosswalk }
 import ./flags { Flags }
-import ./folding { Fold, View, is_leaf_of, is_one_to_one, is_rising, joins_groups }
+import ./folding { Fold, View, is_one_to_one, is_rising, joins_groups }
 import ./outline { Outline }
 import ./wiring { End, Wire }
 
@@ -98,17 +98,15 @@ pub fn used_only(crosswalk: Crosswalk, whole: View) -> View {
   View { ..whole, record_rows, form_rows, hidden_count }
 }
 
-// Each group's last field holds a value, so it's copied.
 proof fn fold_is_used(crosswalk: Crosswalk, fold: Fold) {
   require joins_groups(crosswalk, fold) and is_one_to_one(crosswalk, fold)
   claim holds_source(crosswalk, fold.source) and holds_target(crosswalk, fold.target)
 
-  source = crosswalk.record.fields[fold.source].end - 1
-  target = crosswalk.form.fields[fold.target].end - 1
-  outline.spans_nest(crosswalk.record, fold.source, source)
-  outline.spans_nest(crosswalk.form, fold.target, target)
-  prove is_leaf_of(crosswalk.record, fold.source, source)
-  prove is_leaf_of(crosswalk.form, fold.target, target)
+  // The record's group ends with a field that holds a value, so that one is copied.
+  outline.spans_nest(crosswalk.record, fold.source, crosswalk.record.fields[fold.source].end - 1)
+
+  // So does the form's.
+  outline.spans_nest(crosswalk.form, fold.target, crosswalk.form.fields[fold.target].end - 1)
 }
 
 // The rows of the fields that are wanted, and of the groups around them, whether folded or open.
