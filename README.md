@@ -28,7 +28,17 @@ So two slips still fold. The names of inner groups don't count when the order is
     tmp/main examples/heron.crosswalk --out tmp/maps                    # saves three SVGs, and lists the flags
     tmp/main examples/heron.crosswalk --store "Pageturn Books" > tmp/pageturn.svg
 
-`--no-fold` draws every field. The exit code is 0 even if there are flags, 1 for a mistake in the file, 2 for a wrong command line or a file that can't be read, and 3 if a picture or the list of flags can't be written.
+`--no-fold` opens every group, so there are no bands.
+
+`--used-only` shows only the rows that a line or a band starts or ends at, the flagged ones, and the groups around those. So a required field that nothing fills keeps its row and its flag. The other rows are hidden, and the rest close up in the same order and with the same indents.
+
+- Each store is judged by its own mappings. A partly sent field is used, and so is one that a constant fills.
+- The same groups fold, and the record's hidden fields still count as not sent.
+- If any rows are hidden, the counts end like `, 14 rows hidden`. That's how many fewer rows the two outlines have, groups included.
+- An outline with no rows left is its title over an empty panel.
+- It works with `--store` and `--no-fold`, and with or without `--out`.
+
+The exit code is 0 even if there are flags, 1 for a mistake in the file, 2 for a wrong command line or a file that can't be read, and 3 if a picture or the list of flags can't be written.
 
 ## The file
 
@@ -108,7 +118,8 @@ The proofs start from the outlines and mappings once they've been read, and stop
 - A field counts as not sent exactly when it holds a value that no mapping reads.
 - A field counts as partly sent exactly when the rule above says so. If a field is read and isn't partly sent, then each of its values is read, at any position in its lists.
 - Two groups fold only if every field on both sides is copied one to one, no other mapping touches them, and the copies run straight. A store's group that's copied like that and has no flag does fold, or else one around it does.
-- Folding never takes away a flagged field's row, or that of a value that's read through a pick. The rows keep their order and don't overlap, and only a fold leaves one out.
+- Folding never takes away a flagged field's row, or that of a value that's read through a pick. The rows keep their order and don't overlap, and without `--used-only`, only a fold leaves one out.
+- Of the rows that folding leaves, `--used-only` keeps exactly the fields that a mapping reads or fills, the flagged ones, and the groups around those. It counts the rest as hidden. The folds, the flags and the mappings that are drawn stay the same, and no wire or band loses the row at either end.
 - Each fold has a band between its own two groups, each mapping that isn't folded away has its wires, and there are no others.
 - The gap is laid out in columns. A box stands to the left of the boxes that it feeds, and a wire or a band has a lane in each column that it crosses. A wire meets the middle of each box that it starts or ends at. No box touches another box or a lane, at the heights that the layout gives them.
 - Nothing is drawn or saved unless the reader has accepted the whole file, and each picture's path is found not to be the input before it's saved.
@@ -119,8 +130,8 @@ The proofs start from the outlines and mappings once they've been read, and stop
 - That every operation leads on to a field of the form, so that what it reads does reach the store.
 - That names in different cases count as the same, which is left to Unicode's case folding.
 - Which of the record's groups folds, when several hold just the same fields, and that looking for folds takes about as long as drawing.
-- That each store's picture is saved under its own name.
-- All of the drawing, including that it follows the layout. Made-up files, with group copies, picks, merges and forms of other shapes, are compared with a slow model by reading the SVG's shapes back:
+- That each store's picture is saved under its own name, and follows the options that were given.
+- All of the drawing, including that it follows the layout. Made-up files, with group copies, picks, merges and forms of other shapes, are compared with a slow model, with and without `--used-only`, by reading the SVG's shapes back:
   - each row's name, indent, star, repeat mark, flags, and "not sent" or "partly sent", by where they're drawn
   - the picks that each box shows
   - where each band and wire starts and ends, and whether it's drawn as a value, a list or a squeeze
