@@ -74,6 +74,8 @@ fn view_of(store: Crosswalk, options: Options) -> View {
 }
 
 fn save(stores: [Crosswalk], folder: Path, options: Options) {
+  claim before io.save(path, _) { io.is_same_file(path, options.file.path()) returned false }
+
   io.make_folders(folder)
   for store in stores {
     if io.is_same_file(picture_path(folder, store), options.file.path()) {
@@ -83,6 +85,9 @@ fn save(stores: [Crosswalk], folder: Path, options: Options) {
 
   var report = ""
   for store in stores {
+    // The loop above has tried this path.
+    prove io.is_same_file(picture_path(folder, store), options.file.path()) returned false
+
     view = view_of(store, options)
     io.save(picture_path(folder, store), picture.svg(store, view))
     report.add(findings.report(store, view))
