@@ -106,35 +106,36 @@ That rule has limits, so a field may be marked though the store does get all of 
 
 ## What's proved and what's tested
 
-The proofs start from the outlines and mappings once they've been read, and stop before the SVG is written. They cover runs that finish, so that the program never crashes is only tested.
+The proofs cover what the program decides to flag, fold, hide and draw. Reading your file is only tested, and so is turning those decisions into the picture and the terminal's list. So is that the program never crashes.
 
 **Proved**
 
-- A field's depth, the levels at which it repeats, its nearest list and the fields inside it all follow from the groups that it's in. Two fields of one group never share a name.
-- A required field is flagged as unfilled exactly when it doesn't trace back to the record or a constant.
-- A field is flagged as squeezed exactly when, by some chain of operations, a field reaches it with more `[]` left than it has itself. A merge takes off one, and so does each pick of one entry. Only the levels are counted, and not which list they belong to.
-- A field is flagged as contested exactly when two or more mappings fill it, and neither it nor a group around it repeats.
-- A slot is flagged as sharing an entry exactly when it clashes with another, by the lists that picks and merges leave, and the flag holds the first such slot in the form's order. Both slots are flagged, and both keep their rows.
-- A field counts as not sent exactly when it holds a value that no mapping reads.
-- A field counts as partly sent exactly when the rule above says so. If a field is read and isn't partly sent, then each of its values is read, at any position in its lists.
-- Two groups fold only if every field on both sides is copied one to one, no other mapping touches them, and the copies run straight. A store's group that's copied like that and has no flag does fold, or else one around it does.
-- Folding never takes away a flagged field's row, or that of a value that's read through a pick. The rows keep their order and don't overlap, and without `--used-only`, only a fold leaves one out.
-- Of the rows that folding leaves, `--used-only` keeps exactly the fields that a mapping reads or fills, the flagged ones, and the groups around those. It counts the rest as hidden. The folds, the flags and the mappings that are drawn stay the same, and no wire or band loses the row at either end.
-- Each fold has a band between its own two groups, each mapping that isn't folded away has its wires, and there are no others.
-- The gap is laid out in columns. A box stands to the left of the boxes that it feeds, and a wire or a band has a lane in each column that it crosses. A wire meets the middle of each box that it starts or ends at. No box touches another box or a lane, at the heights that the layout gives them.
-- Nothing is drawn or saved unless the reader has accepted the whole file, and each picture's path is found not to be the input before it's saved.
+- A field's depth, the `[]` that apply to it and the fields inside it all follow from the groups that it's in. Two fields of one group never share a name.
+- A required field is flagged as unfilled exactly when it doesn't trace back to the record or a constant. For a required group, one filled field inside it is enough.
+- A field is flagged as squeezed exactly when a field of the record reaches it, through any operations, with more `[]` left than it has itself. A merge takes off one, and so does each pick of one entry. Only the number of `[]` is compared, and not which lists they belong to.
+- Mappings are flagged as competing for a field exactly when two or more fill it, and neither it nor a group around it repeats.
+- A slot is flagged as sharing an entry exactly when it clashes with another, by the rule at the top of this page. Both slots are flagged, each with the first slot that it clashes with.
+- A field of the record is "not sent" exactly when it holds a value that no mapping reads.
+- A field is "partly sent" exactly when the rule under "Picks and merges" says so. If a field has neither mark, each of its values is read, however long its lists are.
+- Two groups fold only if every field on both sides is copied one to one, no other mapping touches them, and the copies run straight. Without `--no-fold`, a store's group that's copied like that and holds no flag does fold, or else one around it does.
+- Folding never hides a flagged field, or a value that's read through a pick. The rows keep their order and don't overlap, and without `--used-only`, only a fold leaves one out.
+- Of the rows that folding leaves, `--used-only` keeps exactly the fields that a mapping reads or fills, the flagged ones, and the groups around those. It counts the rest as hidden. The folds, the flags and the mappings that are drawn stay the same, and no line or band loses the row at either end.
+- Each fold gets a band between its own two groups, each mapping that isn't folded away gets its lines, and there are no others. That they're placed level with the right rows is only tested.
+- The boxes stand in columns, each to the left of the boxes that it feeds. A line meets the middle of the box that it starts or ends at. Each line or band has room kept for it in every column that it crosses, and no box is placed on that room or on another box.
+- Nothing is drawn or saved until the whole file has been read and no mistake was found. No picture is saved without first checking that it isn't the input file.
 
 **Only tested**
 
 - Reading the file: which group an indent puts a field in, which mappings and picks a line or a group copy makes, and the line and the words of each mistake. So it's only tested that a form's indented line that ends in `!` is never dropped.
+- Adding up the counts of flagged, not sent and partly sent fields, and listing the flags on the terminal.
 - That every operation leads on to a field of the form, so that what it reads does reach the store.
 - That names in different cases count as the same, which is left to Unicode's case folding.
 - Which of the record's groups folds, when several hold just the same fields, and that looking for folds takes about as long as drawing.
 - That each store's picture is saved under its own name, and follows the options that were given.
-- All of the drawing, including that it follows the layout. Made-up files, with group copies, picks, merges and forms of other shapes, are compared with a slow model, with and without `--used-only`, by reading the SVG's shapes back:
+- All of the drawing, including that things are drawn where they were placed. Made-up files, with group copies, picks, merges and forms of other shapes, are compared with a slow model, with and without `--used-only`, by reading the SVG's shapes back:
   - each row's name, indent, star, repeat mark, flags, and "not sent" or "partly sent", by where they're drawn
   - the picks that each box shows
-  - where each band and wire starts and ends, and whether it's drawn as a value, a list or a squeeze
+  - where each band and line starts and ends, and whether it's drawn as a value, a list or a squeeze
   - the words of the flags and the counts, in the picture and on the terminal
 - That no box covers anything as drawn, no words collide, and nothing runs off the picture. Text is measured with Arial's real widths, for Latin, Greek and Cyrillic letters and for signs, and with Noto's for emoji. For other scripts the program's widths are rough estimates.
 
@@ -143,4 +144,4 @@ The proofs start from the outlines and mappings once they've been read, and stop
 - A mapping names only real fields and earlier mappings, only a constant has no input, and a copy has one source and one target.
 - Each of a source's picks is on a different `[]` of its path.
 - A field is added only at the end of an outline.
-- Each end of a wire has a row or a box to meet.
+- Each end of a line has a row or a box to meet.
