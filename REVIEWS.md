@@ -40,3 +40,30 @@ Each of these follows the written rules, and gets no flag, but could send a stor
 You've settled these already, and they behave as you said: `join authors[2..].first, authors.last` pairs the wrong names, one list or two that meet in one slot don't clash, two mappings can fill one slot of a repeating group, and an empty constant fills a required field.
 
 NOTES.md's open question still needs your answer. `--used-only` keeps the row of a required field that nothing fills, though the ticket's words would hide it. I'd keep it, since SPEC.md says that such a field is flagged.
+
+## 2027-01-08, a second look
+
+### What I tried
+This looks where the review above didn't.
+
+- **Which groups fold, and where lines go.** I made up 5,000 files with renamed, reordered, crossed and regrouped fields, and drew each with every mix of `--no-fold` and `--used-only`. Read back from the SVGs, all 200,000 lines and bands had the ends and the style that my own model gave them, and none passed under a box. About 4,400 were bands.
+- **The same file, typed another way.** 2,000 files kept their picture, byte for byte, with other indents, quotes, spacing, comments and line ends, and with other stores around the one that's drawn.
+- **The line of a mistake.** With one slip put into each of those files, every error gave the right line, and nothing was saved.
+- **Text as a browser sets it.** Chromium measured 300 pictures with Latin, Greek, Cyrillic, Arabic, Hebrew, Armenian and Georgian names. No words collided, or ran past their box, flag or panel. I had no fonts for Chinese, Japanese or Indian scripts.
+- **Saving.** Eight runs at once into one folder, and ten runs that were killed, left only whole pictures. I also tried other spellings of the options, long store names, invisible characters, and files that aren't UTF-8.
+
+### Bugs
+I found no new one. The code hasn't changed since the review above, so its tooltip bug is still open.
+
+### For the owner to decide
+None of these breaks a written rule, but each could mislead you. All but the last exit with 0 and flag nothing.
+
+1. **Full-width marks are taken as part of a name.** A Chinese or Japanese keyboard may type `！` and `［］`. Then `ISBN！` isn't required, so nothing has to fill it, and `著者［］` doesn't repeat, so it fits a single slot.
+2. **A required field that begins with `#` can still vanish.** `# of pages!` is dropped as a comment if a zero-width space (U+200B) follows it, as one may in pasted text. If NOTES.md's "whatever kind of space" is meant to cover that one, this is a bug. `# of pages![]` and `# of pages! # needed` vanish too.
+3. **A split never makes a list.** `split("; ") byline -> Authors`, into `Authors[]`, is drawn as "one value". Into `Product[].Author`, beside `editions[].isbn`, it doesn't clash, though `authors[].name` would.
+4. **What a split leaves over isn't marked.** `split("-") published -> Year` drops the month and the day, but `published` looks fully sent. The Heron example does this.
+5. **A pick that may find nothing fills a required field.** `authors[2..]` fills `Others[]!`, though it's empty for any book with one author.
+6. **A tab looks like a space in a box.** You can't see which of the two a `merge` puts between its entries.
+7. **A band can hide the first case of the review above.** If one group holds just `editions[].isbn` and `authors[].awards[]`, their copies into `Product[]` fold into "2 fields, one to one".
+8. **`--store` can do other than you asked.** `--store A --store B --out maps` saves only B, so any picture of A stays as it was. And `--store "Kobo+"` draws `Kobo`.
+9. **A save that fails stops the run halfway.** If the second of three pictures can't be written, the first is saved, the third isn't, and no flags are listed. The exit code is 3. If a picture is a link out of the folder, nothing is saved, and the message tells you to edit package.stet.
