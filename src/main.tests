@@ -981,3 +981,13 @@ test "--used-only may leave an outline with no rows" with scenarios {
     expect texts("fixed", "name") == "Vendor *" and texts("fixed", "keyword") == "constant"
   })
 }
+
+test "invisible characters don't hide a required field that looks like a comment" with scenarios {
+  form = "ISBN!;# of pages!\u{200b} \u{2060}"
+  message = "line 5: if this is a required field, put its name in quotes;"
+    + " if it's a comment, start it at the margin"
+  with_input(helpers.file_of("isbn", form, "copy isbn -> ISBN"), () => {
+    expect run_command("in --out maps") == refusal(1, message)
+    expect read_file("maps/s.svg") is none
+  })
+}
