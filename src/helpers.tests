@@ -1,3 +1,5 @@
+import random { Rng }
+import unicode
 import ./crosswalk { Crosswalk }
 import ./parse
 
@@ -10,4 +12,33 @@ fn indented(lines: Str) -> Text { " " + lines.replace(";", "\n ") }
 
 pub fn store_of(record: Str, form: Str, mappings: Str) -> Crosswalk {
   parse.crosswalks(file_of(record, form, mappings))[0]
+}
+
+// The characters that have a Unicode property, in runs of neighbors.
+fn runs_of(property: Str) -> List<List<Char>> {
+  ends = unicode.property_ranges(property) else panic("no property {property}")
+  List.filled_by(ends.size / 2, at => {
+    (first, last) = (ends[2 * at], ends[2 * at + 1])
+    List.filled_by(last - first + 1, step => Char.of(u32(first + step)) else panic("no character"))
+  })
+}
+
+// Every space and every invisible character that can be inside a line.
+pub const spaces = runs_of("White_Space").map(run => run.filter(c => c != '\n'))
+pub const invisibles = runs_of("Default_Ignorable_Code_Point")
+
+// A run is chosen first, so that the thousands of reserved characters don't crowd out the rest.
+pub fn one_of(edit rng: Rng, runs: [List<Char>]) -> Text {
+  run = runs[rng.below(runs.size)]
+  "{run[rng.below(run.size)]}"
+}
+
+// A mix of up to four spaces and invisible characters.
+pub fn blanks(edit rng: Rng) -> Text {
+  List
+    .filled_by(
+      rng.below(5),
+      _ => one_of(edit rng, if rng.chance(0.5) { spaces } else { invisibles }),
+    )
+    .join("")
 }

@@ -221,19 +221,36 @@ fn with_line(number: Int, line: Str) -> Text {
   lines.join("\n")
 }
 
-test "a form's indented line that ends in ! is either a required field or a mistake" {
-  pieces = ["", "#", "w", " ", "\t", "\u{a0}", "\"", "[]", "!"]
-  (number, after) = (form_lines[each(0..4)], each("", " \t", "\u{a0}", "\r\n"))
+// However the line begins, it's either a required field or a mistake.
+fn check_required(number: Int, ending: Str) {
+  pieces = ["", "#", "w", " ", "\t", "\u{a0}", "\u{200b}", "\"", "[]", "!"]
   for first in pieces.filter(piece => not unicode.trim(piece).is_empty()) {
     for second in pieces {
       for third in pieces {
-        stores = crosswalks(with_line(number, " {first}{second}{third}!{after}")) catch mistake {
+        stores = crosswalks(with_line(number, " {first}{second}{third}{ending}")) catch mistake {
           expect mistake.line == number
           continue
         }
 
         expect stores.sum(store => store.form.fields.count(field => field.is_required)) == 1
       }
+    }
+  }
+}
+
+test "a form's indented line that ends in ! is either a required field or a mistake" {
+  check_required(form_lines[each(0..4)], "!" + each("", " \t", "\u{a0}", "\r\n"))
+}
+
+test "no mix of spaces and invisible characters hides the ! at the end of a form's line" {
+  var rng = random.new(each(0..40))
+  check_required(form_lines[rng.below(4)], "!" + helpers.blanks(edit rng))
+}
+
+test "no single space or invisible character hides the ! at the end of a comment" {
+  for run in helpers.spaces + helpers.invisibles {
+    for c in run {
+      expect complaint(with_line(4, " # a!{c}")).starts_with("4: ")
     }
   }
 }
