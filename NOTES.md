@@ -13,7 +13,7 @@
 7. A mistake in my file is reported with its line, and nothing is drawn from that file.
 8. Two slots of one entry that are filled only from separate lists are both flagged, and folding never hides that. Lists that are picked differently are separate.
 9. A group whose copies don't run straight never folds.
-10. A form's indented line that ends in `!` is never dropped in silence.
+10. A form's indented line that ends in `!` is never dropped in silence, whatever spaces and invisible characters follow the mark.
 11. No entry is dropped in silence: a field whose picks may leave one out is marked partly sent, and folding never hides that.
 12. With `--used-only`, every line, box and band is still drawn, between the same fields.
 
@@ -34,7 +34,7 @@
 - A `$name` belongs to one store. It has to be made once, above its uses, and has to be used. A copy can read one, but can't make one.
 - In deciding whether copies run straight, names may differ in case and nothing else, so `Größe` is `GRÖSSE`.
 - A mapping's names are matched exactly, including their case, and two fields of one group can't share a name. A line with a control character other than a tab, or with a mark that changes the direction of text, is a mistake, even in a comment.
-- An indented comment that ends in `!` is refused in a form even if the store has no `mappings`, and whatever kind of space follows the `!`, such as a no-break space.
+- An indented comment that ends in `!` is refused in a form even if the store has no `mappings`.
 - A picture's file name is the store's name in lower case, with hyphens for spaces and punctuation. Two stores can't share one, even in another case, as Straße and STRASSE would, and `--store` takes either form. An older picture is replaced, but the input never is.
 - Without `--out`, one picture is printed, so a file with several stores needs `--store`.
 - With `--used-only`, a required group that nothing fills keeps its row for its flag, but the optional fields inside it are hidden.

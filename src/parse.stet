@@ -82,7 +82,7 @@ fn read_sections(text: Str) -> List<Section> {
     (indent, _) = unicode.split_prefix_where(whole, c => c.is_space())
     if content.starts_with("#") {
       is_in_form = not indent.is_empty() and sections.last()?.heading == :store
-      if is_in_form and content.ends_with("!") {
+      if is_in_form and syntax.ends_in_required_mark(content) {
         fail Mistake {
           line: number,
           message: "if this is a required field, put its name in quotes;"

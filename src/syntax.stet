@@ -42,6 +42,13 @@ pub fn field_line(line: Str) -> FieldLine {
   FieldLine { name, repeats, is_required }
 }
 
+pub fn ends_in_required_mark(line: Str) -> Bool { without_blank_end(line).ends_with("!") }
+
+// Pasted text often ends in characters that can't be seen, and they mustn't hide a mark.
+fn without_blank_end(text: Str) -> Str {
+  unicode.split_suffix_where(text, c => c.is_space() or unicode.is_default_ignorable(c)).0
+}
+
 // Reads a line such as `join(": ") title.main, title.sub -> Title`.
 pub fn mapping_line(line: Str) -> MappingLine {
   var input = scan.new(line)
