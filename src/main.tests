@@ -991,3 +991,20 @@ test "invisible characters don't hide a required field that looks like a comment
     expect read_file("maps/s.svg") is none
   })
 }
+
+const full_width_mistake =
+  "this name ends in a full-width mark, so type `!` or `[]` instead," + " or quote the name"
+
+test "a full-width required mark is a mistake, and nothing is saved" with scenarios {
+  with_input(helpers.file_of("title", "ISBN！;Title", "copy title -> Title"), () => {
+    expect run_command("in --out maps") == refusal(1, "line 4: {full_width_mistake}")
+    expect read_file("maps/s.svg") is none
+  })
+}
+
+test "a full-width repeating mark is a mistake, and nothing is saved" with scenarios {
+  with_input(helpers.file_of("isbn;著者［］", "Author", "copy 著者［］ -> Author"), () => {
+    expect run_command("in --out maps") == refusal(1, "line 3: {full_width_mistake}")
+    expect read_file("maps/s.svg") is none
+  })
+}
