@@ -244,22 +244,71 @@ test "a form's indented line that ends in ! is either a required field or a mist
 
 test "no mix of spaces and invisible characters hides the ! at the end of a form's line" {
   var rng = random.new(each(0..40))
-  check_required(form_lines[rng.below(4)], "!" + helpers.blanks(edit rng))
+  check_required(form_lines[rng.below(4)], each("!", "！") + helpers.blanks(edit rng))
 }
 
 test "no single space or invisible character hides the ! at the end of a comment" {
+  mark = each("!", "！")
   for run in helpers.spaces + helpers.invisibles {
     for c in run {
-      expect complaint(with_line(4, " # a!{c}")).starts_with("4: ")
+      expect complaint(with_line(4, " # a{mark}{c}")).starts_with("4: ")
     }
   }
 }
 
+// Whether the field on line 2, in the record, or on line 4, in a form, repeats and is required.
+fn marks_read(number: Int, line: Str) -> (Bool, Bool)? {
+  stores = crosswalks(with_line(number, line)) catch mistake {
+    expect mistake.line == number
+    return none
+  }
+
+  field = if number == 2 { stores[0].record.fields[0] } else { stores[0].form.fields[0] }
+  (field.repeats, field.is_required)
+}
+
+test "each mark after an unquoted name either counts or is a mistake, in any width" (seed: Int) {
+  var rng = random.new(seed)
+  for number in [2, 4] {
+    for list_mark in ["", "[]", "［］"] {
+      for required_mark in ["", "!", "！"] {
+        name = copy ["ISBN", "著者", "価格［税込］", "a！b"][rng.below(4)]
+        marks = [list_mark, required_mark].filter(mark => not mark.is_empty())
+        ending = marks.map(mark => mark + helpers.blanks(edit rng)).join("")
+        if marks_read(number, " {name}{ending}") is some(found) {
+          expect found == (not list_mark.is_empty(), not required_mark.is_empty())
+        }
+      }
+    }
+  }
+}
+
+test "a name that ends in a full-width mark needs quotes, in either outline" {
+  (number, ending) = (each(2, 4), each("！", "［］", "［］！", "！［］"))
+  name = each("", "新刊") + ending + each("", "\u{3000}", "\u{200b} \u{fe0f}")
+  for marks in ["", "[]", " []", "!", "[]!"].filter(it => number == 4 or not it.has('!')) {
+    said = complaint(with_line(number, " {name}{marks}"))
+    expect said.starts_with("{number}: ")
+      and said.contains("`!` or `[]`")
+      and said.contains("quote")
+    expect marks_read(number, " \"{name}\"{marks}") == (marks.has('['), marks.has('!'))
+  }
+}
+
+test "full-width marks are plain text inside a name, and in a mapping" {
+  name = each("価格［税込］", "a！b", "a［］b", "a］")
+  store = helpers.store_of(`"著者［］"`, name + `!;"新刊！"`, "copy 著者［］ -> 新刊！")
+  expect paths(store.form) == [name, "新刊！"] and store.mappings.size == 1
+}
+
 test "a comment is a mistake only if it's indented, is in a form and ends in !" {
   (number, indent) = (each(1..11), each("", " ", "\t", "     "))
-  comment = each("#!", "# a!", "# a[]! \t", "#", "# a", "# a! b", "# a!?")
+  comment =
+    each("#!", "# a!", "# a[]! \t", "#", "# a", "# a! b", "# a!?", "# a！", "# a！b", "# a［］")
   said = complaint(with_line(number, indent + comment))
-  if form_lines.has(number) and not indent.is_empty() and comment.trim().ends_with("!") {
+  if form_lines.has(number)
+      and not indent.is_empty()
+      and comment.trim().char_list().last() is some('!' | '！') {
     expect said.starts_with("{number}: ") and said.contains("in quotes") and said.contains("margin")
   } else {
     expect said == "accepted"
