@@ -13,9 +13,10 @@
 7. A mistake in my file is reported with its line, and nothing is drawn from that file.
 8. Two slots of one entry that are filled only from separate lists are both flagged, and folding never hides that. Lists that are picked differently are separate.
 9. A group whose copies don't run straight never folds.
-10. A form's indented line that ends in `!` is never dropped in silence, whatever spaces and invisible characters follow the mark.
+10. A form's indented line that ends in `!` or `！` is never dropped in silence, whatever spaces and invisible characters follow the mark.
 11. No entry is dropped in silence: a field whose picks may leave one out is marked partly sent, and folding never hides that.
 12. With `--used-only`, every line, box and band is still drawn, between the same fields.
+13. An unquoted field that ends in a required or repeating mark, in ASCII or full width, is never read as a plain one.
 
 ## Other rules
 - A field repeats at one level for each `[]` on it and on the groups around it. It's a single slot if it has none. A list of lists that goes into a plain list is flagged too, as flattened.
@@ -34,6 +35,7 @@
 - A `$name` belongs to one store. It has to be made once, above its uses, and has to be used. A copy can read one, but can't make one.
 - In deciding whether copies run straight, names may differ in case and nothing else, so `Größe` is `GRÖSSE`.
 - A mapping's names are matched exactly, including their case, and two fields of one group can't share a name. A line with a control character other than a tab, or with a mark that changes the direction of text, is a mistake, even in a comment.
+- A name that ends in `！` or `［］` needs its quotes only in its outline, and not in a mapping.
 - An indented comment that ends in `!` is refused in a form even if the store has no `mappings`.
 - A picture's file name is the store's name in lower case, with hyphens for spaces and punctuation. Two stores can't share one, even in another case, as Straße and STRASSE would, and `--store` takes either form. An older picture is replaced, but the input never is.
 - Without `--out`, one picture is printed, so a file with several stores needs `--store`.

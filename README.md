@@ -79,7 +79,8 @@ The exit code is 0 even if there are flags, 1 for a mistake in the file, 2 for a
 - The record comes first, then any number of stores, each followed by its `mappings`.
 - Indent a field to put it in a group. `[]` means that it repeats, `!` that the store requires it, and `[]!` both.
 - A field's name may hold spaces. Put it in quotes if it has any of `. , [ ] ! $ # > "` or starts with `(`. In quotes, write `\"` for a quote and `\\` for a backslash.
-- In a store's form, an indented line that begins with `#` and ends with `!` is a mistake, even if spaces or invisible characters follow. If it's a field, write `"# of pages"!`, and if it's a comment, start it at the margin.
+- In either outline, an unquoted name that ends in a full-width `！` or `［］` is a mistake, even if spaces or invisible characters follow. Type `!` or `[]`, or quote the name. `価格［税込］` is an ordinary name.
+- In a store's form, an indented line that begins with `#` and ends with `!` or `！` is a mistake, even if spaces or invisible characters follow. If it's a field, write `"# of pages"!`, and if it's a comment, start it at the margin.
 - An invisible character is one that Unicode calls default ignorable, such as a zero-width space.
 - The record's or a store's name is the rest of its line, just as it's typed, so it takes no quotes.
 - The text in parentheses is shown in the box. Only a constant needs one.

@@ -29,7 +29,15 @@ const punctuation = ascii_set(".,\"[]!$#>")
 // Reads a line such as `authors[]!`.
 pub fn field_line(line: Str) -> FieldLine {
   var input = scan.new(line)
+  is_quoted = input.skip_to_token() == '"'
   name = read_name(edit input)
+  if not is_quoted and ends_in_any(name, ["！", "［］"]) {
+    fail Problem {
+      message: "this name ends in a full-width mark, so type `!` or `[]` instead,"
+        + " or quote the name",
+    }
+  }
+
   repeats = input.eat_token("[]")
   is_required = input.eat_token("!")
   if input.skip_to_token() is not none {
@@ -42,11 +50,12 @@ pub fn field_line(line: Str) -> FieldLine {
   FieldLine { name, repeats, is_required }
 }
 
-pub fn ends_in_required_mark(line: Str) -> Bool { without_blank_end(line).ends_with("!") }
+pub fn ends_in_required_mark(line: Str) -> Bool { ends_in_any(line, ["!", "！"]) }
 
 // Pasted text often ends in characters that can't be seen, and they mustn't hide a mark.
-fn without_blank_end(text: Str) -> Str {
-  unicode.split_suffix_where(text, c => c.is_space() or unicode.is_default_ignorable(c)).0
+fn ends_in_any(text: Str, marks: [Str]) -> Bool {
+  (seen, _) = unicode.split_suffix_where(text, c => c.is_space() or unicode.is_default_ignorable(c))
+  marks.any(mark => seen.ends_with(mark))
 }
 
 // Reads a line such as `join(": ") title.main, title.sub -> Title`.
