@@ -1008,3 +1008,47 @@ test "a full-width repeating mark is a mistake, and nothing is saved" with scena
     expect read_file("maps/s.svg") is none
   })
 }
+
+test "a box's tooltip lists its `$names` among its fields, in the order written" with scenarios {
+  file = """
+    record R
+      name
+      published
+      price
+    store Shop
+      First
+      Last
+      Index
+        Surname
+        Sort name
+      Year
+      Month
+      # Careful! Ask the store first.
+      "新刊！"!
+      価格［税込］!
+    mappings
+      split(" ") name -> $first, $last
+      copy $first -> First
+      copy $last -> Last
+      copy $last -> Index.Surname
+      join(", ") $last, $first -> Index.Sort name
+      split("-") published -> Year, $m
+      lookup("months") $m -> Month
+      copy price -> 価格［税込］
+
+    """
+  report = """
+    Shop: 1 field flagged, 0 not sent
+      新刊！: required, but nothing fills it
+
+    """
+  with_input(file, () => {
+    expect run_command("in --out maps") == CommandResult { stdout: report }
+    expect shapes.tooltips(read_file("maps/shop.svg") else "").sorted() == [
+      "join “, ”\nfrom $last\nfrom $first\nto Index.Sort name",
+      "lookup months\nfrom $m\nto Month",
+      "split “ ”\nfrom name\nto $first (First)\nto $last (Last, Index.Surname)",
+      "split “-”\nfrom published\nto Year\nto $m",
+    ]
+  })
+}

@@ -65,6 +65,11 @@ pub fn of_class(shapes: [Shape], class: Str) -> List<Shape> {
   shapes.filter(shape => shape.classes.has(class) and not shape.groups.has("key"))
 }
 
+// Each box's tooltip. The first title is the picture's own.
+pub fn tooltips(svg: Str) -> List<Text> {
+  svg.split_text("<title>").list()[2..].map(rest => rest.cut('<').0.replace("&quot;", "\""))
+}
+
 fn attribute(markup: Str, name: Str) -> Str? { (try markup.cut_text(" {name}=\"").1).cut('"').0 }
 
 fn number(text: Str?) -> Int {
