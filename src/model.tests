@@ -9,7 +9,7 @@ import ./picture
 import ./shapes { Point, Shape, areas, around, band_pieces, of_class, read_shapes }
 import ./samples {
   Node, Sample, Step, copies_sample, entries_sample, is_below, is_group, last_name, leaves,
-  lists_sample, prefixes, steps_of, without_picks, sample,
+  lists_sample, names_sample, prefixes, steps_of, without_picks, sample,
 }
 
 fn view_of(store: Crosswalk, is_folding: Bool, is_hiding: Bool) -> View {
@@ -601,6 +601,88 @@ test "each band and wire joins what the model says, and looks as it says" (
 
 test "the bands and wires are the model's in the files that cover every kind of fold" {
   for seed in 0..300 { check_links(sample(seed), is_folding: true) }
+}
+
+// The tooltips.
+
+fn source_line(source: Str) -> Text {
+  if not source.has('[') { return "from {source}" }
+  "from {without_picks(source)}, picking {pick_label(source).trim_prefix("pick ")}"
+}
+
+// The fields that copies take a `$name` into.
+fn copied_into(made: Sample, name: Text) -> List<Text> {
+  made.lines.filter(it => it.keyword == "copy" and it.from == [name]).map(it => copy it.to[0])
+}
+
+fn target_line(made: Sample, target: Text) -> Text {
+  fields = copied_into(made, target)
+  if target.starts_with("$") and not fields.is_empty() {
+    "to {target} ({fields.join(", ")})"
+  } else {
+    "to {target}"
+  }
+}
+
+fn expected_tooltips(made: Sample) -> List<Text> {
+  var tips = List<Text>()
+  for step in made.lines {
+    for source in step.from.filter(it => it.has('[')) {
+      tips.push("{pick_label(source)}\nfrom {without_picks(source)}")
+    }
+
+    if step.keyword == "copy" { continue }
+
+    lines = step.from.map(it => source_line(it)) + step.to.map(it => target_line(made, it))
+    tips.push("{label(step).trim()}\n{lines.join("\n")}")
+  }
+
+  tips.sorted()
+}
+
+fn check_tooltips(made: Sample, is_folding: Bool = true, is_hiding: Bool = false) {
+  store = parse.crosswalks(made.text())[0]
+  svg = picture.svg(store, view_of(store, is_folding, is_hiding))
+  (tips, shown) = (shapes.tooltips(svg), read_shapes(svg))
+  expect tips.sorted() == expected_tooltips(spelled_out(made))
+
+  // Each is on its own box.
+  for at, keyword in of_class(shown, "keyword") {
+    expect tips[at].cut('\n').0 == "{keyword.text} {of_class(shown, "note")[at].text}".trim()
+  }
+}
+
+test "each tooltip lists every input and then every output, in the order written" (
+  seed: Int,
+  is_folding: Bool,
+  is_hiding: Bool,
+) {
+  check_tooltips(lists_sample(seed), is_folding, is_hiding)
+  check_tooltips(names_sample(seed), is_folding, is_hiding)
+}
+
+test "the made-up files cover each way that a `$name` shows in a tooltip" {
+  var seen = Map<Text, Int>()
+  for seed in 0..100 {
+    made = names_sample(seed)
+    check_tooltips(made)
+    for step in made.lines {
+      made_names = step.to.filter(it => it.starts_with("$"))
+      if 0 < made_names.size < step.to.size { seen.increment("beside a field") }
+      if made.lines.any(next => made_names.count(name => next.from.has(name)) > 1) {
+        seen.increment("two into one box")
+      }
+
+      for name in made_names {
+        fields = copied_into(made, name)
+        if fields.is_empty() { seen.increment("never copied") }
+        if Set.of(fields).size < fields.size { seen.increment("copied twice into one field") }
+        if fields != fields.sorted() { seen.increment("copied out of the form's order") }
+      }
+    }
+  }
+
+  expect seen.size == 5 and seen.all((_, count) => count >= 5)
 }
 
 fn check_picture(made: Sample, is_folding: Bool = true, is_hiding: Bool = false) {

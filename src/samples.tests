@@ -149,6 +149,28 @@ pub fn lists_sample(seed: Int) -> Sample {
   made
 }
 
+// A file that splits a field into several `$names`, and then copies and joins them in any order.
+pub fn names_sample(seed: Int) -> Sample {
+  var rng = random.new(seed), made = Sample { record: [], form: [], lines: [] }
+  grow(edit rng, "", 1, 0.15, edit made.record)
+  for path in ["x", "y", "z"] { made.add_field(path, false) }
+  (sources, targets) = (leaves(made.record, ""), leaves(made.form, ""))
+
+  names: List<Text> = ["$a", "$b", "$c d"]
+  parts = rng.sample(names + targets[..1], 2 + rng.below(3))
+  made.lines.push(Step { keyword: "split", from: pick(edit rng, sources, 1), to: parts })
+  working = parts.filter(part => part.starts_with("$"))
+  for _ in 0..rng.below(6) {
+    made.add_copy(pick(edit rng, working, 1)[0], pick(edit rng, targets, 1)[0])
+  }
+
+  var joined = working + pick(edit rng, sources + working, 2)
+  rng.shuffle(edit joined)
+  made.lines.push(Step { keyword: "join", from: joined, to: pick(edit rng, targets, 1) })
+  made.disturb(edit rng)
+  made
+}
+
 const pick_choices: List<Text> = [
   "[1]",
   "[2]",
