@@ -17,6 +17,7 @@
 11. No entry is dropped in silence: a field whose picks may leave one out is marked partly sent, and folding never hides that.
 12. With `--used-only`, every line, box and band is still drawn, between the same fields.
 13. An unquoted field that ends in a required or repeating mark, in ASCII or full width, is never read as a plain one.
+14. An operation's tooltip lists all of its inputs and outputs, in the order written.
 
 ## Other rules
 - A field repeats at one level for each `[]` on it and on the groups around it. It's a single slot if it has none. A list of lists that goes into a plain list is flagged too, as flattened.
@@ -42,5 +43,6 @@
 - With `--used-only`, a required group that nothing fills keeps its row for its flag, but the optional fields inside it are hidden.
 - The panel of an outline with no rows left is one row high.
 - A folded row lists the fields inside it, cut to 36 columns.
-- A box's note is cut to 24 columns. Its tooltip has all of it, and the order of its inputs and outputs.
-- Each picked source has a box of its own, and so does each field of a picked group. The box shows each pick after its list's name, and is never cut.
+- A box's note is cut to 24 columns. Its tooltip has all of it.
+- A tooltip shows a `$name` without its quotes, and lists a field once for each copy of the `$name` into it.
+- Each picked source has a box of its own, and so does each field of a picked group. The box shows each pick after its list's name, and is never cut. Its tooltip gives only the field that it reads, since no output is written for it.

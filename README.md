@@ -85,6 +85,7 @@ The exit code is 0 even if there are flags, 1 for a mistake in the file, 2 for a
 - The record's or a store's name is the rest of its line, just as it's typed, so it takes no quotes.
 - The text in parentheses is shown in the box. Only a constant needs one.
 - A `$name` passes a value to a later line, to chain operations.
+- A box's tooltip lists every input and then every output, in the order written. If copies take an output `$name` into fields, those follow it in the copies' order, as in `to $last (Last, Index.Surname)`.
 - Copying a group copies each of its fields to the field of the same name.
 
 ### Picks and merges
@@ -136,7 +137,7 @@ The proofs cover what the program decides to flag, fold, hide and draw. Reading 
 - That each store's picture is saved under its own name, and follows the options that were given.
 - All of the drawing, including that things are drawn where they were placed. Made-up files, with group copies, picks, merges and forms of other shapes, are compared with a slow model, with and without `--used-only`, by reading the SVG's shapes back:
   - each row's name, indent, star, repeat mark, flags, and "not sent" or "partly sent", by where they're drawn
-  - the picks that each box shows
+  - the picks that each box shows, and the inputs and outputs in its tooltip
   - where each band and line starts and ends, and whether it's drawn as a value, a list or a squeeze
   - the words of the flags and the counts, in the picture and on the terminal
 - That no box covers anything as drawn, no words collide, and nothing runs off the picture. Text is measured with Arial's real widths, for Latin, Greek and Cyrillic letters and for signs, and with Noto's for emoji. For other scripts the program's widths are rough estimates.

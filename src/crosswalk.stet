@@ -14,15 +14,29 @@ pub table Operation | keyword: Str {
   pick              | "pick"
 }
 
-// A mapping reads fields of the record, and what earlier mappings made.
-pub type Input = field(Size) | mapping(Size)
+// A mapping reads fields of the record, and what earlier mappings made. That has a `$name`, unless
+// a pick made it.
+pub type Input = field(Size) | mapping(id: Size, name: Text?)
+
+// A mapping fills fields of the form, and makes `$names` for later mappings.
+pub type Output = field(Size) | working(Text)
 
 pub data Mapping {
   operation: Operation,
   note: Text? = none,      // a separator, a lookup table's name or a constant's value
   picks: List<Pick> = [],  // from the outside in
   inputs: List<Input>,
-  outputs: List<Size>,  // fields of the form
+  outputs: List<Output>,
+}
+
+// The fields of the form that a mapping fills.
+pub fn Mapping.targets(self) -> List<Size> {
+  @outputs.filter_map(output => if output is :field(field) { field } else { none })
+}
+
+// The field that a copy fills, or none for any other operation.
+pub fn Mapping.copied_to(self) -> Size? {
+  if @operation is :plain_copy and @outputs is [:field(field)] { field } else { none }
 }
 
 // How many `[]` a mapping takes off each field that reaches it, if the field has as many left.
@@ -42,11 +56,13 @@ pub type Crosswalk {
   claim every id, mapping in @mappings {
     (mapping.operation is :constant) == mapping.inputs.is_empty()
       and (every input in mapping.inputs { is_available(input, @record.fields.size, id) })
-      and (every field in mapping.outputs { field < @form.fields.size })
+      and (every output in mapping.outputs { is_in_form(output, @form.fields.size) })
   }
   // A copy has one source and one target.
   claim every mapping in @mappings {
-    if mapping.operation is :plain_copy { mapping.inputs.size == 1 and mapping.outputs.size == 1 }
+    if mapping.operation is :plain_copy {
+      mapping.inputs.size == 1 and mapping.outputs is [:field(_)]
+    }
   }
   // Only a pick has picks, and it reads one field of the record.
   claim every mapping in @mappings { has_picks_in_place(mapping) }
@@ -58,15 +74,19 @@ pub type Crosswalk {
   }
   claim every field, ids in @writers {
     every id: Size {
-      ids.has(id) == (id < @mappings.size and @mappings[id].outputs.has(field))
+      ids.has(id) == (id < @mappings.size and @mappings[id].outputs.has(:field(field)))
     }
   }
 
 fn is_available(input: Input, field_count: Int, mapping_count: Int) -> Bool {
   match input {
     :field(field) => field < field_count
-    :mapping(id) => id < mapping_count
+    :mapping(id, _) => id < mapping_count
   }
+}
+
+fn is_in_form(output: Output, field_count: Int) -> Bool {
+  if output is :field(field) { field < field_count } else { true }
 }
 
 fn has_picks_in_place(mapping: Mapping) -> Bool {
@@ -95,9 +115,9 @@ pub fn Crosswalk.new(take record: Outline, take form: Outline) -> Crosswalk {
 pub fn Crosswalk.add(edit self, take mapping: Mapping) {
   require (mapping.operation is :constant) == mapping.inputs.is_empty()
   require mapping.inputs.all(input => is_available(input, @record.fields.size, @mappings.size))
-  require mapping.outputs.all(field => field < @form.fields.size)
+  require mapping.outputs.all(output => is_in_form(output, @form.fields.size))
   require if mapping.operation is :plain_copy {
-    mapping.inputs.size == 1 and mapping.outputs.size == 1
+    mapping.inputs.size == 1 and mapping.outputs is [:field(_)]
   }
 
   require has_picks_in_place(mapping)
@@ -124,11 +144,11 @@ pub fn Crosswalk.add(edit self, take mapping: Mapping) {
       every other: Size {
         ids.has(other)
           == ((old @writers)[field].has(other)
-            or (other == id and mapping.outputs[..at].has(field)))
+            or (other == id and mapping.outputs[..at].has(:field(field))))
       }
     }
 
-    @writers[output].add(id)
+    if output is :field(field) { @writers[field].add(id) }
   }
 
   @mappings.push(mapping)

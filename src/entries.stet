@@ -64,7 +64,7 @@ pub spec fn list_enters(crosswalk: Crosswalk, list: PickedList, id: Size) -> Boo
   id < crosswalk.mappings.size and any input in crosswalk.mappings[id].inputs {
     match input {
       :field(source) => is_list_of(crosswalk.record, source, crosswalk.mappings[id].picks, list)
-      :mapping(earlier) => earlier < id and list_feeds(crosswalk, list, earlier)
+      :mapping(earlier, _) => earlier < id and list_feeds(crosswalk, list, earlier)
     }
   }
 }
@@ -72,7 +72,7 @@ pub spec fn list_enters(crosswalk: Crosswalk, list: PickedList, id: Size) -> Boo
 // A field whose list is `list` reaches the form's field `target`.
 pub spec fn list_reaches(crosswalk: Crosswalk, list: PickedList, target: Size) -> Bool {
   any id, mapping in crosswalk.mappings {
-    mapping.outputs.has(target) and list_feeds(crosswalk, list, id)
+    mapping.outputs.has(:field(target)) and list_feeds(crosswalk, list, id)
   }
 }
 
@@ -303,7 +303,7 @@ fn carried_lists(crosswalk: Crosswalk) -> List<Lists> {
 
     entering = united(mapping.inputs.map(input => match input {
       :field(source) => own_list(crosswalk.record, source, mapping.picks)
-      :mapping(earlier) => copy carried[earlier]
+      :mapping(earlier, _) => copy carried[earlier]
     }))
 
     carried.push(

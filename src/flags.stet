@@ -20,7 +20,7 @@ pub spec fn traces_back(mappings: [Mapping], id: Size) -> Bool {
   id < mappings.size
     and (mappings[id].operation is :constant or not mappings[id].inputs.is_empty())
     and every input in mappings[id].inputs {
-      if input is :mapping(earlier) { earlier < id and traces_back(mappings, earlier) }
+      if input is :mapping(earlier, _) { earlier < id and traces_back(mappings, earlier) }
     }
 }
 
@@ -43,7 +43,7 @@ pub spec fn feeds(crosswalk: Crosswalk, source: Size, left: Int, id: Size) -> Bo
       before = left + takes_off(crosswalk.mappings[id])
       match input {
         :field(field) => field == source and crosswalk.record.fields[source].levels == before
-        :mapping(earlier) => earlier < id and feeds(crosswalk, source, before, earlier)
+        :mapping(earlier, _) => earlier < id and feeds(crosswalk, source, before, earlier)
       }
     }
 }
@@ -51,7 +51,7 @@ pub spec fn feeds(crosswalk: Crosswalk, source: Size, left: Int, id: Size) -> Bo
 // By some route, `source` reaches the form's field `target` with more `[]` left than that has.
 pub spec fn overfills(crosswalk: Crosswalk, source: Size, target: Size) -> Bool {
   target < crosswalk.form.fields.size and any id, mapping in crosswalk.mappings {
-    mapping.outputs.has(target) and any left: Int {
+    mapping.outputs.has(:field(target)) and any left: Int {
       left > crosswalk.form.fields[target].levels and feeds(crosswalk, source, left, id)
     }
   }
@@ -60,15 +60,17 @@ pub spec fn overfills(crosswalk: Crosswalk, source: Size, target: Size) -> Bool 
 // A group counts as filled if any field inside it is.
 pub spec fn is_traced(crosswalk: Crosswalk, target: Size) -> Bool {
   target < crosswalk.form.fields.size and any id, mapping in crosswalk.mappings {
-    traces_back(crosswalk.mappings, id)
-      and any output in mapping.outputs { target <= output < crosswalk.form.fields[target].end }
+    traces_back(crosswalk.mappings, id) and any output in mapping.outputs {
+      output is :field(field) and target <= field < crosswalk.form.fields[target].end
+    }
   }
 }
 
 pub spec fn is_filled_twice(crosswalk: Crosswalk, target: Size) -> Bool {
   any id, mapping in crosswalk.mappings {
-    mapping.outputs.has(target)
-      and any other_id, other in crosswalk.mappings { other_id != id and other.outputs.has(target) }
+    mapping.outputs.has(:field(target)) and any other_id, other in crosswalk.mappings {
+      other_id != id and other.outputs.has(:field(target))
+    }
   }
 }
 
@@ -124,7 +126,7 @@ fn is_filled(crosswalk: Crosswalk, target: Size) -> Bool {
 
   for inner in target..crosswalk.form.fields[target].end {
     invariant every mapping in crosswalk.mappings {
-      every output in mapping.outputs { not target <= output < inner }
+      every output in mapping.outputs { not (output is :field(field) and target <= field < inner) }
     }
 
     if not crosswalk.writers[inner].is_empty() { return true }
@@ -201,6 +203,6 @@ pub fn deepest_sources(crosswalk: Crosswalk) -> List<Repeating?> {
 pub fn arriving(crosswalk: Crosswalk, deepest: [Repeating?], input: Input) -> Repeating? {
   match input {
     :field(source) => Repeating { source, left: crosswalk.record.fields[source].levels }
-    :mapping(earlier) => deepest[earlier]
+    :mapping(earlier, _) => deepest[earlier]
   }
 }

@@ -29,9 +29,10 @@ pub spec fn is_sole_copy(mappings: [Mapping], source: Size, target: Size) -> Boo
   any id, mapping in mappings {
     mapping.operation is :plain_copy
       and mapping.inputs == [:field(source)]
-      and mapping.outputs == [target]
+      and mapping.outputs == [:field(target)]
       and every other_id, other in mappings {
-        other_id == id or not (other.inputs.has(:field(source)) or other.outputs.has(target))
+        other_id == id
+          or not (other.inputs.has(:field(source)) or other.outputs.has(:field(target)))
       }
   }
 }
@@ -437,7 +438,7 @@ pub fn sole_copy(crosswalk: Crosswalk, ids: Set<Size>) -> Pair? {
       and every id in ids {
         id < crosswalk.mappings.size
           and crosswalk.mappings[id].inputs == [:field(pair.source)]
-          and crosswalk.mappings[id].outputs == [pair.target]
+          and crosswalk.mappings[id].outputs == [:field(pair.target)]
       }
       and not ids.is_empty()
   }
@@ -455,7 +456,7 @@ pub fn sole_copy(crosswalk: Crosswalk, ids: Set<Size>) -> Pair? {
   mapping = crosswalk.mappings[ids.keys()[0]]
   if mapping.operation is :plain_copy
       and mapping.inputs is [:field(source)]
-      and mapping.outputs is [target]
+      and mapping.outputs is [:field(target)]
       and crosswalk.readers[source].size == 1
       and crosswalk.writers[target].size == 1 {
     return Pair { source, target }

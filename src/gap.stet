@@ -1,7 +1,7 @@
 // Draws the boxes, wires and bands between the outlines, and the key to them.
 import markup
 import unicode
-import ./crosswalk { Crosswalk, Mapping }
+import ./crosswalk { Crosswalk, Input, Mapping, Output }
 import ./layout { Layout, PlacedBox, Route }
 import ./lettering
 import ./outline { Outline }
@@ -50,7 +50,8 @@ pub fn Gap.draw(self, crosswalk: Crosswalk, placed: Layout) -> Html {
     }
   }
 
-  for box in placed.boxes { drawn.add(@box(crosswalk, box)) }
+  copies = copies_by_name(crosswalk)
+  for box in placed.boxes { drawn.add(@box(crosswalk, copies, box)) }
 
   "<g class='gap'>\n{drawn}</g>\n"
 }
@@ -152,39 +153,61 @@ fn box_width(record: Outline, mapping: Mapping) -> Int {
   keyword_width(mapping) + lettering.width(note(record, mapping), 12) + 26
 }
 
+// The paths of the fields that copies take each `$name` into, in the copies' order.
+type Copies = Map<Text, List<Text>>
+
+fn copies_by_name(crosswalk: Crosswalk) -> Copies {
+  var copies: Copies = Map()
+  for mapping in crosswalk.mappings {
+    if mapping.copied_to() is some(target) and mapping.inputs is [:mapping(_, some(name))] {
+      copies.get_or_insert(name, []).push(crosswalk.form.path(target))
+    }
+  }
+
+  copies
+}
+
 // The wires can't show the order of a join's inputs or a split's outputs, so this does.
-fn tooltip(crosswalk: Crosswalk, mapping: Mapping) -> Text {
+fn tooltip(crosswalk: Crosswalk, copies: Copies, mapping: Mapping) -> Text {
   var lines: List<Text> = [
     "{mapping.operation.keyword} {note(crosswalk.record, mapping, Int.max_value())}".trim(),
   ]
-  for input in mapping.inputs {
-    lines.push(match input {
-      :field(source) => "from {crosswalk.record.path(source)}"
-      :mapping(earlier) => "from {describe(crosswalk.record, crosswalk.mappings[earlier])}"
-    })
+  for input in mapping.inputs { lines.push("from {describe_input(crosswalk, input)}") }
+  for output in mapping.outputs {
+    lines.push("to {describe_output(crosswalk.form, copies, output)}")
   }
 
-  for target in mapping.outputs { lines.push("to {crosswalk.form.path(target)}") }
   lines.join("\n")
 }
 
-// What a tooltip calls the box that feeds its own.
-fn describe(record: Outline, mapping: Mapping) -> Text {
-  if mapping.operation is :pick and mapping.inputs is [:field(source)] {
-    "{record.path(source)}, picking {note(record, mapping)}"
-  } else {
-    "a {mapping.operation.keyword}"
+fn describe_input(crosswalk: Crosswalk, input: Input) -> Text {
+  match input {
+    :field(source) => crosswalk.record.path(source)
+    :mapping(_, some(name)) => "${name}"
+    :mapping(id, none) => {
+      pick = crosswalk.mappings[id]
+      "{describe_input(crosswalk, pick.inputs[0])}, picking {note(crosswalk.record, pick)}"
+    }
   }
 }
 
-fn Gap.box(self, crosswalk: Crosswalk, placed: PlacedBox) -> Html {
+// A copy has no box, so the box that makes its `$name` says where it goes.
+fn describe_output(form: Outline, copies: Copies, output: Output) -> Text {
+  match output {
+    :field(target) => form.path(target)
+    :working(name) if copies.get(name) is some(paths) => "${name} ({paths.join(", ")})"
+    :working(name) => "${name}"
+  }
+}
+
+fn Gap.box(self, crosswalk: Crosswalk, copies: Copies, placed: PlacedBox) -> Html {
   mapping = crosswalk.mappings[placed.mapping]
   x = @column_left(placed.spot.column)
   y = placed.spot.middle
   keyword = mapping.operation.keyword
   """
     <g class="{keyword}">
-    <title>{tooltip(crosswalk, mapping)}</title>
+    <title>{tooltip(crosswalk, copies, mapping)}</title>
     <rect class="box" x="{x}" y="{y - layout.box_height / 2}" width="{@column_width}" height="{layout.box_height}" rx="5"/>
     <text class="keyword" x="{x + 9}" y="{y + 4}">{keyword}</text>
     <text class="note right" x="{x + @column_width - 9}" y="{y + 4}" xml:space="preserve">{note(crosswalk.record, mapping)}</text>

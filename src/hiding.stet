@@ -17,7 +17,7 @@ pub spec fn holds_source(crosswalk: Crosswalk, id: Size) -> Bool {
 pub spec fn holds_target(crosswalk: Crosswalk, id: Size) -> Bool {
   any inner in 0..crosswalk.form.fields.size {
     crosswalk.form.is_on_path(id, inner)
-      and any mapping in crosswalk.mappings { mapping.outputs.has(inner) }
+      and any mapping in crosswalk.mappings { mapping.outputs.has(:field(inner)) }
   }
 }
 

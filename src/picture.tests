@@ -46,7 +46,7 @@ test "a band stands for its copies, unless folding is off" {
 
 test "a box's tooltip lists its inputs in the order that they're joined" {
   picture = drawn("a;b", "x", `constant("1") -> $c;join b, $c, a -> x`)
-  expect picture.contains("<title>join\nfrom b\nfrom a constant\nfrom a\nto x</title>")
+  expect picture.contains("<title>join\nfrom b\nfrom $c\nfrom a\nto x</title>")
 }
 
 test "a split's tooltip lists its outputs in their order, not the form's" {

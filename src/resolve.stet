@@ -1,5 +1,5 @@
 // Turns the names in a store's mapping lines into fields and earlier mappings.
-import ./crosswalk { Crosswalk, Input, Mapping }
+import ./crosswalk { Crosswalk, Input, Mapping, Output }
 import ./outline { Outline, leads_to }
 import ./picks { Pick }
 import ./syntax { MappingLine, Problem, Reference, WrittenPick }
@@ -21,12 +21,15 @@ pub fn Resolver.add(edit self, line: MappingLine, number: Int) {
     }
   }
 
-  var inputs = List<Input>(), outputs = List<Size>()
+  var inputs = List<Input>(), outputs = List<Output>()
   for source in line.sources { inputs.push(@read(source)) }
   for target in line.targets {
     match target {
-      :working(name) => @make(name, number)
-      :path(names, _) => outputs.push(find_leaf(@crosswalk.form, names))
+      :working(name) => {
+        @make(name, number)
+        outputs.push(:working(name))
+      }
+      :path(names, _) => outputs.push(:field(find_leaf(@crosswalk.form, names)))
     }
   }
 
@@ -49,7 +52,7 @@ fn Resolver.copy_group(edit self, from: Size, picks: [Pick], to: Size) {
     names = @crosswalk.form.names(to) + @crosswalk.record.names(source, start: from)
     target = find_leaf(@crosswalk.form, names)
     input = @read_field(source, picks)
-    @crosswalk.add(Mapping { operation: :plain_copy, inputs: [input], outputs: [target] })
+    @crosswalk.add(Mapping { operation: :plain_copy, inputs: [input], outputs: [:field(target)] })
   }
 }
 
@@ -58,7 +61,7 @@ fn Resolver.read_field(edit self, source: Size, picks: [Pick]) -> Input {
   if picks.is_empty() { return :field(source) }
 
   @crosswalk.add(Mapping { operation: :pick, picks, inputs: [:field(source)], outputs: [] })
-  :mapping(@crosswalk.mappings.size - 1)
+  :mapping(@crosswalk.mappings.size - 1, none)
 }
 
 fn Resolver.read(edit self, source: Reference) -> Input {
@@ -70,7 +73,7 @@ fn Resolver.read(edit self, source: Reference) -> Input {
     :working(name) => {
       edit value = @working.get(name) else fail Problem { message: "no line above makes `${name}`" }
       value.is_used = true
-      :mapping(value.maker)
+      :mapping(value.maker, name)
     }
   }
 }

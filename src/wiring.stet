@@ -20,11 +20,13 @@ pub data Wiring {
 pub spec fn connects(mapping: Mapping, id: Size, from: End, to: End) -> Bool {
   is_read = match from {
     :source(field) => mapping.inputs.has(:field(field))
-    :box(earlier) => mapping.inputs.has(:mapping(earlier))
+    :box(earlier) => any input in mapping.inputs {
+      input is :mapping(maker, _) and maker == earlier
+    }
     :target(_) => false
   }
 
-  is_filled = to is :target(field) and mapping.outputs.has(field)
+  is_filled = to is :target(field) and mapping.outputs.has(:field(field))
   if mapping.operation is :plain_copy {
     is_read and is_filled
   } else {
@@ -41,7 +43,7 @@ pub spec fn has_wire(wires: [Wire], from: End, to: End) -> Bool {
 // A copy has no wire if its field is inside a fold.
 pub spec fn is_drawn(mapping: Mapping, view: View) -> Bool {
   mapping.operation is not :plain_copy
-    or any target in mapping.outputs { view.form_rows.has(target) }
+    or any output in mapping.outputs { output is :field(target) and view.form_rows.has(target) }
 }
 
 fn band(fold: Fold) -> Wire {
@@ -61,7 +63,7 @@ pub spec fn runs_forward(mappings: [Mapping], columns: [Size?], start: Int) -> B
 }
 
 pub spec fn is_fed_from_left(columns: [Size?], id: Size, input: Input) -> Bool {
-  if input is :mapping(earlier)
+  if input is :mapping(earlier, _)
       and earlier < id < columns.size
       and columns[earlier] is some(before)
       and columns[id] is some(here) {
@@ -96,9 +98,8 @@ pub fn of(crosswalk: Crosswalk, view: View) -> Wiring {
 
     invariant every wire in wires { is_warranted(crosswalk, view, wire) }
 
-    if mapping.operation is not :plain_copy or shown.has(mapping.outputs[0]) {
-      wires.append(wires_of(crosswalk, id, deepest, room[id]))
-    }
+    if mapping.copied_to() is some(target) and not shown.has(target) { continue }
+    wires.append(wires_of(crosswalk, id, deepest, room[id]))
   }
 
   // Two working values can run between the same two boxes.
@@ -133,20 +134,19 @@ fn wires_of(crosswalk: Crosswalk, id: Size, deepest: [Repeating?], room: Size?) 
   }
 
   mapping = crosswalk.mappings[id]
-  is_copy = mapping.operation is :plain_copy
-  to: End = if is_copy { :target(mapping.outputs[0]) } else { :box(id) }
+  to: End = if mapping.copied_to() is some(target) { :target(target) } else { :box(id) }
   inward = mapping.inputs.map(input => {
     from: End = match input {
       :field(field) => :source(field)
-      :mapping(earlier) => :box(earlier)
+      :mapping(earlier, _) => :box(earlier)
     }
 
     Wire { from, to, load: load(flags.levels(flags.arriving(crosswalk, deepest, input)), room) }
   })
 
-  if is_copy { return inward }
+  if mapping.operation is :plain_copy { return inward }
 
-  inward + mapping.outputs.map(target => {
+  inward + mapping.targets().map(target => {
     carried = load(flags.levels(deepest[id]), crosswalk.form.fields[target].levels)
     Wire { from: :box(id), to: :target(target), load: carried }
   })
@@ -166,14 +166,14 @@ fn load(levels: Size, room: Size?) -> Load {
 // to.
 fn room_downstream(crosswalk: Crosswalk) -> List<Size?> {
   var room = crosswalk.mappings.map(mapping => {
-    mapping.outputs.map(target => crosswalk.form.fields[target].levels).min()
+    mapping.targets().map(target => crosswalk.form.fields[target].levels).min()
   })
 
   for id, mapping in reverse crosswalk.mappings {
     here = (room[id] else continue) + mapping.levels_taken()
     room[id] = here
     for input in mapping.inputs {
-      if input is :mapping(earlier) { room[earlier] = min(room[earlier] else here, here) }
+      if input is :mapping(earlier, _) { room[earlier] = min(room[earlier] else here, here) }
     }
   }
 
@@ -184,7 +184,7 @@ fn room_downstream(crosswalk: Crosswalk) -> List<Size?> {
 fn columns(mappings: [Mapping]) -> List<Size?> {
   proved require every id, mapping in mappings {
     every input in mapping.inputs {
-      if input is :mapping(earlier) { earlier < id }
+      if input is :mapping(earlier, _) { earlier < id }
     }
   }
 
@@ -198,7 +198,7 @@ fn columns(mappings: [Mapping]) -> List<Size?> {
       invariant runs_forward(mappings, found, id + 1) and found[id] == here
       invariant every seen in mapping.inputs[..at] { is_fed_from_left(found, id, seen) }
 
-      if input is :mapping(earlier) and found[earlier] is some(column) {
+      if input is :mapping(earlier, _) and found[earlier] is some(column) {
         found[earlier] = max(column, here + 1)
       }
     }
