@@ -1052,3 +1052,47 @@ test "a box's tooltip lists its `$names` among its fields, in the order written"
     ]
   })
 }
+
+const three_stores = """
+  record R
+    isbn
+    title
+  store Alder Books
+    ISBN!
+    Title!
+  mappings
+    copy isbn -> ISBN
+  store Birch
+    ISBN!
+  mappings
+    copy isbn -> ISBN
+  store Cedar
+    ISBN!
+    Title
+  mappings
+    copy isbn -> ISBN
+    copy title -> Title
+
+  """
+
+test "each named store is drawn and listed once, in the file's order" with scenarios {
+  report = """
+    Alder Books: 1 field flagged, 1 not sent
+      Title: required, but nothing fills it
+    Cedar: 0 fields flagged, 0 not sent
+
+    """
+  with_input(three_stores, () => {
+    expect run_command("in --out maps --store Cedar --store 'Alder Books' --store alder-books")
+      == CommandResult { stdout: report }
+    expect read_file("maps/cedar.svg") is not none and read_file("maps/birch.svg") is none
+  })
+}
+
+test "a name that matches no store stops the others being saved" with scenarios {
+  with_input(three_stores, () => {
+    expect run_command("in --out maps --store Maple --store Birch")
+      == refusal(2, "there's no store `Maple` among Alder Books, Birch, Cedar")
+    expect read_file("maps/birch.svg") is none
+  })
+}
