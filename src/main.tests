@@ -1096,3 +1096,36 @@ test "a name that matches no store stops the others being saved" with scenarios 
     expect read_file("maps/birch.svg") is none
   })
 }
+
+test "whichever stores are named, either just those are drawn or the run is refused"
+    with scenarios {
+  // Each name, and the picture that it asks for.
+  names = [
+    ("Alder Books", "alder-books"),
+    ("alder-books", "alder-books"),
+    ("BIRCH", "birch"),
+    ("Cedar", "cedar"),
+    ("Maple", ""),
+  ]
+  named = List.filled_by(each(1..=3), _ => names[each(0..5)])
+  options = named.map(name => "--store '{name.0}'").join(" ")
+  slugs = ["alder-books", "birch", "cedar"]
+  is_known = named.all(name => slugs.has(name.1))
+  wanted = slugs.filter(slug => is_known and named.any(name => name.1 == slug))
+  with_input(three_stores, () => {
+    for slug in slugs { write_file("{slug}.svg", "stale") }
+    saved = run_command("in --out . {options}")
+    expect saved.exit_code == if is_known { 0 } else { 2 }
+    expect saved.stdout == wanted.map(slug => run_command("in -o alone -s {slug}").stdout).join("")
+    for slug in slugs {
+      expect read_file("{slug}.svg") == (read_file("alone/{slug}.svg") else "stale")
+    }
+
+    printed = run_command("in {options}")
+    if wanted is [only] {
+      expect printed.exit_code == 0 and printed.stdout == read_file("{only}.svg")
+    } else {
+      expect printed.exit_code == 2 and printed.stdout == ""
+    }
+  })
+}
