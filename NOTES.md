@@ -18,6 +18,7 @@
 12. With `--used-only`, every line, box and band is still drawn, between the same fields.
 13. An unquoted field that ends in a required or repeating mark, in ASCII or full width, is never read as a plain one.
 14. An operation's tooltip lists all of its inputs and outputs, in the order written.
+15. No store that `--store` names is skipped in silence.
 
 ## Other rules
 - A field repeats at one level for each `[]` on it and on the groups around it. It's a single slot if it has none. A list of lists that goes into a plain list is flagged too, as flattened.
@@ -40,6 +41,7 @@
 - An indented comment that ends in `!` is refused in a form even if the store has no `mappings`.
 - A picture's file name is the store's name in lower case, with hyphens for spaces and punctuation. Two stores can't share one, even in another case, as Straße and STRASSE would, and `--store` takes either form. An older picture is replaced, but the input never is.
 - Without `--out`, one picture is printed, so a file with several stores needs `--store`.
+- If several `--store` names match no store, the message gives the first.
 - With `--used-only`, a required group that nothing fills keeps its row for its flag, but the optional fields inside it are hidden.
 - The panel of an outline with no rows left is one row high.
 - A folded row lists the fields inside it, cut to 36 columns.

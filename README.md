@@ -28,6 +28,8 @@ So two slips still fold. The names of inner groups don't count when the order is
     tmp/main examples/heron.crosswalk --out tmp/maps                    # saves three SVGs, and lists the flags
     tmp/main examples/heron.crosswalk --store "Pageturn Books" > tmp/pageturn.svg
 
+`--store` may repeat. Each named store is drawn and listed once, in the file's order. If any name matches no store, the exit code is 2 and nothing is saved. Without `--out`, naming two different stores exits with 2 too, and prints no picture.
+
 `--no-fold` opens every group, so there are no bands.
 
 `--used-only` shows only the rows that a line or a band starts or ends at, the flagged ones, and the groups around those. So a required field that nothing fills keeps its row and its flag. The other rows are hidden, and the rest close up in the same order and with the same indents.
@@ -125,6 +127,7 @@ The proofs cover what the program decides to flag, fold, hide and draw. Reading 
 - Of the rows that folding leaves, `--used-only` keeps exactly the fields that a mapping reads or fills, the flagged ones, and the groups around those. It counts the rest as hidden. The folds, the flags and the mappings that are drawn stay the same, and no line or band loses the row at either end.
 - Each fold gets a band between its own two groups, each mapping that isn't folded away gets its lines, and there are no others. That they're placed level with the right rows is only tested.
 - The boxes stand in columns, each to the left of the boxes that it feeds. A line meets the middle of the box that it starts or ends at. Each line or band has room kept for it in every column that it crosses, and no box is placed on that room or on another box.
+- The names after `--store` choose just the stores that go by them, each once and in the file's order, and are refused exactly when one matches no store. Which spellings count as a store's name, and that the chosen stores are then drawn, is only tested.
 - Nothing is drawn or saved until the whole file has been read and no mistake was found. No picture is saved without first checking that it isn't the input file.
 
 **Only tested**

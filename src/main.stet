@@ -11,9 +11,9 @@ import ./picture
 // Draws how a book record feeds each store's form, as one SVG for each store.
 data Options {
   file: cli.File,
-  out: cli.File?,   // save the pictures in this folder and list the flags, instead of printing one
-  store: Text?,     // draw only this store
-  no_fold: Bool,    // draw every field, with no bands
+  out: cli.File?,  // save the pictures in this folder and list the flags, instead of printing one
+  store: List<Text>,  // draw only this store
+  no_fold: Bool,  // draw every field, with no bands
   used_only: Bool,  // hide the rows that the store doesn't use, unless they're flagged
 }
 
@@ -42,7 +42,7 @@ fn run(options: Options) {
     fail Failure.mistake("line {mistake.line}: {mistake.message}")
   }
 
-  stores = chosen(all, options.store)
+  stores = if options.store.is_empty() { all } else { chosen(all, options.store) }
   if options.out is some(folder) {
     save(stores, folder.path(), options) catch io.Error(e) { fail Failure.write_failed("{e}") }
     return
@@ -57,13 +57,36 @@ fn run(options: Options) {
 }
 
 // A store goes by its name or its picture's.
-fn chosen(take stores: List<Crosswalk>, wanted: Text?) -> List<Crosswalk> {
-  name = wanted else return stores
-  key = crosswalk.store_key(name)
-  store = stores.first_where(it => crosswalk.store_key(it.form.title) == key)
-    else fail Failure.cannot_start("there's no store `{name}` among {titles(stores)}")
+spec fn goes_by(store: Crosswalk, name: Str) -> Bool {
+  crosswalk.store_key(store.form.title) == crosswalk.store_key(name)
+}
 
-  [store]
+fn chosen(stores: [Crosswalk], names: [Text]) -> List<Crosswalk> {
+  // No name is passed over, and no other store is drawn.
+  claim succeeds == every name in names {
+    any store in stores { goes_by(store, name) }
+  }
+
+  claim if succeeds {
+    result == stores.filter(store => any name in names { goes_by(store, name) })
+  }
+
+  known = Set.of(stores.map(store => crosswalk.store_key(store.form.title)))
+  if names.first_where(name => not known.has(crosswalk.store_key(name))) is some(unknown) {
+    fail Failure.cannot_start("there's no store `{unknown}` among {titles(stores)}")
+  }
+
+  wanted = Set.of(names.map(name => crosswalk.store_key(name)))
+  prove every store in stores {
+    wanted.has(crosswalk.store_key(store.form.title)) == any name in names { goes_by(store, name) }
+  }
+
+  proof filter_same(
+    stores,
+    store => wanted.has(crosswalk.store_key(store.form.title)),
+    store => any name in names { goes_by(store, name) },
+  )
+  stores.filter(store => wanted.has(crosswalk.store_key(store.form.title)))
 }
 
 fn titles(stores: [Crosswalk]) -> Text { stores.map(store => copy store.form.title).join(", ") }

@@ -46,4 +46,4 @@ expect_text err 'no such file or folder'
 expect_exit 0 "$PROGRAM" --help
 expect_text out usage
 expect_text out --used-only
-expect_text out 'may repeat'
+expect_text out 'draw only this store (can be repeated)'
