@@ -1129,3 +1129,10 @@ test "whichever stores are named, either just those are drawn or the run is refu
     }
   })
 }
+
+test "a missing field's message points to one that only looks the same" with scenarios {
+  with_input(helpers.file_of("first\u{a0}name", "First", "copy first name -> First"), () => {
+    expect run_command("in --out maps")
+      == refusal(1, "line 6: R has no field `first name`; line 2 spells it with other characters")
+  })
+}
