@@ -1,4 +1,4 @@
-import random
+import random { Rng }
 import ./crosswalk { Mapping }
 import ./helpers
 import ./picks { Pick }
@@ -154,6 +154,59 @@ test mapping_complaint {
   " join a -> $v\n copy a -> x"    => "14: no line below uses `$v`"
   "mappings"                       => "14: `mappings` goes on a line of its own, after a store's fields"
   " join a -> $v\n copy $v -> x\nstore T\n y\nmappings\n copy $v -> y" => "19: no line above makes `$v`"
+}
+
+// One of many ways to spell a name that a reader can't tell apart.
+fn respelled(edit rng: Rng, name: Str) -> Text {
+  var spelled = ""
+  for c in (if rng.chance(0.5) { unicode.nfd(name) } else { unicode.nfc(name) }).chars {
+    if rng.chance(0.2) { spelled.add(allowed(edit rng, helpers.invisibles)) }
+    spelled.add(if c == ' ' { allowed(edit rng, helpers.spaces) } else { "{c}" })
+  }
+
+  spelled
+}
+
+fn allowed(edit rng: Rng, runs: [List<Char>]) -> Text {
+  loop {
+    one = helpers.one_of(edit rng, runs)
+    if one == "\t" or not one.chars.any(c => c.is_unsafe_to_print()) { return one }
+  }
+}
+
+test "a name is matched exactly, or else the message gives its group's first lookalike" (
+  seed: Int,
+) {
+  var rng = random.new(seed)
+  name = copy ["prénom usuel", "한 글", "a b c"][rng.below(3)]
+  (first, second, typed) =
+    (respelled(edit rng, name), respelled(edit rng, name), respelled(edit rng, name))
+  if first == second { return }
+
+  // The group's own lookalikes come after one that's outside it, and one that's deeper inside.
+  group = "{first};g; h;  {first};# a comment; {first}; {second}"
+  for (record, form, mapping, line) in [
+    (group, "x", "copy g.{typed} -> x", 7),
+    (group, "x", "join g.h.{first}, g.{typed} -> x", 7),
+    ("a", group, "split a -> g.{typed}", 9),
+    ("e; {typed}", group, "copy e -> g", 10),
+    ("{first}; a;{second}; a", "x", "copy {typed}.a -> x", 2),
+  ] {
+    said = complaint(helpers.file_of(record, form, mapping))
+    if typed == first or typed == second {
+      expect said == "accepted"
+    } else {
+      expect said.contains(" has no field `")
+        and said.ends_with("`; line {line} spells it with other characters")
+    }
+  }
+}
+
+test "a name that differs in any other way, or is in another group, isn't pointed to" {
+  typed =
+    each("A b", "ab", "a  b", "a\u{200b}b", "á b", "ａ b", "g.a\u{a0}b", "c\u{200b}", "a b.a b")
+  expect complaint(helpers.file_of("a b;g; c", "x", "copy {typed} -> x"))
+    == "8: R has no field `{typed}`"
 }
 
 // A made-up file with a second store, as someone else might type it: each level of the indent has
