@@ -37,6 +37,7 @@
 - A `$name` belongs to one store. It has to be made once, above its uses, and has to be used. A copy can read one, but can't make one.
 - In deciding whether copies run straight, names may differ in case and nothing else, so `Größe` is `GRÖSSE`.
 - A mapping's names are matched exactly, including their case, and two fields of one group can't share a name. A line with a control character other than a tab, or with a mark that changes the direction of text, is a mistake, even in a comment.
+- A lookalike is sought for the first name of a path that's missing, which may be a group's. A tab is a kind of space, but a zero-width space is an invisible character, and the number of spaces counts. A missing `$name` gets no such hint.
 - A name that ends in `！` or `［］` needs its quotes only in its outline, and not in a mapping.
 - An indented comment that ends in `!` is refused in a form even if the store has no `mappings`.
 - A picture's file name is the store's name in lower case, with hyphens for spaces and punctuation. Two stores can't share one, even in another case, as Straße and STRASSE would, and `--store` takes either form. An older picture is replaced, but the input never is.

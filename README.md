@@ -84,6 +84,7 @@ The exit code is 0 even if there are flags, 1 for a mistake in the file, 2 for a
 - In either outline, an unquoted name that ends in a full-width `！` or `［］` is a mistake, even if spaces or invisible characters follow. Type `!` or `[]`, or quote the name. `価格［税込］` is an ordinary name.
 - In a store's form, an indented line that begins with `#` and ends with `!` or `！` is a mistake, even if spaces or invisible characters follow. If it's a field, write `"# of pages"!`, and if it's a comment, start it at the margin.
 - An invisible character is one that Unicode calls default ignorable, such as a zero-width space.
+- Names match exactly. If a mapping names a missing field, and its group has one that differs only in the kind of space, in invisible characters or in Unicode normal form, the message gives the line of the first such field.
 - The record's or a store's name is the rest of its line, just as it's typed, so it takes no quotes.
 - The text in parentheses is shown in the box. Only a constant needs one.
 - A `$name` passes a value to a later line, to chain operations.

@@ -5,6 +5,7 @@ import unicode
 pub data Field {
   name: Text,
   caseless_name: Text,
+  line: Int,  // in the file
   parent: Size?,
   depth: Size,
   end: Size,  // the id after the last field inside this one
@@ -67,6 +68,7 @@ pub fn Outline.add(
   edit self,
   parent: Size?,
   name: Str,
+  line: Int,
   repeats: Bool = false,
   is_required: Bool = false,
 ) -> Size {
@@ -75,7 +77,7 @@ pub fn Outline.add(
 
   // The new field is as it was described, and those above it change only in where they end.
   claim result == (old @fields).size and @fields.size == result + 1
-  claim @fields[result] == Field { ..@fields[result], name, parent, repeats, is_required }
+  claim @fields[result] == Field { ..@fields[result], name, line, parent, repeats, is_required }
   claim every id, field in old @fields { @fields[id] == Field { ..field, end: @fields[id].end } }
 
   id = @fields.size
@@ -113,6 +115,7 @@ pub fn Outline.add(
   @fields.push(Field {
     name,
     caseless_name: unicode.fold_full(name),
+    line,
     parent,
     depth,
     end: id + 1,

@@ -1,12 +1,12 @@
 fn book() -> Outline {
   var outline = Outline("Book")
-  _ = outline.add(none, "isbn")
-  people = outline.add(none, "people", repeats: true)
-  name = outline.add(people, "name")
-  _ = outline.add(name, "first")
-  _ = outline.add(name, "last")
-  _ = outline.add(people, "roles", repeats: true)
-  _ = outline.add(none, "name")
+  _ = outline.add(none, "isbn", line: 2)
+  people = outline.add(none, "people", line: 3, repeats: true)
+  name = outline.add(people, "name", line: 4)
+  _ = outline.add(name, "first", line: 5)
+  _ = outline.add(name, "last", line: 6)
+  _ = outline.add(people, "roles", line: 7, repeats: true)
+  _ = outline.add(none, "name", line: 8)
   outline
 }
 

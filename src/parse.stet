@@ -152,10 +152,10 @@ fn add_field(edit outline: Outline, edit open: List<Size>, section: Section, lin
 
   parent: Size? = open.last()
   if outline.child(parent, field.name) is some(twin) {
-    fail Problem { message: "`{field.name}` is already on line {section.body[twin].number}" }
+    fail Problem { message: "`{field.name}` is already on line {outline.fields[twin].line}" }
   }
 
-  open.push(outline.add(parent, field.name, field.repeats, field.is_required))
+  open.push(outline.add(parent, field.name, line.number, field.repeats, field.is_required))
 }
 
 fn is_deeper(line: Line, above: Line) -> Bool {

@@ -179,8 +179,8 @@ test "a name is matched exactly, or else the message gives its group's first loo
 ) {
   var rng = random.new(seed)
   name = copy ["prénom usuel", "한 글", "a b c"][rng.below(3)]
-  (first, second, typed) =
-    (respelled(edit rng, name), respelled(edit rng, name), respelled(edit rng, name))
+  (first, second) = (respelled(edit rng, name), respelled(edit rng, name))
+  typed = if rng.chance(0.2) { copy second } else { respelled(edit rng, name) }
   if first == second { return }
 
   // The group's own lookalikes come after one that's outside it, and one that's deeper inside.
@@ -230,12 +230,22 @@ fn retyped(seed: Int) -> List<Text> {
   lines
 }
 
+// Retyping moves a field to another line, and changes nothing else.
+fn check_moved(moved: Outline, plain: Outline, lines: [Text]) {
+  expect moved.fields.size == plain.fields.size
+  for id, field in moved.fields {
+    expect field == outline.Field { ..plain.fields[id], line: field.line }
+    expect unicode.trim(lines[field.line - 1]).trim_chars(ascii_set("[]!")) == field.name
+  }
+}
+
 fn check_retyped(seed: Int) {
-  plain = crosswalks(sample(seed).text())[0]
-  stores = crosswalks(retyped(seed).join(each("\n", "\r\n")))
+  (plain, lines) = (crosswalks(sample(seed).text())[0], retyped(seed))
+  stores = crosswalks(lines.join(each("\n", "\r\n")))
   expect stores.map(store => copy store.form.title) == ["S", "T"]
   for store in stores {
-    expect store.record.fields == plain.record.fields and store.form.fields == plain.form.fields
+    check_moved(store.record, plain.record, lines)
+    check_moved(store.form, plain.form, lines)
     expect store.mappings == plain.mappings
   }
 }

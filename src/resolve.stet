@@ -1,4 +1,5 @@
 // Turns the names in a store's mapping lines into fields and earlier mappings.
+import unicode
 import ./crosswalk { Crosswalk, Input, Mapping, Output }
 import ./outline { Outline, leads_to }
 import ./picks { Pick }
@@ -87,8 +88,41 @@ fn Resolver.make(edit self, name: Str, line: Int) {
 }
 
 fn find(outline: Outline, names: [Text]) -> Size {
-  outline.find(names)
-    else fail Problem { message: "{outline.title} has no field `{names.join(".")}`" }
+  outline.find(names) else {
+    var message = "{outline.title} has no field `{names.join(".")}`"
+    if lookalike_line(outline, names) is some(line) {
+      message.add("; line {line} spells it with other characters")
+    }
+
+    fail Problem { message }
+  }
+}
+
+// Where a path breaks off, the line of that group's first field that looks like the missing one.
+fn lookalike_line(outline: Outline, names: [Text]) -> Int? {
+  var group: Size? = none
+  for name in names {
+    group = outline.child(group, name) else {
+      look = appearance(name)
+      return outline.fields.first_where(
+        it => it.parent == group and appearance(it.name) == look
+      )?.line
+    }
+  }
+
+  none
+}
+
+// Invisible characters go first, since one can keep an accent from joining its letter.
+fn appearance(name: Str) -> Text {
+  var seen = ""
+  for c in name.chars {
+    if not unicode.is_default_ignorable(c) {
+      seen.push_char(if c.is_space() { ' ' } else { c })
+    }
+  }
+
+  unicode.nfc(seen)
 }
 
 // Finds the list that each pick is on, along the path to `field`.
