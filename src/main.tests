@@ -1136,3 +1136,10 @@ test "a missing field's message points to one that only looks the same" with sce
       == refusal(1, "line 6: R has no field `first name`; line 2 spells it with other characters")
   })
 }
+
+test "a control character's message says which it is, and where" with scenarios {
+  with_input(helpers.file_of("isbn; # שלום\u{200f}", "ISBN", "copy isbn -> ISBN"), () => {
+    expect run_command("in --out maps")
+      == refusal(1, "line 3: there's a control character in this line: U+200F at column 9")
+  })
+}
