@@ -59,14 +59,43 @@ test complaint {
   "record R\n a\n\n a[]"       => "4: `a` is already on line 2"
   "record R\n a\n   b\n  c"    => "4: the indent doesn't line up with a field above"
   "record R\n a\n\t\tb"        => "3: the indent doesn't line up with a field above"
-  "record R\n a\u{1b}b"        => "2: there's a control character in this line"
+  "record R\n a\u{1b}b"        => "2: there's a control character in this line: U+001B at column 3"
 }
 
 // An editor may show what follows one as a line of its own, so a required field could go unflagged.
 test "a control character is a mistake even in a comment, or at either end of a line" {
-  line = each(" # note\r y!", "# note\u{2028} y!", " y\u{b}", " \u{c}y", "\u{c}")
+  (line, found) = each(
+    (" # note\r y!", "U+000D at column 8"),
+    ("# note\u{2028} y!", "U+2028 at column 7"),
+    (" y\u{b}", "U+000B at column 3"),
+    (" \u{c}y", "U+000C at column 2"),
+    ("\u{c}", "U+000C at column 1"),
+  )
   expect complaint("record R\n a\nstore S\n x\n{line}\n")
-    == "5: there's a control character in this line"
+    == "5: there's a control character in this line: {found}"
+}
+
+test "the first control character is named, with its column in code points" (seed: Int) {
+  var rng = random.new(seed)
+  controls = [
+    ("\u{0}", "0000"),
+    ("\u{7f}", "007F"),
+    ("\u{85}", "0085"),
+    ("\u{61c}", "061C"),
+    ("\u{202e}", "202E"),
+    ("\u{2066}", "2066"),
+  ]
+  (control, code) = controls[rng.below(controls.size)]
+  later = controls[rng.below(controls.size)].0
+
+  // Each is one code point, of any size and width.
+  harmless = [" ", "\t", "#", "a", "é", "\u{301}", "ש", "書", "\u{200b}", "📚"]
+  before = List.filled_by(rng.below(12), _ => copy harmless[rng.below(harmless.size)])
+  for (above, number) in [("", 1), ("\u{feff}", 1), ("record R\r\n é\r\n", 3)] {
+    said = complaint("{above}{before.join("")}{control}a{later}\n")
+    expect said.starts_with("{number}: ")
+      and said.ends_with(" U+{code} at column {before.size + 1}")
+  }
 }
 
 test "each store needs a file name of its own" {
