@@ -36,7 +36,7 @@
 - Copying a group is a mistake if one of its fields has no namesake in the store's group. No other operation takes a group.
 - A `$name` belongs to one store. It has to be made once, above its uses, and has to be used. A copy can read one, but can't make one.
 - In deciding whether copies run straight, names may differ in case and nothing else, so `Größe` is `GRÖSSE`.
-- A mapping's names are matched exactly, including their case, and two fields of one group can't share a name. A line with a control character other than a tab, or with a mark that changes the direction of text, is a mistake, even in a comment.
+- A mapping's names are matched exactly, including their case, and two fields of one group can't share a name. A line with a control character other than a tab, or with a mark that changes the direction of text, is a mistake, even in a comment. The message names the first, as in `U+200F at column 9`. Columns count code points from 1, and leave out a byte-order mark at the start of the file.
 - A lookalike is sought for the first name of a path that's missing, which may be a group's. A tab is a kind of space, but a zero-width space is an invisible character, and the number of spaces counts. A missing `$name` gets no such hint.
 - A name that ends in `！` or `［］` needs its quotes only in its outline, and not in a mapping.
 - An indented comment that ends in `!` is refused in a form even if the store has no `mappings`.

@@ -72,8 +72,8 @@ fn read_sections(text: Str) -> List<Section> {
   var sections = List<Section>()
   for index, whole in text.trim_prefix("\u{feff}").lines() {
     number = index + 1
-    if whole.chars.any(c => c != '\t' and c.is_unsafe_to_print()) {
-      fail Mistake { line: number, message: "there's a control character in this line" }
+    if first_control(whole) is some(found) {
+      fail Mistake { line: number, message: "there's a control character in this line: {found}" }
     }
 
     content = unicode.trim(whole)
@@ -104,6 +104,19 @@ fn read_sections(text: Str) -> List<Section> {
   }
 
   sections
+}
+
+// It can't be seen, so it goes by its code and its place, as in "U+200F at column 9".
+fn first_control(line: Str) -> Text? {
+  var column = 0
+  for c in line.chars {
+    column += 1
+    if c != '\t' and c.is_unsafe_to_print() {
+      return "U+{Int(c).hex(4).upper_ascii()} at column {column}"
+    }
+  }
+
+  none
 }
 
 fn read_heading(text: Str, line: Int) -> Section {
