@@ -1,7 +1,7 @@
 # Notes
 
 ## Open questions about the spec
-- **Should `--used-only` hide a required field that nothing fills?** No line ends at one, so the ticket's words would hide it, and its flag too. Today its row stays, with the groups around it, because rule 1 says that it's flagged. The alternative is a picture that counts a flag but doesn't show it.
+None.
 
 ## Rules that must always hold
 1. Every required store field either traces back to a field of my record or a constant, or is flagged. `--used-only` never hides a flag.

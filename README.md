@@ -110,6 +110,17 @@ A field that's read only through picks is partly sent, unless its sources that h
 
 That rule has limits, so a field may be marked though the store does get all of it. Words cover nothing, even if `["USD"]` and `["GBP"]` are your only prices. Nor do sources with several picks, such as `editions[1].prices[2..]`. And a list may be of any length, so `[1..50]` doesn't cover it.
 
+## Other limits
+
+None of these gets a flag, but each could mislead you.
+
+- An entry's inner list isn't compared with its slots, and may fold with them.
+- Single entries that are picked differently aren't compared. So `prices["USD"].amount` and `prices["GBP"].currency` can fill one price.
+- Crossed copies may fold if the names differ, as `width` and `Width (mm)` do.
+- A form's line such as `# of pages!` is refused, but any other unquoted field that begins with `#` is a comment.
+- A split never makes a list, and what it leaves over isn't marked.
+- A pick fills a required field even if it may find nothing.
+
 ## What's proved and what's tested
 
 The proofs cover what the program decides to flag, fold, hide and draw. Reading your file is only tested, and so is turning those decisions into the picture and the terminal's list. So is that the program never crashes.
@@ -133,7 +144,7 @@ The proofs cover what the program decides to flag, fold, hide and draw. Reading 
 
 **Only tested**
 
-- Reading the file: which group an indent puts a field in, which mappings and picks a line or a group copy makes, and the line and the words of each mistake. So it's only tested that a form's indented line that ends in `!` is never dropped.
+- Reading the file: which group an indent puts a field in, which mappings and picks a line or a group copy makes, and the line and the words of each mistake. So it's only tested that a form's indented line that ends in `!` or `！` is never dropped, and that an unquoted field that ends in a mark is never read as a plain one.
 - Adding up the counts of flagged, not sent and partly sent fields, and listing the flags on the terminal.
 - That every operation leads on to a field of the form, so that what it reads does reach the store.
 - That names in different cases count as the same, which is left to Unicode's case folding.
