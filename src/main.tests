@@ -3,6 +3,50 @@ import server/scenarios { CommandResult, check_concurrent, read_file, run_comman
 import ./helpers
 import ./shapes
 
+// Runs a test's commands on a machine that has this text in the file "in".
+pub fn with_input(text: [u8], scene: fn()) {
+  scenarios.run(main, autostart: false, files: [("in", text)], scene)
+}
+
+// Saves the file's pictures in maps/ and expects this report. Then `scene` can look at them.
+pub fn with_report(file: [u8], report: Str, options: Str = "", scene: fn()) {
+  with_input(file, () => {
+    expect run_command("in --out maps {options}") == CommandResult { stdout: report }
+    scene()
+  })
+}
+
+pub fn check_report(file: [u8], report: Str, options: Str = "") {
+  with_report(file, report, options, () => {})
+}
+
+pub fn refusal(exit_code: Int, message: Str) -> CommandResult {
+  CommandResult { exit_code, stderr: "crosswalk: {message}\n" }
+}
+
+// Expects a run that would save pictures to be refused, with no file made or changed.
+pub fn check_refused(file: [u8], exit_code: Int, message: Str, options: Str = "") {
+  with_input(file, () => {
+    before = all_files()
+    expect run_command("in --out maps {options}") == refusal(exit_code, message)
+    expect all_files() == before
+  })
+}
+
+fn all_files() -> Map<Text, List<u8>> { scenarios.main_host().edit_disk(disk => copy disk.files) }
+
+pub fn saved_picture(slug: Str) -> Text {
+  read_file("maps/{slug}.svg") else panic("no picture of {slug}")
+}
+
+// How many bands a store's saved picture has.
+pub fn bands(slug: Str) -> Int { saved_picture(slug).count("one to one") }
+
+// The texts of one class in a store's saved picture, with the record's before the form's.
+pub fn texts(slug: Str, class: Str) -> Text {
+  shapes.of_class(shapes.read_shapes(saved_picture(slug)), class).map(it => copy it.text).join(", ")
+}
+
 const heron: [u8] = embed "../examples/heron.crosswalk"
 
 const heron_report = """
@@ -21,15 +65,6 @@ const heron_report = """
 
   """
 
-// Runs a test's commands on a machine that has this text in the file "in".
-fn with_input(text: [u8], scene: fn()) {
-  scenarios.run(main, autostart: false, files: [("in", text)], scene)
-}
-
-fn refusal(exit_code: Int, message: Str) -> CommandResult {
-  CommandResult { exit_code, stderr: "crosswalk: {message}\n" }
-}
-
 test "each store's picture is saved, and its flags are listed" with scenarios {
   with_input(heron, () => {
     expect run_command("in --out maps/new") == CommandResult { stdout: heron_report }
@@ -45,7 +80,7 @@ test "options choose one store, and turn folding off" with scenarios {
     expect run_command("in -o maps -s 'Inkwell Digital' --no-fold")
       == CommandResult { stdout: "Inkwell Digital: 0 fields flagged, 7 not sent\n" }
     expect read_file("maps/pageturn-books.svg") is none
-    expect read_file("maps/inkwell-digital.svg")?.count("one to one") == 0
+    expect bands("inkwell-digital") == 0
     expect run_command("in -s inkwell-digital").stdout.count("one to one") == 3
     expect read_file("maps/inkwell-digital.svg")
       == run_command("in -s inkwell-digital --no-fold").stdout
@@ -54,10 +89,8 @@ test "options choose one store, and turn folding off" with scenarios {
 
 test "a store is found by its picture's name, and in any case" with scenarios {
   (title, wanted) = each(("J\u{30c}", "j\u{30c}"), ("Straße", "STRASSE"))
-  with_input("record R\n a\nstore {title}\n x\nstore Other\n x", () => {
-    expect run_command("in -o maps -s {wanted}")
-      == CommandResult { stdout: "{title}: 0 fields flagged, 1 not sent\n" }
-  })
+  file = "record R\n a\nstore {title}\n x\nstore Other\n x"
+  check_report(file, "{title}: 0 fields flagged, 1 not sent\n", "-s {wanted}")
 }
 
 test "a picture is printed only if it's clear which" with scenarios {
@@ -71,10 +104,8 @@ test "a picture is printed only if it's clear which" with scenarios {
 }
 
 test "a mistake in a later store is reported with its line, and nothing is saved" with scenarios {
-  with_input(helpers.file_of("a", "x", "") + "store T\n y\nmappings\n copy b -> y", () => {
-    expect run_command("in -o maps") == refusal(1, "line 10: R has no field `b`")
-    expect read_file("maps/s.svg") is none
-  })
+  file = helpers.file_of("a", "x", "") + "store T\n y\nmappings\n copy b -> y"
+  check_refused(file, 1, "line 10: R has no field `b`")
 }
 
 test "a mistake in any store stops the others being printed, and spares older pictures"
@@ -114,9 +145,6 @@ test "two runs that save the same picture leave one of the two, whole" with scen
   })
 }
 
-// How many bands the saved picture of a store has.
-fn bands(slug: Str) -> Int? { read_file("maps/{slug}.svg")?.count("one to one") }
-
 test "slots of one entry that come from separate lists are flagged" with scenarios {
   file = """
     record Press
@@ -151,9 +179,8 @@ test "slots of one entry that come from separate lists are flagged" with scenari
       Product.Price: shares an entry with Product.ISBN, from another list
 
     """
-  with_input(file, () => {
-    expect run_command("in --out maps") == CommandResult { stdout: report }
-    expect read_file("maps/feed.svg")?.count(">shares an entry with Product.") == 4
+  with_report(file, report, () => {
+    expect saved_picture("feed").count(">shares an entry with Product.") == 4
   })
 }
 
@@ -194,10 +221,7 @@ test "parallel lists are flagged and don't fold, and operations don't hide a lis
       Item.Price: shares an entry with Item.Credit.Byline, from another list
 
     """
-  with_input(file, () => {
-    expect run_command("in --out maps") == CommandResult { stdout: report }
-    expect bands("parallel") == 0
-  })
+  with_report(file, report, () => { expect bands("parallel") == 0 })
 }
 
 test "one list, or two that meet only in one slot, can fill an entry" with scenarios {
@@ -235,9 +259,7 @@ test "one list, or two that meet only in one slot, can fill an entry" with scena
     Feed: 0 fields flagged, 0 not sent
 
     """
-  with_input(file, () => {
-    expect run_command("in --out maps") == CommandResult { stdout: report }
-  })
+  check_report(file, report)
 }
 
 test "two lists inside a third are separate from each other, but not from it" with scenarios {
@@ -280,10 +302,7 @@ test "two lists inside a third are separate from each other, but not from it" wi
       Row.Region: shares an entry with Row.Amount, from another list
 
     """
-  with_input(file, () => {
-    expect run_command("in --out maps") == CommandResult { stdout: report }
-    expect bands("nested") == 0
-  })
+  with_report(file, report, () => { expect bands("nested") == 0 })
 }
 
 test "crossed copies stay open, and reordered or renamed ones fold" with scenarios {
@@ -337,8 +356,7 @@ test "crossed copies stay open, and reordered or renamed ones fold" with scenari
     Renamed: 0 fields flagged, 0 not sent
 
     """
-  with_input(file, () => {
-    expect run_command("in --out maps") == CommandResult { stdout: report }
+  with_report(file, report, () => {
     for slug in ["crossed", "misnamed", "twisted"] {
       expect bands(slug) == 0
       expect read_file("maps/{slug}.svg") == run_command("in -s {slug} --no-fold").stdout
@@ -347,6 +365,9 @@ test "crossed copies stay open, and reordered or renamed ones fold" with scenari
     expect bands("reordered") == 1 and bands("renamed") == 1
   })
 }
+
+const comment_mistake =
+  "if this is a required field, put its name in quotes; if it's a comment, start it at the margin"
 
 test "a required field that looks like a comment is a mistake, and nothing is saved"
     with scenarios {
@@ -360,12 +381,7 @@ test "a required field that looks like a comment is a mistake, and nothing is sa
       copy isbn -> ISBN
 
     """
-  message = "line 5: if this is a required field, put its name in quotes;"
-    + " if it's a comment, start it at the margin"
-  with_input(file, () => {
-    expect run_command("in --out maps") == refusal(1, message)
-    expect read_file("maps/shop.svg") is none
-  })
+  check_refused(file, 1, "line 5: {comment_mistake}")
 }
 
 test "other comments are skipped, and a name in quotes may begin with #" with scenarios {
@@ -394,9 +410,7 @@ test "other comments are skipped, and a name in quotes may begin with #" with sc
       Keywords: repeating keywords forced into one slot
 
     """
-  with_input(file, () => {
-    expect run_command("in --out maps") == CommandResult { stdout: report }
-  })
+  check_report(file, report)
 }
 
 test "a pick on a name without [] is a mistake, and nothing is saved" with scenarios {
@@ -412,11 +426,7 @@ test "a pick on a name without [] is a mistake, and nothing is saved" with scena
       copy authors.name[2] -> Editor
 
     """
-  with_input(file, () => {
-    expect run_command("in --out maps")
-      == refusal(1, "line 9: `authors.name` has no [], so it can't have a pick")
-    expect read_file("maps/shop.svg") is none
-  })
+  check_refused(file, 1, "line 9: `authors.name` has no [], so it can't have a pick")
 }
 
 test "a range that doesn't rise is a mistake, and nothing is saved" with scenarios {
@@ -431,10 +441,7 @@ test "a range that doesn't rise is a mistake, and nothing is saved" with scenari
       copy subjects[3..3] -> More
 
     """
-  with_input(file, () => {
-    expect run_command("in --out maps") == refusal(1, "line 8: a range has to end after it starts")
-    expect read_file("maps/shop.svg") is none
-  })
+  check_refused(file, 1, "line 8: a range has to end after it starts")
 }
 
 test "a field is partly sent unless its picks cover every position, or it's also read whole"
@@ -485,9 +492,7 @@ test "a field is partly sent unless its picks cover every position, or it's also
     Also whole: 0 fields flagged, 0 not sent
 
     """
-  with_input(file, () => {
-    expect run_command("in --out maps") == CommandResult { stdout: report }
-  })
+  check_report(file, report)
 }
 
 test "each pick and each merge takes off one list of several" with scenarios {
@@ -542,9 +547,7 @@ test "each pick and each merge takes off one list of several" with scenarios {
       editions.prices.amount: partly sent
 
     """
-  with_input(file, () => {
-    expect run_command("in --out maps") == CommandResult { stdout: report }
-  })
+  check_report(file, report)
 }
 
 test "picks and a merge clear the squeezes of a retailer's form" with scenarios {
@@ -601,9 +604,8 @@ test "picks and a merge clear the squeezes of a retailer's form" with scenarios 
       prices.amount: partly sent
 
     """
-  with_input(file, () => {
-    expect run_command("in --out maps") == CommandResult { stdout: report }
-    shown = shapes.read_shapes(read_file("maps/retail.svg") else "")
+  with_report(file, report, () => {
+    shown = shapes.read_shapes(saved_picture("retail"))
     expect shapes.of_class(shown, "wire").all(wire => wire.kind() != "squeezed")
     expect bands("retail") == 1
       and shapes.of_class(shown, "small").count(it => it.text == "width, height") == 2
@@ -651,9 +653,7 @@ test "a list is still flagged on any route that keeps it" with scenarios {
       subjects: partly sent
 
     """
-  with_input(file, () => {
-    expect run_command("in --out maps") == CommandResult { stdout: report }
-  })
+  check_report(file, report)
 }
 
 test "slots clash by the lists that are left, and by how those are picked" with scenarios {
@@ -718,9 +718,7 @@ test "slots clash by the lists that are left, and by how those are picked" with 
       editions.prices: partly sent
 
     """
-  with_input(file, () => {
-    expect run_command("in --out maps") == CommandResult { stdout: report }
-  })
+  check_report(file, report)
 }
 
 test "a group's picks apply to each of its fields, and keep it open" with scenarios {
@@ -766,23 +764,16 @@ test "a group's picks apply to each of its fields, and keep it open" with scenar
       editions.size.height: partly sent
 
     """
-  with_input(file, () => {
-    expect run_command("in --out maps") == CommandResult { stdout: report }
+  with_report(file, report, () => {
     expect bands("whole") == 1 and bands("first-two") == 0 and bands("paperback") == 0
   })
 }
 
-// The texts of one class in a store's saved picture, with the record's before the form's.
-fn texts(slug: Str, class: Str) -> Text {
-  shown = shapes.read_shapes(read_file("maps/{slug}.svg") else panic("no picture of {slug}"))
-  shapes.of_class(shown, class).map(it => copy it.text).join(", ")
-}
-
 test "--used-only never hides the flag of a required field that nothing fills" with scenarios {
-  with_input(helpers.file_of("a;b", "x;y;g; price!; note", "copy a -> x"), () => {
-    counts = "1 field flagged, 1 not sent, 3 rows hidden"
-    expect run_command("in --out maps --used-only")
-      == CommandResult { stdout: "S: {counts}\n  g.price: required, but nothing fills it\n" }
+  file = helpers.file_of("a;b", "x;y;g; price!; note", "copy a -> x")
+  counts = "1 field flagged, 1 not sent, 3 rows hidden"
+  report = "S: {counts}\n  g.price: required, but nothing fills it\n"
+  with_report(file, report, "--used-only", () => {
     expect texts("s", "name") == "a, x, g, price *"
     expect texts("s", "message") == "required, but nothing fills it"
     expect texts("s", "quiet") == counts
@@ -824,8 +815,7 @@ test "only --used-only hides the record's fields that aren't sent, and they stil
       subjects.code: partly sent
 
     """
-  with_input(file, () => {
-    expect run_command("in --out maps --used-only") == CommandResult { stdout: report }
+  with_report(file, report, "--used-only", () => {
     expect texts("wholesale", "name")
       == "isbn, title, main, contributors, name, subjects, code, ISBN *, Title *, Author *, Subject"
     expect texts("wholesale", "partial") == "partly sent"
@@ -867,8 +857,7 @@ test "--used-only hides the form's fields that nothing fills" with scenarios {
       Listing.Byline: repeating authors forced into one slot
 
     """
-  with_input(file, () => {
-    expect run_command("in --out maps --used-only") == CommandResult { stdout: report }
+  with_report(file, report, "--used-only", () => {
     expect texts("retail", "name")
       == "isbn, authors, SKU *, Listing *, Byline, Offer, Terms, Condition *"
   })
@@ -902,8 +891,7 @@ test "each store's hidden rows are counted by its own mappings, if it has any" w
     Name: 0 fields flagged, 1 not sent, 2 rows hidden
 
     """
-  with_input(file, () => {
-    expect run_command("in --out maps --used-only") == CommandResult { stdout: report }
+  with_report(file, report, "--used-only", () => {
     expect read_file("maps/both.svg") == run_command("in -s Both").stdout
     expect texts("number", "name") == "isbn, ISBN" and texts("name", "name") == "title, Title"
   })
@@ -939,8 +927,7 @@ test "--used-only folds the same groups, and works with --store and --no-fold" w
     Other: 0 fields flagged, 3 not sent, 4 rows hidden
 
     """
-  with_input(file, () => {
-    expect run_command("in --out maps --used-only") == CommandResult { stdout: report }
+  with_report(file, report, "--used-only", () => {
     expect texts("shop", "name") == "size, cover, image, Trim, Art, image" and bands("shop") == 1
     expect texts("other", "name") == "size, width, Width" and bands("other") == 0
 
@@ -975,8 +962,7 @@ test "--used-only may leave an outline with no rows" with scenarios {
     Fixed: 0 fields flagged, 2 not sent, 4 rows hidden
 
     """
-  with_input(file, () => {
-    expect run_command("in --out maps --used-only") == CommandResult { stdout: report }
+  with_report(file, report, "--used-only", () => {
     expect texts("blank", "name") == "" and texts("blank", "heading") == "Larkspur, Blank"
     expect texts("fixed", "name") == "Vendor *" and texts("fixed", "keyword") == "constant"
   })
@@ -984,56 +970,32 @@ test "--used-only may leave an outline with no rows" with scenarios {
 
 test "invisible characters don't hide a required field that looks like a comment" with scenarios {
   form = "ISBN!;# of pages!\u{200b} \u{2060}"
-  message = "line 5: if this is a required field, put its name in quotes;"
-    + " if it's a comment, start it at the margin"
-  with_input(helpers.file_of("isbn", form, "copy isbn -> ISBN"), () => {
-    expect run_command("in --out maps") == refusal(1, message)
-    expect read_file("maps/s.svg") is none
-  })
+  file = helpers.file_of("isbn", form, "copy isbn -> ISBN")
+  check_refused(file, 1, "line 5: {comment_mistake}")
 }
 
 const full_width_mistake =
-  "this name ends in a full-width mark, so type `!` or `[]` instead," + " or quote the name"
+  "this name ends in a full-width mark, so type `!` or `[]` instead, or quote the name"
 
 test "a full-width required mark is a mistake, and nothing is saved" with scenarios {
-  with_input(helpers.file_of("title", "ISBN！;Title", "copy title -> Title"), () => {
-    expect run_command("in --out maps") == refusal(1, "line 4: {full_width_mistake}")
-    expect read_file("maps/s.svg") is none
-  })
+  file = helpers.file_of("title", "ISBN！;Title", "copy title -> Title")
+  check_refused(file, 1, "line 4: {full_width_mistake}")
 }
 
 test "a full-width repeating mark is a mistake, and nothing is saved" with scenarios {
-  with_input(helpers.file_of("isbn;著者［］", "Author", "copy 著者［］ -> Author"), () => {
-    expect run_command("in --out maps") == refusal(1, "line 3: {full_width_mistake}")
-    expect read_file("maps/s.svg") is none
-  })
+  file = helpers.file_of("isbn;著者［］", "Author", "copy 著者［］ -> Author")
+  check_refused(file, 1, "line 3: {full_width_mistake}")
 }
 
-test "a box's tooltip lists its `$names` among its fields, in the order written" with scenarios {
+test "a mark is plain text in quotes, inside a name and inside a comment" with scenarios {
   file = """
     record R
-      name
-      published
       price
     store Shop
-      First
-      Last
-      Index
-        Surname
-        Sort name
-      Year
-      Month
       # Careful! Ask the store first.
       "新刊！"!
       価格［税込］!
     mappings
-      split(" ") name -> $first, $last
-      copy $first -> First
-      copy $last -> Last
-      copy $last -> Index.Surname
-      join(", ") $last, $first -> Index.Sort name
-      split("-") published -> Year, $m
-      lookup("months") $m -> Month
       copy price -> 価格［税込］
 
     """
@@ -1042,9 +1004,34 @@ test "a box's tooltip lists its `$names` among its fields, in the order written"
       新刊！: required, but nothing fills it
 
     """
-  with_input(file, () => {
-    expect run_command("in --out maps") == CommandResult { stdout: report }
-    expect shapes.tooltips(read_file("maps/shop.svg") else "").sorted() == [
+  check_report(file, report)
+}
+
+test "a box's tooltip lists its `$names` among its fields, in the order written" with scenarios {
+  file = """
+    record R
+      name
+      published
+    store Shop
+      First
+      Last
+      Index
+        Surname
+        Sort name
+      Year
+      Month
+    mappings
+      split(" ") name -> $first, $last
+      copy $first -> First
+      copy $last -> Last
+      copy $last -> Index.Surname
+      join(", ") $last, $first -> Index.Sort name
+      split("-") published -> Year, $m
+      lookup("months") $m -> Month
+
+    """
+  with_report(file, "Shop: 0 fields flagged, 0 not sent\n", () => {
+    expect shapes.tooltips(saved_picture("shop")).sorted() == [
       "join “, ”\nfrom $last\nfrom $first\nto Index.Sort name",
       "lookup months\nfrom $m\nto Month",
       "split “ ”\nfrom name\nto $first (First)\nto $last (Last, Index.Surname)",
@@ -1082,19 +1069,19 @@ test "each named store is drawn and listed once, in the file's order" with scena
     Cedar: 0 fields flagged, 0 not sent
 
     """
-  with_input(three_stores, () => {
-    expect run_command("in --out maps --store Cedar --store 'Alder Books' --store alder-books")
-      == CommandResult { stdout: report }
+  options = "--store Cedar --store 'Alder Books' --store alder-books"
+  with_report(three_stores, report, options, () => {
     expect read_file("maps/cedar.svg") is not none and read_file("maps/birch.svg") is none
   })
 }
 
 test "a name that matches no store stops the others being saved" with scenarios {
-  with_input(three_stores, () => {
-    expect run_command("in --out maps --store Maple --store Birch")
-      == refusal(2, "there's no store `Maple` among Alder Books, Birch, Cedar")
-    expect read_file("maps/birch.svg") is none
-  })
+  check_refused(
+    three_stores,
+    2,
+    "there's no store `Maple` among Alder Books, Birch, Cedar",
+    "--store Maple --store Birch",
+  )
 }
 
 test "whichever stores are named, either just those are drawn or the run is refused"
@@ -1131,15 +1118,15 @@ test "whichever stores are named, either just those are drawn or the run is refu
 }
 
 test "a missing field's message points to one that only looks the same" with scenarios {
-  with_input(helpers.file_of("first\u{a0}name", "First", "copy first name -> First"), () => {
-    expect run_command("in --out maps")
-      == refusal(1, "line 6: R has no field `first name`; line 2 spells it with other characters")
-  })
+  file = helpers.file_of("first\u{a0}name", "First", "copy first name -> First")
+  check_refused(
+    file,
+    1,
+    "line 6: R has no field `first name`; line 2 spells it with other characters",
+  )
 }
 
 test "a control character's message says which it is, and where" with scenarios {
-  with_input(helpers.file_of("isbn; # שלום\u{200f}", "ISBN", "copy isbn -> ISBN"), () => {
-    expect run_command("in --out maps")
-      == refusal(1, "line 3: there's a control character in this line: U+200F at column 9")
-  })
+  file = helpers.file_of("isbn; # שלום\u{200f}", "ISBN", "copy isbn -> ISBN")
+  check_refused(file, 1, "line 3: there's a control character in this line: U+200F at column 9")
 }
