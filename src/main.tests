@@ -1,4 +1,5 @@
-// These tests run the real main on a simulated machine.
+// Runs the real main on a simulated machine. The tests here are of saving pictures and choosing
+// stores. Those of other subjects are in end_to_end/, and use the same helpers.
 import server/scenarios { CommandResult, check_concurrent, read_file, run_command, write_file }
 import ./helpers
 import ./shapes
@@ -47,6 +48,8 @@ pub fn texts(slug: Str, class: Str) -> Text {
   shapes.of_class(shapes.read_shapes(saved_picture(slug)), class).map(it => copy it.text).join(", ")
 }
 
+// Saving pictures.
+
 const heron: [u8] = embed "../examples/heron.crosswalk"
 
 const heron_report = """
@@ -75,6 +78,55 @@ test "each store's picture is saved, and its flags are listed" with scenarios {
   })
 }
 
+test "an older picture is replaced" with scenarios {
+  with_input(helpers.file_of("a", "x", ""), () => {
+    write_file("s.svg", "older")
+    expect run_command("in -o .").exit_code == 0
+    expect read_file("s.svg") == run_command("in").stdout
+  })
+}
+
+test "files that can't be read or written are reported" with scenarios {
+  text = helpers.file_of("a", "x", "")
+  with_input(text, () => {
+    expect run_command("x") == refusal(2, "\"x\": no such file or folder")
+    expect run_command("in -o in").exit_code == 3
+    write_file("s.svg", text)
+    expect run_command("s.svg -o .") == refusal(2, "the picture of S would overwrite the input")
+    expect read_file("s.svg") == text
+  })
+}
+
+test "two runs that save the same picture leave one of the two, whole" with scenarios {
+  with_input(helpers.file_of("a; b", "x; b", "copy a -> x"), () => {
+    check_concurrent("in -o maps", "in -o maps --no-fold")
+  })
+}
+
+// Choosing stores.
+
+const three_stores = """
+  record R
+    isbn
+    title
+  store Alder Books
+    ISBN!
+    Title!
+  mappings
+    copy isbn -> ISBN
+  store Birch
+    ISBN!
+  mappings
+    copy isbn -> ISBN
+  store Cedar
+    ISBN!
+    Title
+  mappings
+    copy isbn -> ISBN
+    copy title -> Title
+
+  """
+
 test "options choose one store, and turn folding off" with scenarios {
   with_input(heron, () => {
     expect run_command("in -o maps -s 'Inkwell Digital' --no-fold")
@@ -102,147 +154,6 @@ test "a picture is printed only if it's clear which" with scenarios {
     expect run_command("one").stdout.ends_with("</svg>\n")
   })
 }
-
-test "an older picture is replaced" with scenarios {
-  with_input(helpers.file_of("a", "x", ""), () => {
-    write_file("s.svg", "older")
-    expect run_command("in -o .").exit_code == 0
-    expect read_file("s.svg") == run_command("in").stdout
-  })
-}
-
-test "files that can't be read or written are reported" with scenarios {
-  text = helpers.file_of("a", "x", "")
-  with_input(text, () => {
-    expect run_command("x") == refusal(2, "\"x\": no such file or folder")
-    expect run_command("in -o in").exit_code == 3
-    write_file("s.svg", text)
-    expect run_command("s.svg -o .") == refusal(2, "the picture of S would overwrite the input")
-    expect read_file("s.svg") == text
-  })
-}
-
-test "two runs that save the same picture leave one of the two, whole" with scenarios {
-  with_input(helpers.file_of("a; b", "x; b", "copy a -> x"), () => {
-    check_concurrent("in -o maps", "in -o maps --no-fold")
-  })
-}
-
-test "crossed copies stay open, and reordered or renamed ones fold" with scenarios {
-  file = """
-    record Press
-      size
-        width
-        height
-    store Crossed
-      Trim
-        width
-        height
-    mappings
-      copy size.width -> Trim.height
-      copy size.height -> Trim.width
-    store Misnamed
-      Trim
-        Height
-        Width
-    mappings
-      copy size.width -> Trim.Height
-      copy size.height -> Trim.Width
-    store Twisted
-      Trim
-        Tall
-        Wide
-    mappings
-      copy size.width -> Trim.Wide
-      copy size.height -> Trim.Tall
-    store Reordered
-      Trim
-        Height
-        Width
-    mappings
-      copy size.width -> Trim.Width
-      copy size.height -> Trim.Height
-    store Renamed
-      Trim
-        Wide
-        Tall
-    mappings
-      copy size.width -> Trim.Wide
-      copy size.height -> Trim.Tall
-
-    """
-  report = """
-    Crossed: 0 fields flagged, 0 not sent
-    Misnamed: 0 fields flagged, 0 not sent
-    Twisted: 0 fields flagged, 0 not sent
-    Reordered: 0 fields flagged, 0 not sent
-    Renamed: 0 fields flagged, 0 not sent
-
-    """
-  with_report(file, report, () => {
-    for slug in ["crossed", "misnamed", "twisted"] {
-      expect bands(slug) == 0
-      expect read_file("maps/{slug}.svg") == run_command("in -s {slug} --no-fold").stdout
-    }
-
-    expect bands("reordered") == 1 and bands("renamed") == 1
-  })
-}
-
-test "a box's tooltip lists its `$names` among its fields, in the order written" with scenarios {
-  file = """
-    record R
-      name
-      published
-    store Shop
-      First
-      Last
-      Index
-        Surname
-        Sort name
-      Year
-      Month
-    mappings
-      split(" ") name -> $first, $last
-      copy $first -> First
-      copy $last -> Last
-      copy $last -> Index.Surname
-      join(", ") $last, $first -> Index.Sort name
-      split("-") published -> Year, $m
-      lookup("months") $m -> Month
-
-    """
-  with_report(file, "Shop: 0 fields flagged, 0 not sent\n", () => {
-    expect shapes.tooltips(saved_picture("shop")).sorted() == [
-      "join “, ”\nfrom $last\nfrom $first\nto Index.Sort name",
-      "lookup months\nfrom $m\nto Month",
-      "split “ ”\nfrom name\nto $first (First)\nto $last (Last, Index.Surname)",
-      "split “-”\nfrom published\nto Year\nto $m",
-    ]
-  })
-}
-
-const three_stores = """
-  record R
-    isbn
-    title
-  store Alder Books
-    ISBN!
-    Title!
-  mappings
-    copy isbn -> ISBN
-  store Birch
-    ISBN!
-  mappings
-    copy isbn -> ISBN
-  store Cedar
-    ISBN!
-    Title
-  mappings
-    copy isbn -> ISBN
-    copy title -> Title
-
-  """
 
 test "each named store is drawn and listed once, in the file's order" with scenarios {
   report = """
