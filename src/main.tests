@@ -97,6 +97,26 @@ test "files that can't be read or written are reported" with scenarios {
   })
 }
 
+test "if any picture would land on the input, none is saved" with scenarios {
+  with_input("", () => {
+    write_file("maps/shop.svg", "record R\n  isbn\nstore First\n  ISBN\nstore Shop\n  ISBN\n")
+    before = all_files()
+    expect run_command("maps/shop.svg --out maps")
+      == refusal(2, "the picture of Shop would overwrite the input")
+    expect all_files() == before
+  })
+}
+
+test "a save that fails stops the run, with the earlier pictures saved" with scenarios {
+  with_input(heron, () => {
+    write_file("maps/inkwell-digital.svg/in the way", "")
+    stopped = run_command("in --out maps")
+    expect stopped.exit_code == 3 and stopped.stdout == ""
+    expect saved_picture("pageturn-books") == run_command("in -s pageturn-books").stdout
+    expect read_file("maps/corner-shelf-wholesale.svg") is none
+  })
+}
+
 test "two runs that save the same picture leave one of the two, whole" with scenarios {
   with_input(helpers.file_of("a; b", "x; b", "copy a -> x"), () => {
     check_concurrent("in -o maps", "in -o maps --no-fold")
@@ -143,6 +163,29 @@ test "a store is found by its picture's name, and in any case" with scenarios {
   (title, wanted) = each(("J\u{30c}", "j\u{30c}"), ("Straße", "STRASSE"))
   file = "record R\n a\nstore {title}\n x\nstore Other\n x"
   check_report(file, "{title}: 0 fields flagged, 1 not sent\n", "-s {wanted}")
+}
+
+test "a store with punctuation in its names is found in a file from Windows" with scenarios {
+  lines = [
+    "\u{feff}record R",
+    "\tsize",
+    "\t\t" + `"height (\")"[]`,
+    "\t\tweight",
+    "store B&N (UK)",
+    "\t" + `"Trim, in."!`,
+    "\t" + `"No. of pages"!`,
+    "mappings",
+    "\t" + `copy size."height (\")" -> "Trim, in."`,
+    "store Other",
+    "\tx!",
+  ]
+  report = """
+    B&N (UK): 2 fields flagged, 1 not sent
+      Trim, in.: repeating size.height (") forced into one slot
+      No. of pages: required, but nothing fills it
+
+    """
+  check_report(lines.join("\r\n") + "\r\n", report, "--store b-n-uk")
 }
 
 test "a picture is printed only if it's clear which" with scenarios {

@@ -226,3 +226,41 @@ test "slots clash by the lists that are left, and by how those are picked" with 
     """
   check_report(file, report)
 }
+
+test "picks are the same if their numbers are, but not if their words differ in case"
+    with scenarios {
+  file = """
+    record R
+      editions[]
+        prices[]
+          amount
+          currency
+    store Same
+      Offer[]
+        Amount
+        Currency
+    mappings
+      copy editions[01].prices.amount -> Offer.Amount
+      copy editions[ 1 ].prices.currency -> Offer.Currency
+    store Other case
+      Offer[]
+        Amount
+        Currency
+    mappings
+      copy editions["Ebook"].prices.amount -> Offer.Amount
+      copy editions["ebook"].prices.currency -> Offer.Currency
+
+    """
+  report = """
+    Same: 0 fields flagged, 0 not sent, 2 partly sent
+      editions.prices.amount: partly sent
+      editions.prices.currency: partly sent
+    Other case: 2 fields flagged, 0 not sent, 2 partly sent
+      Offer.Amount: shares an entry with Offer.Currency, from another list
+      Offer.Currency: shares an entry with Offer.Amount, from another list
+      editions.prices.amount: partly sent
+      editions.prices.currency: partly sent
+
+    """
+  check_report(file, report)
+}

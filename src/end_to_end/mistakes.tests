@@ -120,6 +120,48 @@ test "a missing field's message points to one that only looks the same" with sce
   )
 }
 
+test "copying a group is a mistake if a field has no namesake, whichever store is chosen"
+    with scenarios {
+  file = """
+    record R
+      size
+        width
+        height
+    store Fine
+      Width
+    mappings
+      copy size.width -> Width
+    store Shop
+      Trim
+        width
+        Height
+    mappings
+      copy size -> Trim
+
+    """
+  check_refused(file, 1, "line 14: Shop has no field `Trim.height`", "--store Fine")
+}
+
+test "a `$name` that nothing uses is a mistake, even if the split's other part is used"
+    with scenarios {
+  file = """
+    record R
+      published
+    store Shop
+      Year
+    mappings
+      split("-") published -> $year, $month
+      copy $year -> Year
+
+    """
+  check_refused(file, 1, "line 6: no line below uses `$month`")
+}
+
+test "two stores whose names differ only in case are a mistake" with scenarios {
+  file = "record R\n  isbn\nstore Straße\n  ISBN\nstore STRASSE\n  ISBN\n"
+  check_refused(file, 1, "line 5: the store on line 3 is also strasse.svg")
+}
+
 test "a pick on a name without [] is a mistake, and nothing is saved" with scenarios {
   file = """
     record R

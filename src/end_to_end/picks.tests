@@ -164,6 +164,34 @@ test "a list is still flagged on any route that keeps it" with scenarios {
   check_report(file, report)
 }
 
+test "a split's list is squeezed on the route with no merge, where mappings also compete"
+    with scenarios {
+  file = """
+    record R
+      title
+      keywords[]
+    store Shop
+      Search
+      Tags[]
+      Lead
+    mappings
+      split(" ") keywords -> $word, Tags
+      lookup("synonyms") $word -> Search
+      copy title -> Search
+      constant("book") -> Search
+      copy title -> Tags
+      merge(", ") $word -> Lead
+
+    """
+  report = """
+    Shop: 1 field flagged, 0 not sent
+      Search: repeating keywords forced into one slot
+      Search: 3 mappings compete for one slot
+
+    """
+  check_report(file, report)
+}
+
 test "a group's picks apply to each of its fields, and keep it open" with scenarios {
   file = """
     record R

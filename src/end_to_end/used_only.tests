@@ -1,7 +1,7 @@
 // The rows that `--used-only` hides and keeps.
 import server/scenarios { CommandResult, read_file, run_command }
 import ../helpers
-import ../main { bands, texts, with_report }
+import ../main { bands, check_report, texts, with_report }
 
 test "only --used-only hides the record's fields that aren't sent, and they still count"
     with scenarios {
@@ -95,6 +95,37 @@ test "--used-only never hides the flag of a required field that nothing fills" w
     expect texts("s", "quiet") == counts
     expect read_file("maps/s.svg") == run_command("in --used-only").stdout
   })
+}
+
+test "--used-only keeps an unfilled required group, but not its optional fields" with scenarios {
+  file = """
+    record R
+      isbn
+      title
+    store Shop
+      ISBN!
+      Blurb
+      Series
+        Name!
+        Number
+      Carton!
+        Units
+        Weight
+      Offer!
+        Condition
+        Gift wrap
+    mappings
+      copy isbn -> ISBN
+      constant("New") -> Offer.Condition
+
+    """
+  report = """
+    Shop: 2 fields flagged, 1 not sent, 6 rows hidden
+      Series.Name: required, but nothing fills it
+      Carton: required, but nothing fills it
+
+    """
+  check_report(file, report, "--used-only")
 }
 
 test "each store's hidden rows are counted by its own mappings, if it has any" with scenarios {
