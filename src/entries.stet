@@ -1,7 +1,6 @@
 // Finds the slots of a form's repeating groups that are filled from lists that don't go together.
 import ./crosswalk { Crosswalk }
-import ./folding { is_inside }
-import ./outline { Outline }
+import ./outline { Outline, is_at_or_around }
 import ./picks { Pick }
 
 // A list of the record, with a route's picks at it and at the names around it.
@@ -16,10 +15,6 @@ pub spec fn are_separate(record: Outline, a: PickedList, b: PickedList) -> Bool 
         and is_at_or_around(record, pick.list, b.id)
         and a.picks.has(pick) != b.picks.has(pick)
     }
-}
-
-pub spec fn is_at_or_around(record: Outline, step: Size, id: Size) -> Bool {
-  step < record.fields.size and (step == id or is_inside(record, step, id))
 }
 
 // The innermost `[]` on the field `from` or around it, of those where no single entry is picked.

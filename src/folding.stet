@@ -2,7 +2,7 @@
 import ./crosswalk { Crosswalk, Mapping }
 import ./entries
 import ./flags { Flags }
-import ./outline { Outline }
+import ./outline { Outline, is_inside, is_leaf_of }
 import ./straight { are_copies_into, counts_shared_names, runs_straight }
 
 // A group of the record, and the group of the form that it's copied to.
@@ -14,14 +14,6 @@ pub data View {
   record_rows: List<Size>,
   form_rows: List<Size>,
   hidden_count: Size = 0,  // the rows that `--used-only` took out of those two
-}
-
-pub spec fn is_inside(outline: Outline, group: Size, id: Int) -> Bool {
-  group < outline.fields.size and group < id < outline.fields[group].end
-}
-
-pub spec fn is_leaf_of(outline: Outline, group: Size, id: Size) -> Bool {
-  is_inside(outline, group, id) and id < outline.fields.size and outline.fields[id].end == id + 1
 }
 
 // One mapping copies `source` to `target`, and no other reads the one or fills the other.

@@ -55,6 +55,20 @@ spec fn list_inside(fields: [Field], group: Size?) -> Size? {
   if group is some(id) and id < fields.size { fields[id].list } else { none }
 }
 
+// Where a field stands in an outline, for the claims. The code has its own methods for this, below.
+
+pub spec fn is_inside(outline: Outline, group: Size, id: Int) -> Bool {
+  group < outline.fields.size and group < id < outline.fields[group].end
+}
+
+pub spec fn is_at_or_around(outline: Outline, step: Size, id: Size) -> Bool {
+  step < outline.fields.size and (step == id or is_inside(outline, step, id))
+}
+
+pub spec fn is_leaf_of(outline: Outline, group: Size, id: Size) -> Bool {
+  is_inside(outline, group, id) and id < outline.fields.size and outline.fields[id].end == id + 1
+}
+
 // What's inside a group ends no later than the group does.
 pub proof fn spans_nest(outline: Outline, group: Size, id: Size) {
   require group < outline.fields.size and group <= id < outline.fields[group].end

@@ -1,7 +1,7 @@
 // Decides whether a group's copies run straight, so that a band would hide no slip.
 import ./crosswalk { Crosswalk }
-import ./folding { Fold, Pair, is_leaf_of, is_sole_copy }
-import ./outline { Outline }
+import ./folding { Fold, Pair, is_sole_copy }
+import ./outline { Outline, is_leaf_of }
 
 // `pair` is one of the copies that fill the form's group.
 pub spec fn is_copy_into(crosswalk: Crosswalk, group: Size, pair: Pair) -> Bool {
