@@ -1,7 +1,7 @@
 // Decides whether a group's copies run straight, so that a band would hide no slip.
 import ./crosswalk { Crosswalk }
-import ./folding { Fold, Pair, is_sole_copy }
 import ./outline { Outline, is_leaf_of }
+import ./pairing { Fold, Pair, is_sole_copy }
 
 // `pair` is one of the copies that fill the form's group.
 pub spec fn is_copy_into(crosswalk: Crosswalk, group: Size, pair: Pair) -> Bool {
@@ -152,7 +152,7 @@ pub spec fn counts_shared_names(crosswalk: Crosswalk, shared: [Size]) -> Bool {
 pub fn shared_name_counts(crosswalk: Crosswalk) -> List<Size> {
   claim counts_shared_names(crosswalk, result)
 
-  crosswalk.writers.map(ids => if folding.sole_copy(crosswalk, ids) is some(pair) {
+  crosswalk.writers.map(ids => if pairing.sole_copy(crosswalk, ids) is some(pair) {
     count_shared(crosswalk, pair)
   } else {
     0
