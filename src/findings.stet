@@ -1,8 +1,8 @@
 // Puts a store's flags and losses into words, for the picture and the terminal.
 import ./crosswalk { Crosswalk, Mapping }
 import ./flags { Flags }
-import ./folding { View }
 import ./picks { Place, Position, includes, is_read }
+import ./view { View }
 
 pub type Kind = unfilled | squeezed | contested | clashing
 

@@ -2,7 +2,6 @@
 import unicode
 import ./arial
 import ./findings
-import ./folding
 import ./helpers
 import ./hiding
 import ./lettering
@@ -10,6 +9,7 @@ import ./parse
 import ./picture
 import ./samples { lists_sample, sample }
 import ./shapes { Area, Shape, areas, band_pieces, of_class, read_shapes, wire_pieces }
+import ./view
 
 test "no character that Arial has is wider than its estimate" {
   is_bold = each(false, true)
@@ -79,7 +79,7 @@ fn check_apart(items: [Area], obstacles: [Area]) {
 
 fn check_fit(file: Str, is_folding: Bool = true, is_hiding: Bool = false) {
   store = parse.crosswalks(file)[0]
-  whole = folding.view(store, is_folding)
+  whole = view.of(store, is_folding)
   view = if is_hiding { hiding.used_only(store, whole) } else { whole }
   all = read_shapes(picture.svg(store, view))
   page = all[0].area()

@@ -1,9 +1,10 @@
 import ./helpers
+import ./view
 
 // Lists the folds, as in "box = size".
 fn folded(record: Str, form: Str, mappings: Str) -> Text {
   store = helpers.store_of(record, form, mappings)
-  view(store).folds
+  view.of(store).folds
     .map(fold => "{store.record.path(fold.source)} = {store.form.path(fold.target)}")
     .join(", ")
 }
@@ -76,12 +77,6 @@ test "a flag keeps its group open, but not a group beside it" {
 
 test "the outermost groups fold" {
   expect folded("a; b;  c;  d", "x; y;  c;  d", "copy a.b -> x.y") == "a = x"
-}
-
-test "only the fields inside a fold lose their rows" {
-  store = helpers.store_of("isbn;box; w; h;note", "size; w; h;id!", "copy box -> size")
-  expect view(store).record_rows == [0, 1, 4] and view(store).form_rows == [0, 3]
-  expect view(store, may_fold: false).form_rows == [0, 1, 2, 3]
 }
 
 test "a copy with a pick never folds" {

@@ -1,9 +1,9 @@
 // Hides the rows that a store doesn't use, for `--used-only`.
 import ./crosswalk { Crosswalk }
 import ./flags { Flags }
-import ./folding { View, is_rising }
 import ./outline { Outline }
 import ./pairing { Fold, is_one_to_one, joins_groups }
+import ./view { View, is_rising }
 import ./wiring { End, Wire }
 
 // A mapping reads the record's field, or one inside it.

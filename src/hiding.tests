@@ -3,7 +3,7 @@ import ./helpers
 // Lists the rows that are left, as in "box, box.w | x".
 fn left(record: Str, form: Str, mappings: Str) -> Text {
   store = helpers.store_of(record, form, mappings)
-  view = used_only(store, folding.view(store))
+  view = used_only(store, view.of(store))
   sources = view.record_rows.map(id => store.record.path(id))
   targets = view.form_rows.map(id => store.form.path(id))
   "{sources.join(", ")} | {targets.join(", ")}"

@@ -3,8 +3,8 @@
 // The gap is divided into columns. Each column holds its boxes, and a lane for every wire that
 // passes through it. Wires bend only between the columns, so none can run behind a box.
 import ./crosswalk { Crosswalk }
-import ./folding { View }
 import ./stacking
+import ./view { View }
 import ./wiring { End, Wire, Wiring }
 
 pub const row_height = 28

@@ -2,7 +2,7 @@ import ./helpers
 
 fn laid_out(record: Str, form: Str, mappings: Str) -> Layout {
   store = helpers.store_of(record, form, mappings)
-  of(store, folding.view(store))
+  of(store, view.of(store))
 }
 
 test "rows follow each other, and a folded one is taller" {

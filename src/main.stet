@@ -3,10 +3,10 @@ import io
 import system
 import ./crosswalk { Crosswalk }
 import ./findings
-import ./folding { View }
 import ./hiding
 import ./parse
 import ./picture
+import ./view { View }
 
 // Draws how a book record feeds each store's form, as one SVG for each store.
 data Options {
@@ -92,7 +92,7 @@ fn chosen(stores: [Crosswalk], names: [Text]) -> List<Crosswalk> {
 fn titles(stores: [Crosswalk]) -> Text { stores.map(store => copy store.form.title).join(", ") }
 
 fn view_of(store: Crosswalk, options: Options) -> View {
-  whole = folding.view(store, not options.no_fold)
+  whole = view.of(store, not options.no_fold)
   if options.used_only { hiding.used_only(store, whole) } else { whole }
 }
 

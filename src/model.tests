@@ -2,18 +2,18 @@
 // the file was written from, and calls nothing of the program's.
 import ./crosswalk { Crosswalk }
 import ./findings
-import ./folding { View }
 import ./hiding
 import ./parse
 import ./picture
 import ./shapes { Point, Shape, areas, around, band_pieces, of_class, read_shapes }
+import ./view { View }
 import ./samples {
   Node, Sample, Step, copies_sample, entries_sample, is_below, is_group, last_name, leaves,
   lists_sample, names_sample, prefixes, steps_of, without_picks, sample,
 }
 
 fn view_of(store: Crosswalk, is_folding: Bool, is_hiding: Bool) -> View {
-  whole = folding.view(store, is_folding)
+  whole = view.of(store, is_folding)
   if is_hiding { hiding.used_only(store, whole) } else { whole }
 }
 

@@ -3,10 +3,10 @@ import markup
 import unicode
 import ./crosswalk { Crosswalk }
 import ./findings { Finding }
-import ./folding { View }
 import ./layout { Row }
 import ./lettering
 import ./outline { Outline }
+import ./view { View }
 
 const padding = 14
 const indent = 18

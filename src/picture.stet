@@ -2,11 +2,11 @@
 import markup
 import ./crosswalk { Crosswalk }
 import ./findings
-import ./folding { View }
 import ./gap { Gap }
 import ./layout
 import ./lettering
 import ./panels { Panel }
+import ./view { View }
 
 const style: Html = embed "style.html"
 const extra_style: Html = embed "extra_style.html"

@@ -3,9 +3,7 @@ import ./helpers
 import ./parse
 import ./shapes { areas, of_class, read_shapes }
 
-fn svg_of(store: Crosswalk, may_fold: Bool = true) -> Text {
-  svg(store, folding.view(store, may_fold))
-}
+fn svg_of(store: Crosswalk, may_fold: Bool = true) -> Text { svg(store, view.of(store, may_fold)) }
 
 fn drawn(record: Str, form: Str, mappings: Str) -> Text {
   svg_of(helpers.store_of(record, form, mappings))
@@ -64,7 +62,7 @@ test "the title goes from the record to the store, and each heading is just abov
 
 test "an outline with no rows is its title over an empty panel, in the room of one row" {
   store = helpers.store_of("a", "x", "")
-  whole = folding.view(store)
+  whole = view.of(store)
   full = read_shapes(svg(store, whole))
   empty = read_shapes(svg(store, View { ..whole, record_rows: [], form_rows: [] }))
   expect of_class(empty, "name") == []

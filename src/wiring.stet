@@ -1,8 +1,8 @@
 // Works out the boxes and wires in the gap between the outlines, apart from where they go.
 import ./crosswalk { Crosswalk, Input, Mapping }
 import ./flags { Repeating }
-import ./folding { View }
 import ./pairing { Fold }
+import ./view { View }
 
 pub type End = source(Size) | box(Size) | target(Size)  // a box has its mapping's id
 

@@ -2,7 +2,7 @@ import ./helpers
 
 fn wired(record: Str, form: Str, mappings: Str) -> Wiring {
   store = helpers.store_of(record, form, mappings)
-  of(store, folding.view(store))
+  of(store, view.of(store))
 }
 
 test "a folded group is one band, and any other copy is one wire" {
