@@ -1,6 +1,6 @@
 // Puts a store's flags and losses into words, for the picture and the terminal.
 import ./crosswalk { Crosswalk, Mapping }
-import ./flags { Flags }
+import ./flags { Flags, has_flag }
 import ./picks { Place, Position, includes, is_read }
 import ./view { View }
 
@@ -10,7 +10,7 @@ pub data Finding { kind: Kind, message: Text }
 
 // One finding for each flag that a field of the form has.
 pub fn about(crosswalk: Crosswalk, target: Size, raised: Flags) -> List<Finding> {
-  claim result.is_empty() != raised.is_raised()
+  claim result.is_empty() != has_flag(raised)
   claim result.count(finding => finding.kind is :unfilled) == Int(raised.is_unfilled)
   claim result.count(finding => finding.kind is :squeezed) == Int(raised.squeezed is not none)
   claim result.count(finding => finding.kind is :contested) == Int(raised.is_contested)

@@ -9,7 +9,18 @@ pub data Flags {
   clashing: Size?,     // the first slot of its entry that's filled from separate lists
 }
 
+// Some flag is raised. The claims say so by this, and not by the code's `is_raised`, so that a flag
+// that's left out of the code fails a proof.
+pub spec fn has_flag(flags: Flags) -> Bool {
+  flags.is_unfilled
+    or flags.squeezed is not none
+    or flags.is_contested
+    or flags.clashing is not none
+}
+
 pub fn Flags.is_raised(self) -> Bool {
+  claim result == has_flag(self)
+
   @is_unfilled or @squeezed is not none or @is_contested or @clashing is not none
 }
 

@@ -1,6 +1,6 @@
 // Searches for the groups that fold into bands.
 import ./crosswalk { Crosswalk }
-import ./flags { Flags }
+import ./flags { Flags, has_flag }
 import ./outline { Outline, is_inside, is_leaf_of }
 import ./pairing { Fold, Pair, is_one_to_one, joins_groups, pairs_each_source, pairs_each_target }
 import ./straight { are_copies_into, counts_shared_names, runs_straight }
@@ -13,12 +13,7 @@ pub spec fn is_match(crosswalk: Crosswalk, fold: Fold) -> Bool {
 
 pub spec fn is_foldable(crosswalk: Crosswalk, all_flags: [Flags], fold: Fold) -> Bool {
   is_match(crosswalk, fold) and every id, raised in all_flags {
-    if id == fold.target or is_inside(crosswalk.form, fold.target, id) {
-      not raised.is_unfilled
-        and raised.squeezed is none
-        and not raised.is_contested
-        and raised.clashing is none
-    }
+    if id == fold.target or is_inside(crosswalk.form, fold.target, id) { not has_flag(raised) }
   }
 }
 
@@ -62,7 +57,7 @@ pub fn find_folds(crosswalk: Crosswalk, all_flags: [Flags]) -> List<Fold> {
 
   claim every fold in result {
     every id, raised in all_flags {
-      if is_inside(crosswalk.form, fold.target, id) { not raised.is_raised() }
+      if is_inside(crosswalk.form, fold.target, id) { not has_flag(raised) }
     }
   }
 

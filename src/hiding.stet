@@ -1,6 +1,6 @@
 // Hides the rows that a store doesn't use, for `--used-only`.
 import ./crosswalk { Crosswalk }
-import ./flags { Flags }
+import ./flags { Flags, has_flag }
 import ./outline { Outline }
 import ./pairing { Fold, is_one_to_one, joins_groups }
 import ./view { View, is_rising }
@@ -23,7 +23,7 @@ pub spec fn holds_target(crosswalk: Crosswalk, id: Size) -> Bool {
 }
 
 pub spec fn holds_flag(form: Outline, all_flags: [Flags], id: Size) -> Bool {
-  any inner, raised in all_flags { form.is_on_path(id, inner) and raised.is_raised() }
+  any inner, raised in all_flags { form.is_on_path(id, inner) and has_flag(raised) }
 }
 
 // If this end of a wire had a row, it still has.
@@ -62,12 +62,7 @@ pub fn used_only(crosswalk: Crosswalk, whole: View) -> View {
 
   // No flag is hidden.
   claim every id, raised in whole.flags {
-    if raised.is_unfilled
-        or raised.squeezed is not none
-        or raised.is_contested
-        or raised.clashing is not none {
-      keeps_row(whole, result, :target(id))
-    }
+    if has_flag(raised) { keeps_row(whole, result, :target(id)) }
   }
 
   // The same mappings are drawn, so `wiring.of` gives the same lines and bands as it did. None of

@@ -1,7 +1,7 @@
 // What a store's picture shows: its flags, its folds, and the fields that get a row.
 import ./crosswalk { Crosswalk, Mapping }
 import ./entries
-import ./flags { Flags }
+import ./flags { Flags, has_flag }
 import ./folding { is_covered, is_foldable }
 import ./outline { Outline, is_inside }
 import ./pairing { Fold, is_one_to_one, joins_groups }
@@ -45,12 +45,7 @@ pub fn of(crosswalk: Crosswalk, may_fold: Bool = true) -> View {
 
   // Folding never hides a flag.
   claim every target, raised in result.flags {
-    if raised.is_unfilled
-        or raised.squeezed is not none
-        or raised.is_contested
-        or raised.clashing is not none {
-      result.form_rows.has(target)
-    }
+    if has_flag(raised) { result.form_rows.has(target) }
   }
 
   // Nor does it hide a value that's read through a pick, as any that's partly sent is.
@@ -64,8 +59,8 @@ pub fn of(crosswalk: Crosswalk, may_fold: Bool = true) -> View {
   claim every slot, raised in result.flags {
     every other, other_raised in result.flags {
       if entries.clash(crosswalk, slot, other) {
-        raised.is_raised()
-          and other_raised.is_raised()
+        has_flag(raised)
+          and has_flag(other_raised)
           and result.form_rows.has(slot)
           and result.form_rows.has(other)
       }
