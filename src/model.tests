@@ -1,32 +1,13 @@
-// Compares the whole program with a slow model, on made-up files. The model works on the paths that
-// the file was written from, and calls nothing of the program's.
-import ./crosswalk { Crosswalk }
-import ./findings
-import ./hiding
-import ./parse
-import ./picture
-import ./readback { follow, names, shown_links, shown_rows }
-import ./shapes { Shape, areas, of_class, read_shapes }
-import ./view { View }
+// A slow model of what a made-up file's picture and report should show. It works on the paths that
+// the file was written from, and imports nothing of the program's.
 import ./samples {
-  Node, Sample, Step, copies_sample, entries_sample, is_below, is_group, last_name, leaves,
-  lists_sample, names_sample, prefixes, steps_of, without_picks, sample,
+  Node, Sample, Step, is_below, is_group, last_name, leaves, prefixes, steps_of, without_picks,
 }
 
-fn view_of(store: Crosswalk, is_folding: Bool, is_hiding: Bool) -> View {
-  whole = view.of(store, is_folding)
-  if is_hiding { hiding.used_only(store, whole) } else { whole }
-}
-
-fn drawn(made: Sample, is_folding: Bool = true, is_hiding: Bool = false) -> List<Shape> {
-  store = parse.crosswalks(made.text())[0]
-  read_shapes(picture.svg(store, view_of(store, is_folding, is_hiding)))
-}
-
-// The model.
+// The flags, the losses, the folds and the rows.
 
 // The same file, with a copy for each field in place of a copy of a group.
-fn spelled_out(made: Sample) -> Sample {
+pub fn spelled_out(made: Sample) -> Sample {
   lines = made.lines.flat_map(step => {
     if step.from is [source] and is_group(made.record, without_picks(source)) {
       group = without_picks(source)
@@ -43,12 +24,12 @@ fn spelled_out(made: Sample) -> Sample {
   Sample { ..made, lines }
 }
 
-fn lists_around(nodes: [Node], path: Str) -> Int {
+pub fn lists_around(nodes: [Node], path: Str) -> Int {
   nodes.count(node => node.repeats and (node.path == path or is_below(path, node.path)))
 }
 
 // The record's fields behind a store's field or a working value, with "" for a constant.
-fn origins(made: Sample, name: Text) -> List<Text> {
+pub fn origins(made: Sample, name: Text) -> List<Text> {
   var found = List<Text>()
   for step in made.lines.filter(it => it.to.has(name)) {
     if step.keyword == "constant" { found.push("") }
@@ -96,18 +77,18 @@ fn after(step: Step, take route: Route) -> Route {
 }
 
 // The record's fields that don't fit in a store's field.
-fn squeezed_into(made: Sample, path: Text) -> List<Text> {
+pub fn squeezed_into(made: Sample, path: Text) -> List<Text> {
   routes(made, path, is_target: true)
     .filter(route => route.lists.size > lists_around(made.form, path))
     .map(route => copy route.field)
 }
 
 // The nearest `[]` on a field or around it.
-fn list_of(nodes: [Node], path: Str) -> Text? {
+pub fn list_of(nodes: [Node], path: Str) -> Text? {
   (try nodes.last_where(it => it.repeats and (it.path == path or is_below(path, it.path)))).path
 }
 
-fn lists_into(made: Sample, path: Text) -> List<Text> {
+pub fn lists_into(made: Sample, path: Text) -> List<Text> {
   routes(made, path, is_target: true).filter_map(route => route.lists.last().map(it => copy it))
 }
 
@@ -118,7 +99,7 @@ fn are_separate(a: Str, b: Str) -> Bool {
 }
 
 // The slots that a field clashes with, in the form's order.
-fn clashes_of(made: Sample, node: Node) -> List<Text> {
+pub fn clashes_of(made: Sample, node: Node) -> List<Text> {
   entry = list_of(made.form, node.path) else return []
   own = lists_into(made, node.path)
   if node.repeats or own.is_empty() { return [] }
@@ -131,7 +112,7 @@ fn clashes_of(made: Sample, node: Node) -> List<Text> {
   })
 }
 
-fn flags_of(made: Sample, node: Node) -> List<Text> {
+pub fn flags_of(made: Sample, node: Node) -> List<Text> {
   var kinds = List<Text>()
   room = lists_around(made.form, node.path)
   own: List<Text> = [node.path]
@@ -145,11 +126,11 @@ fn flags_of(made: Sample, node: Node) -> List<Text> {
 }
 
 // The sources that read a field of the record, as they're written.
-fn sources_of(made: Sample, path: Text) -> List<Text> {
+pub fn sources_of(made: Sample, path: Text) -> List<Text> {
   made.lines.flat_map(step => step.from.filter(source => without_picks(source) == path))
 }
 
-fn is_unread(made: Sample, path: Text) -> Bool {
+pub fn is_unread(made: Sample, path: Text) -> Bool {
   not is_group(made.record, path) and sources_of(made, path).is_empty()
 }
 
@@ -161,7 +142,7 @@ fn reads_position(pick: Str, position: Int) -> Bool {
 }
 
 // No made-up pick names a position above 3, so the first nine stand for them all.
-fn is_partly_sent(made: Sample, path: Text) -> Bool {
+pub fn is_partly_sent(made: Sample, path: Text) -> Bool {
   sources = sources_of(made, path)
   if sources.is_empty() or sources.has(path) { return false }
 
@@ -176,7 +157,7 @@ fn is_partly_sent(made: Sample, path: Text) -> Bool {
   true
 }
 
-fn is_one_to_one(made: Sample, source: Str, target: Str) -> Bool {
+pub fn is_one_to_one(made: Sample, source: Str, target: Str) -> Bool {
   (from, to) = (leaves(made.record, source), leaves(made.form, target))
   touching = made.lines.filter(
     step => step.from.any(it => from.has(without_picks(it))) or step.to.any(it => to.has(it))
@@ -194,16 +175,16 @@ fn copies_of(made: Sample, source: Str) -> List<(Text, Text)> {
   })
 }
 
-fn keeps_paths(made: Sample, source: Str, target: Str) -> Bool {
+pub fn keeps_paths(made: Sample, source: Str, target: Str) -> Bool {
   copies_of(made, source)
     .all(((from, to)) => from[source.size..].equals_no_case_ascii(to[target.size..]))
 }
 
-fn keeps_order(made: Sample, source: Str, target: Str) -> Bool {
+pub fn keeps_order(made: Sample, source: Str, target: Str) -> Bool {
   copies_of(made, source).map(pair => copy pair.1) == leaves(made.form, target)
 }
 
-fn passes_a_namesake(made: Sample, source: Str, target: Str) -> Bool {
+pub fn passes_a_namesake(made: Sample, source: Str, target: Str) -> Bool {
   copies_of(made, source).any(((from, to)) => {
     namesakes =
       leaves(made.form, target).filter(it => last_name(it).equals_no_case_ascii(last_name(from)))
@@ -219,7 +200,7 @@ fn may_fold(made: Sample, source: Str, target: Str) -> Bool {
 }
 
 // The paths of each two groups that fold into a band. Only the outermost do.
-fn folds(made: Sample) -> List<(Text, Text)> {
+pub fn folds(made: Sample) -> List<(Text, Text)> {
   var pairs = List<(Text, Text)>()
   for from in made.record {
     for to in made.form {
@@ -251,7 +232,12 @@ fn used_paths(made: Sample, side: Str, is_folding: Bool) -> List<Text> {
   ends + flagged.map(node => copy node.path)
 }
 
-fn expected_rows(made: Sample, side: Str, is_folding: Bool, is_hiding: Bool = false) -> List<Row> {
+pub fn expected_rows(
+  made: Sample,
+  side: Str,
+  is_folding: Bool,
+  is_hiding: Bool = false,
+) -> List<Row> {
   nodes = if side == "record" { made.record } else { made.form }
   pairs: List<(Text, Text)> = if is_folding { folds(made) } else { [] }
   folded = pairs.map(pair => if side == "record" { copy pair.0 } else { copy pair.1 })
@@ -286,66 +272,10 @@ fn expected_rows(made: Sample, side: Str, is_folding: Bool, is_hiding: Bool = fa
   })
 }
 
-fn check_rows(made: Sample, is_folding: Bool, is_hiding: Bool = false) {
-  picture = drawn(made, is_folding, is_hiding)
-  for side in ["record", "form"] {
-    expect shown_rows(picture, side)
-      == expected_rows(spelled_out(made), side, is_folding, is_hiding)
-  }
-}
-
-test "the picture has the model's rows, folds, flags and losses" (seed: Int, is_folding: Bool) {
-  check_rows(sample(seed), is_folding)
-}
-
-test "the made-up files cover every mark, and the picture agrees on each" {
-  var seen = Map<Text, Int>()
-  for seed in 0..500 {
-    made = spelled_out(sample(seed))
-    check_rows(sample(seed), is_folding: true)
-    for row in expected_rows(made, "record", true) + expected_rows(made, "form", true) {
-      for mark in row.marks { seen.increment(mark) }
-      if row.contents is not none { seen.increment("folded") }
-    }
-  }
-
-  for mark in ["folded", "unfilled", "squeezed", "contested", "clashing", "not sent"] {
-    expect seen.get(mark) is some(count) and count >= 40
-  }
-}
-
-// What's below a group, in order, as in [".a", ".a.q"].
-fn shape(nodes: [Node], group: Str) -> List<Text> {
-  nodes.filter(node => is_below(node.path, group)).map(node => copy node.path[group.size..])
-}
-
-test "the made-up files cover group copies, reshaped folds and deep lists" {
-  var seen = Map<Text, Int>()
-  for seed in 0..300 {
-    made = sample(seed)
-    pairs = folds(spelled_out(made))
-    if pairs.size > 1 { seen.increment("several folds") }
-    if made.record.any(node => lists_around(made.record, node.path) > 2) { seen.increment("deep") }
-    for (source, target) in pairs {
-      (from, to) = (shape(made.record, source), shape(made.form, target))
-      if made.lines.any(step => step.from == [source]) { seen.increment("group copy") }
-      if from != to and from.sorted() == to.sorted() { seen.increment("reordered") }
-      if not from.any(path => to.has(path)) { seen.increment("renamed") }
-      if from.size != to.size { seen.increment("nested differently") }
-    }
-  }
-
-  for kind in [
-    "several folds", "deep", "group copy", "reordered", "renamed", "nested differently",
-  ] {
-    expect seen.get(kind) is some(count) and count >= 5
-  }
-}
-
 // What the flags say.
 
 // A squeezed field's flag may name any of the fields that don't fit.
-fn wordings(made: Sample, node: Node, kind: Str) -> List<Text> {
+pub fn wordings(made: Sample, node: Node, kind: Str) -> List<Text> {
   path = node.path
   room = lists_around(made.form, path)
   match kind {
@@ -360,47 +290,6 @@ fn wordings(made: Sample, node: Node, kind: Str) -> List<Text> {
       }
     })
   }
-}
-
-fn check_words(written: Sample, is_folding: Bool = true, is_hiding: Bool = false) {
-  (made, picture) = (spelled_out(written), drawn(written, is_folding, is_hiding))
-  raised = made.form.flat_map(node => flags_of(made, node).map(kind => (copy node, copy kind)))
-  flagged = Set.of(raised.map(flag => copy flag.0.path)).size
-  lost = made.record.count(node => is_unread(made, node.path))
-  partial = made.record.filter(node => is_partly_sent(made, node.path))
-  var summary = "{flagged} {if flagged == 1 { "field" } else { "fields" }} flagged, {lost} not sent"
-  if not partial.is_empty() { summary.add(", {partial.size} partly sent") }
-  if is_hiding {
-    hidden = of_class(drawn(written, is_folding), "name").size - of_class(picture, "name").size
-    if hidden > 0 {
-      summary.add(", {hidden} {if hidden == 1 { "row" } else { "rows" }} hidden")
-    }
-  }
-
-  expect of_class(picture, "quiet").map(it => copy it.text) == [summary]
-  expect of_class(picture, "heading").map(it => copy it.text) == ["R", "S"]
-
-  messages = of_class(picture, "message")
-  expect messages.size == raised.size
-  var report = "S: {summary}\n"
-  for at, (node, kind) in raised {
-    expect messages[at].kind() == kind and wordings(made, node, kind).has(messages[at].text)
-    report.add("  {node.path}: {messages[at].text}\n")
-  }
-
-  for node in partial { report.add("  {node.path}: partly sent\n") }
-  store = parse.crosswalks(written.text())[0]
-  expect findings.report(store, view_of(store, is_folding, is_hiding)) == report
-}
-
-test "the picture and the terminal give the model's counts, and word each flag rightly" (
-  seed: Int,
-) {
-  check_words(sample(seed))
-}
-
-test "the words are right in the files that cover every mark" {
-  for seed in 0..300 { check_words(sample(seed)) }
 }
 
 // The shapes in the gap.
@@ -433,7 +322,7 @@ fn look(carried: [Route], is_squeezed: fn(Route) -> Bool) -> Text {
 }
 
 // Each band and wire, as in "record a > join “1”: single".
-fn expected_links(made: Sample, is_folding: Bool) -> List<Text> {
+pub fn expected_links(made: Sample, is_folding: Bool) -> List<Text> {
   pairs: List<(Text, Text)> = if is_folding { folds(made) } else { [] }
   var links = pairs.map(((from, to)) => {
     "record {from} > form {to}: {leaves(made.record, from).size.with_noun("field", "fields")}, one to one"
@@ -471,24 +360,6 @@ fn expected_links(made: Sample, is_folding: Bool) -> List<Text> {
   links.sorted()
 }
 
-fn check_links(made: Sample, is_folding: Bool, is_hiding: Bool = false) {
-  picture = drawn(made, is_folding, is_hiding)
-  expect shown_links(picture) == expected_links(spelled_out(made), is_folding)
-  picked = spelled_out(made).lines.sum(step => step.from.count(source => source.has('[')))
-  expect areas(picture, "box").size == made.lines.count(step => step.keyword != "copy") + picked
-}
-
-test "each band and wire joins what the model says, and looks as it says" (
-  seed: Int,
-  is_folding: Bool,
-) {
-  check_links(sample(seed), is_folding)
-}
-
-test "the bands and wires are the model's in the files that cover every kind of fold" {
-  for seed in 0..300 { check_links(sample(seed), is_folding: true) }
-}
-
 // The tooltips.
 
 fn source_line(source: Str) -> Text {
@@ -497,7 +368,7 @@ fn source_line(source: Str) -> Text {
 }
 
 // The fields that copies take a `$name` into.
-fn copied_into(made: Sample, name: Text) -> List<Text> {
+pub fn copied_into(made: Sample, name: Text) -> List<Text> {
   made.lines.filter(it => it.keyword == "copy" and it.from == [name]).map(it => copy it.to[0])
 }
 
@@ -510,7 +381,7 @@ fn target_line(made: Sample, target: Text) -> Text {
   }
 }
 
-fn expected_tooltips(made: Sample) -> List<Text> {
+pub fn expected_tooltips(made: Sample) -> List<Text> {
   var tips = List<Text>()
   for step in made.lines {
     for source in step.from.filter(it => it.has('[')) {
@@ -524,195 +395,4 @@ fn expected_tooltips(made: Sample) -> List<Text> {
   }
 
   tips.sorted()
-}
-
-fn check_tooltips(made: Sample, is_folding: Bool = true, is_hiding: Bool = false) {
-  store = parse.crosswalks(made.text())[0]
-  svg = picture.svg(store, view_of(store, is_folding, is_hiding))
-  (tips, shown) = (shapes.tooltips(svg), read_shapes(svg))
-  expect tips.sorted() == expected_tooltips(spelled_out(made))
-
-  // Each is on its own box.
-  for at, keyword in of_class(shown, "keyword") {
-    expect tips[at].cut('\n').0 == "{keyword.text} {of_class(shown, "note")[at].text}".trim()
-  }
-}
-
-test "each tooltip lists every input and then every output, in the order written" (
-  seed: Int,
-  is_folding: Bool,
-  is_hiding: Bool,
-) {
-  check_tooltips(lists_sample(seed), is_folding, is_hiding)
-  check_tooltips(names_sample(seed), is_folding, is_hiding)
-}
-
-test "the made-up files cover each way that a `$name` shows in a tooltip" {
-  var seen = Map<Text, Int>()
-  for seed in 0..100 {
-    made = names_sample(seed)
-    check_tooltips(made)
-    for step in made.lines {
-      made_names = step.to.filter(it => it.starts_with("$"))
-      if 0 < made_names.size < step.to.size { seen.increment("beside a field") }
-      if made.lines.any(next => made_names.count(name => next.from.has(name)) > 1) {
-        seen.increment("two into one box")
-      }
-
-      for name in made_names {
-        fields = copied_into(made, name)
-        if fields.is_empty() { seen.increment("never copied") }
-        if Set.of(fields).size < fields.size { seen.increment("copied twice into one field") }
-        if fields != fields.sorted() { seen.increment("copied out of the form's order") }
-      }
-    }
-  }
-
-  expect seen.size == 5 and seen.all((_, count) => count >= 5)
-}
-
-fn check_picture(made: Sample, is_folding: Bool = true, is_hiding: Bool = false) {
-  check_rows(made, is_folding, is_hiding)
-  check_words(made, is_folding, is_hiding)
-  check_links(made, is_folding, is_hiding)
-}
-
-test "the slots that clash are the model's" (seed: Int) { check_picture(entries_sample(seed)) }
-
-test "the made-up entries cover each way that two slots can clash, or just fail to" {
-  var seen = Map<Text, Int>()
-  for seed in 0..200 {
-    made = entries_sample(seed)
-    check_words(made)
-    for node in made.form.filter(it => not it.repeats) {
-      (lists, clashes) = (Set.of(lists_into(made, node.path)), clashes_of(made, node))
-      if clashes.is_empty() {
-        if lists.size > 1 { seen.increment("several lists, and no clash") }
-        continue
-      }
-
-      if lists.size > 1 { seen.increment("several lists") }
-      if clashes.size > 1 { seen.increment("several clashes") }
-      if flags_of(made, node).size > 1 { seen.increment("squeezed too") }
-      if list_of(made.form, node.path) != "x" { seen.increment("inner entry") }
-      if made.lines.any(step => step.to.has(node.path) and step.from.any(it => it.has('$'))) {
-        seen.increment("chained")
-      }
-    }
-  }
-
-  expect seen.size == 6 and seen.all((_, count) => count >= 5)
-}
-
-test "what's left of each list is the model's" (seed: Int) { check_picture(lists_sample(seed)) }
-
-test "the made-up picks and merges cover each way that they change a flag or a mark" {
-  var seen = Map<Text, Int>()
-  for seed in 0..200 {
-    check_picture(lists_sample(seed))
-    made = spelled_out(lists_sample(seed))
-    if lists_sample(seed).lines.any(
-      step => step.from.any(it => it.has('[') and is_group(made.record, without_picks(it)))
-    ) {
-      seen.increment("picked group")
-    }
-
-    for path in leaves(made.record, "") {
-      sources = sources_of(made, path)
-      if is_partly_sent(made, path) {
-        seen.increment(if folds(made).is_empty() { "partly sent" } else { "beside a fold" })
-      } else if not sources.is_empty() {
-        if not sources.has(path) { seen.increment("covered") }
-        if sources.has(path) and sources.any(it => it != path) { seen.increment("also whole") }
-      }
-    }
-
-    for node in made.form {
-      room = lists_around(made.form, node.path)
-      if origins(made, node.path).any(path => lists_around(made.record, path) > room) {
-        seen.increment(if squeezed_into(made, node.path).is_empty() { "fits" } else { "squeezed" })
-      }
-
-      own = lists_into(made, node.path).map(list => without_picks(list))
-      if clashes_of(made, node)
-          .any(other => lists_into(made, other).any(it => own.has(without_picks(it)))) {
-        seen.increment("picked differently")
-      }
-    }
-  }
-
-  expect seen.size == 8 and seen.all((_, count) => count >= 5)
-}
-
-test "the copies that fold are the model's" (seed: Int) { check_picture(copies_sample(seed)) }
-
-test "the made-up copies cover each way to run straight, and each way not to" {
-  var seen = Map<Text, Int>()
-  for seed in 0..500 {
-    made = copies_sample(seed)
-    check_rows(made, is_folding: true)
-    if not is_one_to_one(made, "g", "t") { continue }
-
-    kind = match (keeps_paths(made, "g", "t"), keeps_order(made, "g", "t")) {
-      (true, true) => "the same"
-      (true, false) if shape(made.record, "g").sorted() == shape(made.form, "t").sorted() =>
-        "reordered"
-      (true, false) => "reordered, in another case"
-      (false, true) if passes_a_namesake(made, "g", "t") => "misnamed"
-      (false, true) => "renamed"
-      (false, false) if folds(made).is_empty() => "crossed"
-      (false, false) => "crossed, around a fold"
-    }
-
-    seen.increment(kind)
-  }
-
-  expect seen.size == 7 and seen.all((_, count) => count >= 5)
-}
-
-test "hiding leaves the model's rows, and every line, box, band and flag" (
-  seed: Int,
-  is_folding: Bool,
-  has_picks: Bool,
-) {
-  check_picture(
-    if has_picks { lists_sample(seed) } else { sample(seed) },
-    is_folding,
-    is_hiding: true,
-  )
-}
-
-test "the made-up files cover each reason to hide a row or keep it" {
-  var seen = Map<Text, Int>()
-  for seed in 0..200 {
-    written = if seed % 4 == 0 { lists_sample(seed) } else { sample(seed) }
-    check_picture(written, is_hiding: true)
-    for side in ["record", "form"] {
-      all = expected_rows(spelled_out(written), side, is_folding: true)
-      left = expected_rows(spelled_out(written), side, is_folding: true, is_hiding: true)
-      if left.size == all.size { continue }
-
-      if left.is_empty() { seen.increment("no rows") }
-      if left.count(row => row.style == "group") < all.count(row => row.style == "group") {
-        seen.increment("hidden group of the {side}")
-      }
-
-      for row in left {
-        if row.contents is not none { seen.increment("beside a fold") }
-        if row.marks.has("partly sent") { seen.increment("partly sent") }
-        if row.marks.has("unfilled") { seen.increment("unfilled {row.style}") }
-      }
-    }
-  }
-
-  expect seen.size == 7 and seen.all((_, count) => count >= 5)
-}
-
-test "the wires lead from each store field back to just the fields that feed it" (seed: Int) {
-  made = spelled_out(sample(seed))
-  picture = drawn(sample(seed), is_folding: false)
-  for at, name in names(picture, "form") {
-    found = follow(picture, made.record, areas(picture, "panel")[1].left, name.points[0].y - 4)
-    expect Set.of(found) == Set.of(origins(made, made.form[at].path))
-  }
 }
