@@ -91,6 +91,13 @@ fn check_tooltips(made: Sample, is_folding: Bool = true, is_hiding: Bool = false
   }
 }
 
+// `seen` counts how often the made-up files had each kind of case. It has to hold just these kinds,
+// and each often enough, or else a comparison may be passing for want of anything to compare.
+fn check_coverage(seen: Map<Text, Int>, kinds: [Text], at_least: Int = 5) {
+  expect seen.keys().sorted() == kinds.sorted()
+  expect seen.keys().filter(kind => seen.get(kind) is some(count) and count < at_least) == []
+}
+
 // What's below a group, in order, as in [".a", ".a.q"].
 fn shape(nodes: [Node], group: Str) -> List<Text> {
   nodes.filter(node => is_below(node.path, group)).map(node => copy node.path[group.size..])
@@ -111,9 +118,8 @@ test "the made-up files cover every mark, and the picture agrees on each" {
     }
   }
 
-  for mark in ["folded", "unfilled", "squeezed", "contested", "clashing", "not sent"] {
-    expect seen.get(mark) is some(count) and count >= 40
-  }
+  marks: List<Text> = ["folded", "unfilled", "squeezed", "contested", "clashing", "not sent"]
+  check_coverage(seen, marks, at_least: 40)
 }
 
 test "the made-up files cover group copies, reshaped folds and deep lists" {
@@ -132,11 +138,14 @@ test "the made-up files cover group copies, reshaped folds and deep lists" {
     }
   }
 
-  for kind in [
-    "several folds", "deep", "group copy", "reordered", "renamed", "nested differently",
-  ] {
-    expect seen.get(kind) is some(count) and count >= 5
-  }
+  check_coverage(seen, [
+    "several folds",
+    "deep",
+    "group copy",
+    "reordered",
+    "renamed",
+    "nested differently",
+  ])
 }
 
 test "the picture and the terminal give the model's counts, and word each flag rightly" (
@@ -190,7 +199,13 @@ test "the made-up files cover each way that a `$name` shows in a tooltip" {
     }
   }
 
-  expect seen.size == 5 and seen.all((_, count) => count >= 5)
+  check_coverage(seen, [
+    "beside a field",
+    "two into one box",
+    "never copied",
+    "copied twice into one field",
+    "copied out of the form's order",
+  ])
 }
 
 test "the slots that clash are the model's" (seed: Int) { check_picture(entries_sample(seed)) }
@@ -217,7 +232,14 @@ test "the made-up entries cover each way that two slots can clash, or just fail 
     }
   }
 
-  expect seen.size == 6 and seen.all((_, count) => count >= 5)
+  check_coverage(seen, [
+    "several lists, and no clash",
+    "several lists",
+    "several clashes",
+    "squeezed too",
+    "inner entry",
+    "chained",
+  ])
 }
 
 test "what's left of each list is the model's" (seed: Int) { check_picture(lists_sample(seed)) }
@@ -257,7 +279,16 @@ test "the made-up picks and merges cover each way that they change a flag or a m
     }
   }
 
-  expect seen.size == 8 and seen.all((_, count) => count >= 5)
+  check_coverage(seen, [
+    "picked group",
+    "partly sent",
+    "beside a fold",
+    "covered",
+    "also whole",
+    "fits",
+    "squeezed",
+    "picked differently",
+  ])
 }
 
 test "the copies that fold are the model's" (seed: Int) { check_picture(copies_sample(seed)) }
@@ -283,7 +314,15 @@ test "the made-up copies cover each way to run straight, and each way not to" {
     seen.increment(kind)
   }
 
-  expect seen.size == 7 and seen.all((_, count) => count >= 5)
+  check_coverage(seen, [
+    "the same",
+    "reordered",
+    "reordered, in another case",
+    "misnamed",
+    "renamed",
+    "crossed",
+    "crossed, around a fold",
+  ])
 }
 
 test "hiding leaves the model's rows, and every line, box, band and flag" (
@@ -321,7 +360,15 @@ test "the made-up files cover each reason to hide a row or keep it" {
     }
   }
 
-  expect seen.size == 7 and seen.all((_, count) => count >= 5)
+  check_coverage(seen, [
+    "no rows",
+    "hidden group of the record",
+    "hidden group of the form",
+    "beside a fold",
+    "partly sent",
+    "unfilled group",
+    "unfilled leaf",
+  ])
 }
 
 test "the wires lead from each store field back to just the fields that feed it" (seed: Int) {
