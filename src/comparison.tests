@@ -1,30 +1,21 @@
 // Compares the whole program with the slow model, on made-up files.
-import ./crosswalk { Crosswalk }
 import ./findings
-import ./hiding
+import ./helpers
 import ./model {
   clashes_of, copied_into, expected_links, expected_rows, expected_tooltips, flags_of, folds,
   is_one_to_one, is_partly_sent, is_unread, keeps_order, keeps_paths, list_of, lists_around,
   lists_into, origins, passes_a_namesake, sources_of, spelled_out, squeezed_into, wordings,
 }
 import ./parse
-import ./picture
 import ./readback { follow, names, shown_links, shown_rows }
 import ./samples {
   Node, Sample, copies_sample, entries_sample, is_below, is_group, leaves, lists_sample,
   names_sample, sample, without_picks,
 }
 import ./shapes { Shape, areas, of_class, read_shapes }
-import ./view { View }
-
-fn view_of(store: Crosswalk, is_folding: Bool, is_hiding: Bool) -> View {
-  whole = view.of(store, is_folding)
-  if is_hiding { hiding.used_only(store, whole) } else { whole }
-}
 
 fn drawn(made: Sample, is_folding: Bool = true, is_hiding: Bool = false) -> List<Shape> {
-  store = parse.crosswalks(made.text())[0]
-  read_shapes(picture.svg(store, view_of(store, is_folding, is_hiding)))
+  read_shapes(helpers.svg_of(made.text(), is_folding, is_hiding))
 }
 
 fn check_rows(made: Sample, is_folding: Bool, is_hiding: Bool = false) {
@@ -63,7 +54,7 @@ fn check_words(written: Sample, is_folding: Bool = true, is_hiding: Bool = false
 
   for node in partial { report.add("  {node.path}: partly sent\n") }
   store = parse.crosswalks(written.text())[0]
-  expect findings.report(store, view_of(store, is_folding, is_hiding)) == report
+  expect findings.report(store, helpers.view_of(store, is_folding, is_hiding)) == report
 }
 
 fn check_links(made: Sample, is_folding: Bool, is_hiding: Bool = false) {
@@ -80,8 +71,7 @@ fn check_picture(made: Sample, is_folding: Bool = true, is_hiding: Bool = false)
 }
 
 fn check_tooltips(made: Sample, is_folding: Bool = true, is_hiding: Bool = false) {
-  store = parse.crosswalks(made.text())[0]
-  svg = picture.svg(store, view_of(store, is_folding, is_hiding))
+  svg = helpers.svg_of(made.text(), is_folding, is_hiding)
   (tips, shown) = (shapes.tooltips(svg), read_shapes(svg))
   expect tips.sorted() == expected_tooltips(spelled_out(made))
 

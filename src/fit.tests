@@ -1,15 +1,10 @@
 // Tests that everything in a picture can be seen: nothing is cut off or covered.
-import unicode
 import ./arial
 import ./findings
 import ./helpers
-import ./hiding
 import ./lettering
-import ./parse
-import ./picture
 import ./samples { lists_sample, sample }
 import ./shapes { Area, Shape, areas, band_pieces, of_class, read_shapes, wire_pieces }
-import ./view
 
 test "no character that Arial has is wider than its estimate" {
   is_bold = each(false, true)
@@ -21,20 +16,10 @@ test "no character that Arial has is wider than its estimate" {
   expect arial.characters().count(c => c is ' '..='~') == 95
 }
 
-// The characters that have a Unicode property.
-fn having(property: Str) -> List<Char> {
-  ranges = unicode.property_ranges(property) else panic("no property {property}")
-  var found = List<Char>()
-  for range in ranges.chunks(2) {
-    for code in range[0]..=range[1] { found.push(Char.of(u32(code)) else panic("not a Char")) }
-  }
-
-  found
-}
-
 test "no emoji is wider than its estimate" {
   // Some are drawn as emoji only before U+FE0F.
-  emoji = having("Emoji_Presentation").map(c => "{c}") + having("Emoji").map(c => "{c}\u{fe0f}")
+  emoji = helpers.runs_of("Emoji_Presentation").flat_map(run => run.map(c => "{c}"))
+    + helpers.runs_of("Emoji").flat_map(run => run.map(c => "{c}\u{fe0f}"))
   expect emoji.filter(text => lettering.width(text, 100) < arial.emoji_width) == []
 }
 
@@ -78,10 +63,7 @@ fn check_apart(items: [Area], obstacles: [Area]) {
 }
 
 fn check_fit(file: Str, is_folding: Bool = true, is_hiding: Bool = false) {
-  store = parse.crosswalks(file)[0]
-  whole = view.of(store, is_folding)
-  view = if is_hiding { hiding.used_only(store, whole) } else { whole }
-  all = read_shapes(picture.svg(store, view))
+  all = read_shapes(helpers.svg_of(file, is_folding, is_hiding))
   page = all[0].area()
   expect all.filter(shape => not page.holds(extent(shape))) == []
 

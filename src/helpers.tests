@@ -1,7 +1,10 @@
 import random { Rng }
 import unicode
 import ./crosswalk { Crosswalk }
+import ./hiding
 import ./parse
+import ./picture
+import ./view { View }
 
 // Writes a file with one store. Each part has ";" between its lines, and a space for each level.
 pub fn file_of(record: Str, form: Str, mappings: Str) -> Text {
@@ -14,8 +17,19 @@ pub fn store_of(record: Str, form: Str, mappings: Str) -> Crosswalk {
   parse.crosswalks(file_of(record, form, mappings))[0]
 }
 
+pub fn view_of(store: Crosswalk, is_folding: Bool, is_hiding: Bool) -> View {
+  whole = view.of(store, is_folding)
+  if is_hiding { hiding.used_only(store, whole) } else { whole }
+}
+
+// The picture of a file's first store.
+pub fn svg_of(file: Str, is_folding: Bool = true, is_hiding: Bool = false) -> Text {
+  store = parse.crosswalks(file)[0]
+  picture.svg(store, view_of(store, is_folding, is_hiding))
+}
+
 // The characters that have a Unicode property, in runs of neighbors.
-fn runs_of(property: Str) -> List<List<Char>> {
+pub fn runs_of(property: Str) -> List<List<Char>> {
   ends = unicode.property_ranges(property) else panic("no property {property}")
   List.filled_by(ends.size / 2, at => {
     (first, last) = (ends[2 * at], ends[2 * at + 1])

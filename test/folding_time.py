@@ -5,6 +5,8 @@ import os
 import resource
 import subprocess
 
+from crosswalk_file import write_input
+
 count = 30_000
 
 
@@ -15,9 +17,7 @@ def seconds(*options):
 
 
 def is_quick(name, record, form, mappings):
-    with open("in", "w", encoding="utf-8") as file:
-        for heading, lines in [("record R", record), ("store S", form), ("mappings", mappings)]:
-            file.write(heading + "\n" + "".join(f" {line}\n" for line in lines))
+    write_input(record, form, mappings)
     folded, unfolded = seconds(), seconds("--no-fold")
     print(f"{name}: {folded:.2f} s, and {unfolded:.2f} s with --no-fold")
     return folded <= 3 * unfolded + 0.5

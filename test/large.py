@@ -4,12 +4,12 @@ import os
 import subprocess
 import xml.etree.ElementTree as tree
 
+from crosswalk_file import write_input
+
 
 def draw(record, form, mappings, *options):
     """Returns the report, and how many elements of each class the picture has."""
-    with open("in", "w", encoding="utf-8") as file:
-        for heading, lines in [("record R", record), ("store S", form), ("mappings", mappings)]:
-            file.write(heading + "\n" + "".join(f" {line}\n" for line in lines))
+    write_input(record, form, mappings)
     command = [os.environ["PROGRAM"], "in", "--out", "maps", *options]
     report = subprocess.run(command, check=True, stdout=subprocess.PIPE, encoding="utf-8").stdout
     counts = {}
