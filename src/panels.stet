@@ -5,6 +5,7 @@ import ./crosswalk { Crosswalk }
 import ./findings { Finding }
 import ./layout { Row }
 import ./lettering
+import ./losses
 import ./outline { Outline }
 import ./view { View }
 
@@ -49,7 +50,7 @@ fn contents(outline: Outline, row: Row) -> Text {
 pub fn record(crosswalk: Crosswalk, rows: [Row], panel: Panel) -> Html {
   var drawn = frame(crosswalk.record, rows, panel)
   for row in rows {
-    is_lost = findings.is_lost(crosswalk, row.field)
+    is_lost = losses.is_lost(crosswalk, row.field)
     drawn.add(field(crosswalk.record, row, panel, is_lost))
     if is_lost {
       drawn.add("""
@@ -57,7 +58,7 @@ pub fn record(crosswalk: Crosswalk, rows: [Row], panel: Panel) -> Html {
         {cross(panel.right() + 10, row.middle())}
 
         """)
-    } else if findings.is_partly_sent(crosswalk, row.field) {
+    } else if losses.is_partly_sent(crosswalk, row.field) {
       drawn.add("""
         <text class="small partial right" x="{panel.right() - 8}" y="{row.middle() + 4}">partly sent</text>
 
