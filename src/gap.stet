@@ -1,7 +1,7 @@
 // Draws the boxes, wires and bands between the outlines, and the key to them.
 import markup
-import unicode
-import ./crosswalk { Crosswalk, Input, Mapping, Output }
+import ./captions { Copies }
+import ./crosswalk { Crosswalk, Mapping }
 import ./layout { Layout, PlacedBox, Route }
 import ./lettering
 import ./outline { Outline }
@@ -50,7 +50,7 @@ pub fn Gap.draw(self, crosswalk: Crosswalk, placed: Layout) -> Html {
     }
   }
 
-  copies = copies_by_name(crosswalk)
+  copies = captions.copies_by_name(crosswalk)
   for box in placed.boxes { drawn.add(@box(crosswalk, copies, box)) }
 
   "<g class='gap'>\n{drawn}</g>\n"
@@ -132,72 +132,12 @@ fn band(points: [Point], field_count: Size) -> Html {
     """
 }
 
-// A constant's value and a separator are quoted, so that spaces show. A table's name isn't.
-// Picks aren't cut short, since it's their ends that tell them apart.
-fn note(record: Outline, mapping: Mapping, columns: Int = 24) -> Text {
-  if mapping.operation is :pick {
-    return mapping.picks
-      .map(pick => record.fields[pick.list].name + pick.choice.written())
-      .join(", ")
-  }
-
-  text = unicode.truncate(mapping.note else return "", columns)
-  if mapping.operation is :lookup { text } else { "“{text}”" }
-}
-
 fn keyword_width(mapping: Mapping) -> Int {
   lettering.width(mapping.operation.keyword, 12, is_bold: true)
 }
 
 fn box_width(record: Outline, mapping: Mapping) -> Int {
-  keyword_width(mapping) + lettering.width(note(record, mapping), 12) + 26
-}
-
-// The paths of the fields that copies take each `$name` into, in the copies' order.
-type Copies = Map<Text, List<Text>>
-
-fn copies_by_name(crosswalk: Crosswalk) -> Copies {
-  var copies: Copies = Map()
-  for mapping in crosswalk.mappings {
-    if mapping.copied_to() is some(target) and mapping.inputs is [:mapping(_, some(name))] {
-      copies.get_or_insert(name, []).push(crosswalk.form.path(target))
-    }
-  }
-
-  copies
-}
-
-// The wires can't show the order of a join's inputs or a split's outputs, so this does.
-fn tooltip(crosswalk: Crosswalk, copies: Copies, mapping: Mapping) -> Text {
-  var lines: List<Text> = [
-    "{mapping.operation.keyword} {note(crosswalk.record, mapping, Int.max_value())}".trim(),
-  ]
-  for input in mapping.inputs { lines.push("from {describe_input(crosswalk, input)}") }
-  for output in mapping.outputs {
-    lines.push("to {describe_output(crosswalk.form, copies, output)}")
-  }
-
-  lines.join("\n")
-}
-
-fn describe_input(crosswalk: Crosswalk, input: Input) -> Text {
-  match input {
-    :field(source) => crosswalk.record.path(source)
-    :mapping(_, some(name)) => "${name}"
-    :mapping(id, none) => {
-      pick = crosswalk.mappings[id]
-      "{describe_input(crosswalk, pick.inputs[0])}, picking {note(crosswalk.record, pick)}"
-    }
-  }
-}
-
-// A copy has no box, so the box that makes its `$name` says where it goes.
-fn describe_output(form: Outline, copies: Copies, output: Output) -> Text {
-  match output {
-    :field(target) => form.path(target)
-    :working(name) if copies.get(name) is some(paths) => "${name} ({paths.join(", ")})"
-    :working(name) => "${name}"
-  }
+  keyword_width(mapping) + lettering.width(captions.note(record, mapping), 12) + 26
 }
 
 fn Gap.box(self, crosswalk: Crosswalk, copies: Copies, placed: PlacedBox) -> Html {
@@ -207,10 +147,10 @@ fn Gap.box(self, crosswalk: Crosswalk, copies: Copies, placed: PlacedBox) -> Htm
   keyword = mapping.operation.keyword
   """
     <g class="{keyword}">
-    <title>{tooltip(crosswalk, copies, mapping)}</title>
+    <title>{captions.tooltip(crosswalk, copies, mapping)}</title>
     <rect class="box" x="{x}" y="{y - layout.box_height / 2}" width="{@column_width}" height="{layout.box_height}" rx="5"/>
     <text class="keyword" x="{x + 9}" y="{y + 4}">{keyword}</text>
-    <text class="note right" x="{x + @column_width - 9}" y="{y + 4}" xml:space="preserve">{note(crosswalk.record, mapping)}</text>
+    <text class="note right" x="{x + @column_width - 9}" y="{y + 4}" xml:space="preserve">{captions.note(crosswalk.record, mapping)}</text>
     </g>
 
     """
