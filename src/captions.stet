@@ -6,16 +6,28 @@ import ./picks { Pick }
 
 const note_columns = 24
 
+pub fn keyword(mapping: Mapping) -> Str {
+  match mapping.action {
+    :apply(operation) => operation.keyword
+    :pick => "pick"
+  }
+}
+
 // What a box shows after its keyword. Picks aren't cut short, since it's their ends that tell them
 // apart.
 pub fn note(record: Outline, mapping: Mapping) -> Text {
-  if mapping.operation is :pick { return describe_picks(record, mapping.picks) }
-  quoted(mapping.operation, unicode.truncate(mapping.note else return "", note_columns))
+  match mapping.action {
+    :apply(operation) =>
+      quoted(operation, unicode.truncate(mapping.note else return "", note_columns))
+    :pick => describe_picks(record, mapping.picks)
+  }
 }
 
 fn whole_note(record: Outline, mapping: Mapping) -> Text {
-  if mapping.operation is :pick { return describe_picks(record, mapping.picks) }
-  quoted(mapping.operation, mapping.note else return "")
+  match mapping.action {
+    :apply(operation) => quoted(operation, mapping.note else return "")
+    :pick => describe_picks(record, mapping.picks)
+  }
 }
 
 // A constant's value and a separator are quoted, so that spaces show. A table's name isn't.
@@ -43,9 +55,7 @@ pub fn copies_by_name(crosswalk: Crosswalk) -> Copies {
 
 // The wires can't show the order of a join's inputs or a split's outputs, so this does.
 pub fn tooltip(crosswalk: Crosswalk, copies: Copies, mapping: Mapping) -> Text {
-  var lines: List<Text> = [
-    "{mapping.operation.keyword} {whole_note(crosswalk.record, mapping)}".trim(),
-  ]
+  var lines: List<Text> = ["{keyword(mapping)} {whole_note(crosswalk.record, mapping)}".trim()]
   for input in mapping.inputs { lines.push("from {describe_input(crosswalk, input)}") }
   for output in mapping.outputs {
     lines.push("to {describe_output(crosswalk.form, copies, output)}")

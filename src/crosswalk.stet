@@ -3,7 +3,7 @@ import unicode
 import ./outline { Outline }
 import ./picks { Pick }
 
-// A pick has no line of its own. It's made for each picked source, and feeds that source's mapping.
+// What a mapping's line can ask for.
 pub table Operation | keyword: Str {
   plain_copy        | "copy"
   join              | "join"
@@ -11,8 +11,10 @@ pub table Operation | keyword: Str {
   split             | "split"
   lookup            | "lookup"
   constant          | "constant"
-  pick              | "pick"
 }
+
+// A pick has no line of its own. It's made for each picked source, and feeds that source's mapping.
+pub type Action = apply(Operation) | pick
 
 // A mapping reads fields of the record, and what earlier mappings made. That has a `$name`, unless
 // a pick made it.
@@ -22,7 +24,7 @@ pub type Input = field(Size) | mapping(id: Size, name: Text?)
 pub type Output = field(Size) | working(Text)
 
 pub data Mapping {
-  operation: Operation,
+  action: Action,
   note: Text? = none,      // a separator, a lookup table's name or a constant's value
   picks: List<Pick> = [],  // from the outside in
   inputs: List<Input>,
@@ -36,12 +38,12 @@ pub fn Mapping.targets(self) -> List<Size> {
 
 // The field that a copy fills, or none for any other operation.
 pub fn Mapping.copied_to(self) -> Size? {
-  if @operation is :plain_copy and @outputs is [:field(field)] { field } else { none }
+  if @action is :apply(:plain_copy) and @outputs is [:field(field)] { field } else { none }
 }
 
 // How many `[]` a mapping takes off each field that reaches it, if the field has as many left.
 pub fn Mapping.levels_taken(self) -> Size {
-  if @operation is :merge { 1 } else { @picks.count(pick => pick.is_one_entry()) }
+  if @action is :apply(:merge) { 1 } else { @picks.count(pick => pick.is_one_entry()) }
 }
 
 pub type Crosswalk {
@@ -54,13 +56,13 @@ pub type Crosswalk {
   claim @readers.size == @record.fields.size and @writers.size == @form.fields.size
   // Only a constant makes something from nothing, and no mapping feeds itself.
   claim every id, mapping in @mappings {
-    (mapping.operation is :constant) == mapping.inputs.is_empty()
+    (mapping.action is :apply(:constant)) == mapping.inputs.is_empty()
       and (every input in mapping.inputs { is_available(input, @record.fields.size, id) })
       and (every output in mapping.outputs { is_in_form(output, @form.fields.size) })
   }
   // A copy has one source and one target.
   claim every mapping in @mappings {
-    if mapping.operation is :plain_copy {
+    if mapping.action is :apply(:plain_copy) {
       mapping.inputs.size == 1 and mapping.outputs is [:field(_)]
     }
   }
@@ -90,7 +92,7 @@ fn is_in_form(output: Output, field_count: Int) -> Bool {
 }
 
 fn has_picks_in_place(mapping: Mapping) -> Bool {
-  if mapping.operation is :pick {
+  if mapping.action is :pick {
     not mapping.picks.is_empty() and mapping.inputs is [:field(_)]
   } else {
     mapping.picks.is_empty()
@@ -113,10 +115,10 @@ pub fn Crosswalk.new(take record: Outline, take form: Outline) -> Crosswalk {
 }
 
 pub fn Crosswalk.add(edit self, take mapping: Mapping) {
-  require (mapping.operation is :constant) == mapping.inputs.is_empty()
+  require (mapping.action is :apply(:constant)) == mapping.inputs.is_empty()
   require mapping.inputs.all(input => is_available(input, @record.fields.size, @mappings.size))
   require mapping.outputs.all(output => is_in_form(output, @form.fields.size))
-  require if mapping.operation is :plain_copy {
+  require if mapping.action is :apply(:plain_copy) {
     mapping.inputs.size == 1 and mapping.outputs is [:field(_)]
   }
 

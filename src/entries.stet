@@ -44,7 +44,7 @@ pub spec fn list_feeds(crosswalk: Crosswalk, list: PickedList, id: Size) -> Bool
   decreases 2 * id + 1
 
   id < crosswalk.mappings.size
-    and if crosswalk.mappings[id].operation is :merge {
+    and if crosswalk.mappings[id].action is :apply(:merge) {
       any inner: PickedList {
         list_enters(crosswalk, inner, id) and is_next_around(crosswalk.record, inner, list)
       }
@@ -302,7 +302,11 @@ fn carried_lists(crosswalk: Crosswalk) -> List<Lists> {
     }))
 
     carried.push(
-      if mapping.operation is :merge { outer_lists(crosswalk.record, entering) } else { entering }
+      if mapping.action is :apply(:merge) {
+        outer_lists(crosswalk.record, entering)
+      } else {
+        entering
+      }
     )
   }
 

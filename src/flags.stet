@@ -29,14 +29,14 @@ pub spec fn traces_back(mappings: [Mapping], id: Size) -> Bool {
   decreases id
 
   id < mappings.size
-    and (mappings[id].operation is :constant or not mappings[id].inputs.is_empty())
+    and (mappings[id].action is :apply(:constant) or not mappings[id].inputs.is_empty())
     and every input in mappings[id].inputs {
       if input is :mapping(earlier, _) { earlier < id and traces_back(mappings, earlier) }
     }
 }
 
 spec fn takes_off(mapping: Mapping) -> Int {
-  if mapping.operation is :merge { return 1 }
+  if mapping.action is :apply(:merge) { return 1 }
   mapping.picks.count(pick => pick.choice is :position(_) | :words(_))
 }
 

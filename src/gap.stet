@@ -133,7 +133,7 @@ fn band(points: [Point], field_count: Size) -> Html {
 }
 
 fn keyword_width(mapping: Mapping) -> Int {
-  lettering.width(mapping.operation.keyword, 12, is_bold: true)
+  lettering.width(captions.keyword(mapping), 12, is_bold: true)
 }
 
 fn box_width(record: Outline, mapping: Mapping) -> Int {
@@ -144,7 +144,7 @@ fn Gap.box(self, crosswalk: Crosswalk, copies: Copies, placed: PlacedBox) -> Htm
   mapping = crosswalk.mappings[placed.mapping]
   x = @column_left(placed.spot.column)
   y = placed.spot.middle
-  keyword = mapping.operation.keyword
+  keyword = captions.keyword(mapping)
   """
     <g class="{keyword}">
     <title>{captions.tooltip(crosswalk, copies, mapping)}</title>

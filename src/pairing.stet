@@ -11,7 +11,7 @@ pub data Pair { source: Size, target: Size }
 // One mapping copies `source` to `target`, and no other reads the one or fills the other.
 pub spec fn is_sole_copy(mappings: [Mapping], source: Size, target: Size) -> Bool {
   any id, mapping in mappings {
-    mapping.operation is :plain_copy
+    mapping.action is :apply(:plain_copy)
       and mapping.inputs == [:field(source)]
       and mapping.outputs == [:field(target)]
       and every other_id, other in mappings {
@@ -110,7 +110,7 @@ pub fn sole_copy(crosswalk: Crosswalk, ids: Set<Size>) -> Pair? {
   if ids.size != 1 { return none }
 
   mapping = crosswalk.mappings[ids.keys()[0]]
-  if mapping.operation is :plain_copy
+  if mapping.action is :apply(:plain_copy)
       and mapping.inputs is [:field(source)]
       and mapping.outputs is [:field(target)]
       and crosswalk.readers[source].size == 1

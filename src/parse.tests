@@ -136,9 +136,9 @@ const outlines = """
 test "a working value links one mapping to a later one" {
   store = crosswalks(outlines + " split a -> x, $rest\n lookup(\"T\") $rest, box.h -> size.w")[0]
   expect store.mappings == [
-    Mapping { operation: :split, inputs: [:field(0)], outputs: [:field(0), :working("rest")] },
+    Mapping { action: :apply(:split), inputs: [:field(0)], outputs: [:field(0), :working("rest")] },
     Mapping {
-      operation: :lookup,
+      action: :apply(:lookup),
       note: "T",
       inputs: [:mapping(0, "rest"), :field(3)],
       outputs: [:field(3)],
@@ -148,8 +148,8 @@ test "a working value links one mapping to a later one" {
 
 test "copying a group pairs its fields by name" {
   expect crosswalks(outlines + " copy box -> size")[0].mappings == [
-    Mapping { operation: :plain_copy, inputs: [:field(2)], outputs: [:field(3)] },
-    Mapping { operation: :plain_copy, inputs: [:field(3)], outputs: [:field(2)] },
+    Mapping { action: :apply(:plain_copy), inputs: [:field(2)], outputs: [:field(3)] },
+    Mapping { action: :apply(:plain_copy), inputs: [:field(3)], outputs: [:field(2)] },
   ]
 }
 
@@ -157,10 +157,10 @@ test "copying a group applies its picks to every field inside" {
   store = helpers.store_of("g; e[];  a;  b", "x; b; a", "copy g.e[2] -> x")
   picks = [Pick { list: 1, choice: :position(2) }]
   expect store.mappings == [
-    Mapping { operation: :pick, picks, inputs: [:field(2)], outputs: [] },
-    Mapping { operation: :plain_copy, inputs: [:mapping(0, none)], outputs: [:field(2)] },
-    Mapping { operation: :pick, picks, inputs: [:field(3)], outputs: [] },
-    Mapping { operation: :plain_copy, inputs: [:mapping(2, none)], outputs: [:field(1)] },
+    Mapping { action: :pick, picks, inputs: [:field(2)], outputs: [] },
+    Mapping { action: :apply(:plain_copy), inputs: [:mapping(0, none)], outputs: [:field(2)] },
+    Mapping { action: :pick, picks, inputs: [:field(3)], outputs: [] },
+    Mapping { action: :apply(:plain_copy), inputs: [:mapping(2, none)], outputs: [:field(1)] },
   ]
 }
 

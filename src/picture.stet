@@ -48,7 +48,7 @@ pub fn svg(crosswalk: Crosswalk, view: View) -> Text {
 
 // Only a picture with a pick or a merge gets the styles for those, so the others don't change.
 fn styles(crosswalk: Crosswalk) -> Html {
-  has_extras = crosswalk.mappings.any(mapping => mapping.operation is :pick | :merge)
+  has_extras = crosswalk.mappings.any(mapping => mapping.action is :pick | :apply(:merge))
   if has_extras { "{style}{extra_style}" } else { style }
 }
 

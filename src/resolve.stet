@@ -35,7 +35,7 @@ pub fn Resolver.add(edit self, line: MappingLine, number: Int) {
   }
 
   if Set.of(outputs).size < outputs.size { fail Problem { message: "a target is named twice" } }
-  @crosswalk.add(Mapping { operation: line.operation, note: line.note, inputs, outputs })
+  @crosswalk.add(Mapping { action: :apply(line.operation), note: line.note, inputs, outputs })
 }
 
 // The name and the line of the first `$name` that nothing reads.
@@ -53,7 +53,11 @@ fn Resolver.copy_group(edit self, from: Size, picks: [Pick], to: Size) {
     names = @crosswalk.form.names(to) + @crosswalk.record.names(source, start: from)
     target = find_leaf(@crosswalk.form, names)
     input = @read_field(source, picks)
-    @crosswalk.add(Mapping { operation: :plain_copy, inputs: [input], outputs: [:field(target)] })
+    @crosswalk.add(Mapping {
+      action: :apply(:plain_copy),
+      inputs: [input],
+      outputs: [:field(target)],
+    })
   }
 }
 
@@ -61,7 +65,7 @@ fn Resolver.copy_group(edit self, from: Size, picks: [Pick], to: Size) {
 fn Resolver.read_field(edit self, source: Size, picks: [Pick]) -> Input {
   if picks.is_empty() { return :field(source) }
 
-  @crosswalk.add(Mapping { operation: :pick, picks, inputs: [:field(source)], outputs: [] })
+  @crosswalk.add(Mapping { action: :pick, picks, inputs: [:field(source)], outputs: [] })
   :mapping(@crosswalk.mappings.size - 1, none)
 }
 

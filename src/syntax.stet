@@ -62,7 +62,7 @@ fn ends_in_any(text: Str, marks: [Str]) -> Bool {
 pub fn mapping_line(line: Str) -> MappingLine {
   var input = scan.new(line)
   word = input.eat_word(letters)
-  operation = Operation.all.first_where(known => known.keyword == word and known is not :pick)
+  operation = Operation.all.first_where(known => known.keyword == word)
     else fail Problem { message: "expected copy, join, merge, split, lookup or constant" }
 
   var note: Text? = none
@@ -97,7 +97,6 @@ fn has_right_shape(line: MappingLine) -> Bool {
     :merge => sources == 1 and targets == 1
     :split => sources == 1
     :constant => sources == 0 and targets == 1 and line.note is not none
-    :pick => false
   }
 }
 
@@ -108,7 +107,6 @@ table usage(operation: Operation) -> Str {
   :split      => "split SOURCE -> TARGET, ..."
   :lookup     => "lookup SOURCE, ... -> TARGET"
   :constant   => `constant("VALUE") -> TARGET`
-  :pick       => "LIST[PICK]"
 }
 
 fn read_references(edit input: Scanner) -> List<Reference> {

@@ -28,7 +28,7 @@ pub spec fn connects(mapping: Mapping, id: Size, from: End, to: End) -> Bool {
   }
 
   is_filled = to is :target(field) and mapping.outputs.has(:field(field))
-  if mapping.operation is :plain_copy {
+  if mapping.action is :apply(:plain_copy) {
     is_read and is_filled
   } else {
     (is_read and to == :box(id)) or (from == :box(id) and is_filled)
@@ -43,7 +43,7 @@ pub spec fn has_wire(wires: [Wire], from: End, to: End) -> Bool {
 
 // A copy has no wire if its field is inside a fold.
 pub spec fn is_drawn(mapping: Mapping, view: View) -> Bool {
-  mapping.operation is not :plain_copy
+  mapping.action is not :apply(:plain_copy)
     or any output in mapping.outputs { output is :field(target) and view.form_rows.has(target) }
 }
 
@@ -58,7 +58,7 @@ fn band(fold: Fold) -> Wire {
 // From the mapping `start` on, each box stands to the right of the boxes that feed it.
 pub spec fn runs_forward(mappings: [Mapping], columns: [Size?], start: Int) -> Bool {
   columns.size == mappings.size and every id, mapping in mappings {
-    (columns[id] is none) == (mapping.operation is :plain_copy)
+    (columns[id] is none) == (mapping.action is :apply(:plain_copy))
       and (id < start or every input in mapping.inputs { is_fed_from_left(columns, id, input) })
   }
 }
@@ -145,7 +145,7 @@ fn wires_of(crosswalk: Crosswalk, id: Size, deepest: [Repeating?], room: Size?) 
     Wire { from, to, load: load(flags.levels(flags.arriving(crosswalk, deepest, input)), room) }
   })
 
-  if mapping.operation is :plain_copy { return inward }
+  if mapping.action is :apply(:plain_copy) { return inward }
 
   inward + mapping.targets().map(target => {
     carried = load(flags.levels(deepest[id]), crosswalk.form.fields[target].levels)
@@ -192,7 +192,7 @@ fn columns(mappings: [Mapping]) -> List<Size?> {
   claim runs_forward(mappings, result, 0)
 
   var found: List<Size?> =
-    mappings.map(mapping => if mapping.operation is :plain_copy { none } else { 0 })
+    mappings.map(mapping => if mapping.action is :apply(:plain_copy) { none } else { 0 })
   for id, mapping in reverse mappings {
     here = found[id] else continue
     for at, input in mapping.inputs {
