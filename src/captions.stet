@@ -45,7 +45,7 @@ pub type Copies = Map<Text, List<Text>>
 pub fn copies_by_name(crosswalk: Crosswalk) -> Copies {
   var copies: Copies = Map()
   for mapping in crosswalk.mappings {
-    if mapping.copied_to() is some(target) and mapping.inputs is [:mapping(_, some(name))] {
+    if mapping.copied_to() is some(target) and mapping.inputs is [:mapping(_, :named(name))] {
       copies.get_or_insert(name, []).push(crosswalk.form.path(target))
     }
   }
@@ -67,8 +67,8 @@ pub fn tooltip(crosswalk: Crosswalk, copies: Copies, mapping: Mapping) -> Text {
 fn describe_input(crosswalk: Crosswalk, input: Input) -> Text {
   match input {
     :field(source) => crosswalk.record.path(source)
-    :mapping(_, some(name)) => "${name}"
-    :mapping(id, none) => {
+    :mapping(_, :named(name)) => "${name}"
+    :mapping(id, :picked) => {
       pick = crosswalk.mappings[id]
       source = describe_input(crosswalk, pick.inputs[0])
       "{source}, picking {describe_picks(crosswalk.record, pick.picks)}"

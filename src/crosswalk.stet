@@ -16,9 +16,11 @@ pub table Operation | keyword: Str {
 // A pick has no line of its own. It's made for each picked source, and feeds that source's mapping.
 pub type Action = apply(Operation) | pick
 
-// A mapping reads fields of the record, and what earlier mappings made. That has a `$name`, unless
-// a pick made it.
-pub type Input = field(Size) | mapping(id: Size, name: Text?)
+// A mapping reads fields of the record, and what earlier mappings made.
+pub type Input = field(Size) | mapping(id: Size, Handover)
+
+// How a mapping's line asks for what an earlier mapping made: by a `$name`, or by a picked source.
+pub type Handover = named(Text) | picked
 
 // A mapping fills fields of the form, and makes `$names` for later mappings.
 pub type Output = field(Size) | working(Text)

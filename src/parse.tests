@@ -140,7 +140,7 @@ test "a working value links one mapping to a later one" {
     Mapping {
       action: :apply(:lookup),
       note: "T",
-      inputs: [:mapping(0, "rest"), :field(3)],
+      inputs: [:mapping(0, :named("rest")), :field(3)],
       outputs: [:field(3)],
     },
   ]
@@ -158,9 +158,9 @@ test "copying a group applies its picks to every field inside" {
   picks = [Pick { list: 1, choice: :position(2) }]
   expect store.mappings == [
     Mapping { action: :pick, picks, inputs: [:field(2)], outputs: [] },
-    Mapping { action: :apply(:plain_copy), inputs: [:mapping(0, none)], outputs: [:field(2)] },
+    Mapping { action: :apply(:plain_copy), inputs: [:mapping(0, :picked)], outputs: [:field(2)] },
     Mapping { action: :pick, picks, inputs: [:field(3)], outputs: [] },
-    Mapping { action: :apply(:plain_copy), inputs: [:mapping(2, none)], outputs: [:field(1)] },
+    Mapping { action: :apply(:plain_copy), inputs: [:mapping(2, :picked)], outputs: [:field(1)] },
   ]
 }
 

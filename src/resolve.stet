@@ -66,7 +66,7 @@ fn Resolver.read_field(edit self, source: Size, picks: [Pick]) -> Input {
   if picks.is_empty() { return :field(source) }
 
   @crosswalk.add(Mapping { action: :pick, picks, inputs: [:field(source)], outputs: [] })
-  :mapping(@crosswalk.mappings.size - 1, none)
+  :mapping(@crosswalk.mappings.size - 1, :picked)
 }
 
 fn Resolver.read(edit self, source: Reference) -> Input {
@@ -78,7 +78,7 @@ fn Resolver.read(edit self, source: Reference) -> Input {
     :working(name) => {
       edit value = @working.get(name) else fail Problem { message: "no line above makes `${name}`" }
       value.is_used = true
-      :mapping(value.maker, name)
+      :mapping(value.maker, :named(name))
     }
   }
 }
