@@ -9,7 +9,10 @@ import ./panels { Panel }
 import ./view { View }
 
 const style: Html = embed "style.html"
-const extra_style: Html = embed "extra_style.html"
+
+// The colors of a pick's box, a merge's box and "partly sent", which only a pick can cause.
+const pick_and_merge_style: Html = embed "pick_and_merge_style.html"
+
 const margin = 32
 const header_height = 124
 const key_height = 72
@@ -30,7 +33,7 @@ pub fn svg(crosswalk: Crosswalk, view: View) -> Text {
   page: Html = """
     <svg xmlns="http://www.w3.org/2000/svg" width="{width}" height="{height}" viewBox="0 0 {width} {height}">
     <title>{title}</title>
-    {styles(crosswalk)}
+    {style_sheets(crosswalk)}
     <rect class="page" width="{width}" height="{height}"/>
     <text class="title" x="{margin}" y="46">{title}</text>
     <text class="quiet" x="{margin}" y="68">{findings.summary(crosswalk, view)}</text>
@@ -46,10 +49,10 @@ pub fn svg(crosswalk: Crosswalk, view: View) -> Text {
   page.xml()
 }
 
-// Only a picture with a pick or a merge gets the styles for those, so the others don't change.
-fn styles(crosswalk: Crosswalk) -> Html {
-  has_extras = crosswalk.mappings.any(mapping => mapping.action is :pick | :apply(:merge))
-  if has_extras { "{style}{extra_style}" } else { style }
+// A picture carries the colors of picks and merges only if it has a box of either kind.
+fn style_sheets(crosswalk: Crosswalk) -> Html {
+  has_pick_or_merge = crosswalk.mappings.any(mapping => mapping.action is :pick | :apply(:merge))
+  if has_pick_or_merge { "{style}{pick_and_merge_style}" } else { style }
 }
 
 // After a name in Hebrew or Arabic, a viewer would swap the two names but not turn the arrow. A
