@@ -17,13 +17,13 @@ pub spec fn is_foldable(crosswalk: Crosswalk, all_flags: [Flags], fold: Fold) ->
   }
 }
 
-pub spec fn is_covered(form: Outline, folds: [Fold], target: Size) -> Bool {
+pub spec fn is_in_fold(form: Outline, folds: [Fold], target: Size) -> Bool {
   any fold in folds {
     fold.target == target or is_inside(form, fold.target, target)
   }
 }
 
-pub spec fn are_apart(form: Outline, a: Fold, b: Fold) -> Bool {
+pub spec fn have_disjoint_targets(form: Outline, a: Fold, b: Fold) -> Bool {
   a.target != b.target
     and not is_inside(form, a.target, b.target)
     and not is_inside(form, b.target, a.target)
@@ -33,7 +33,7 @@ pub spec fn are_apart(form: Outline, a: Fold, b: Fold) -> Bool {
 pub proof fn sources_do_not_nest(crosswalk: Crosswalk, outer: Fold, inner: Fold) {
   require joins_groups(crosswalk, inner) and is_one_to_one(crosswalk, inner)
   require is_one_to_one(crosswalk, outer)
-  require outer == inner or are_apart(crosswalk.form, outer, inner)
+  require outer == inner or have_disjoint_targets(crosswalk.form, outer, inner)
   claim not is_inside(crosswalk.record, outer.source, inner.source)
 
   if is_inside(crosswalk.record, outer.source, inner.source) {
@@ -52,7 +52,7 @@ pub fn find_folds(crosswalk: Crosswalk, all_flags: [Flags]) -> List<Fold> {
   claim every fold in result { is_match(crosswalk, fold) }
 
   claim every a in result {
-    every b in result { a == b or are_apart(crosswalk.form, a, b) }
+    every b in result { a == b or have_disjoint_targets(crosswalk.form, a, b) }
   }
 
   claim every fold in result {
@@ -62,7 +62,7 @@ pub fn find_folds(crosswalk: Crosswalk, all_flags: [Flags]) -> List<Fold> {
   }
 
   claim every fold: Fold {
-    if is_foldable(crosswalk, all_flags, fold) { is_covered(crosswalk.form, result, fold.target) }
+    if is_foldable(crosswalk, all_flags, fold) { is_in_fold(crosswalk.form, result, fold.target) }
   }
 
   shared = straight.shared_name_counts(crosswalk)
@@ -70,7 +70,7 @@ pub fn find_folds(crosswalk: Crosswalk, all_flags: [Flags]) -> List<Fold> {
   while target < crosswalk.form.fields.size {
     invariant every fold: Fold {
       if fold.target < target and is_foldable(crosswalk, all_flags, fold) {
-        is_covered(crosswalk.form, folds, fold.target)
+        is_in_fold(crosswalk.form, folds, fold.target)
       }
     }
 

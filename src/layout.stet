@@ -138,20 +138,20 @@ pub fn of(crosswalk: Crosswalk, view: View) -> Layout {
   wired = wiring.of(crosswalk, view)
   level(edit record_rows, edit form_rows, wired.wires)
 
-  var gap = Gap(wired, record_rows, form_rows)
-  for column in 0..gap.column_count {
-    invariant gap.is_empty_from(column) and gap.is_full_before(column)
+  var packing = Packing(wired, record_rows, form_rows)
+  for column in 0..packing.column_count {
+    invariant packing.is_empty_from(column) and packing.is_full_before(column)
 
-    gap.fill(column)
+    packing.fill(column)
   }
 
-  routes = List.filled_by(gap.wiring.wires.size, at => gap.route(at))
-  height = max(gap.bottom, max(panel_bottom(record_rows), panel_bottom(form_rows)))
+  routes = List.filled_by(packing.wiring.wires.size, at => packing.route(at))
+  height = max(packing.bottom, max(panel_bottom(record_rows), panel_bottom(form_rows)))
   Layout {
     record_rows,
     form_rows,
-    column_count: gap.column_count,
-    boxes: gap.boxes,
+    column_count: packing.column_count,
+    boxes: packing.boxes,
     routes,
     height,
   }
@@ -205,9 +205,10 @@ pub fn bottom(placed: [Row]) -> Int {
 // An outline with no rows still has a panel, which is one row high.
 pub fn panel_bottom(placed: [Row]) -> Int { max(bottom(placed), row_height) }
 
-// The columns are filled from the form's side. Everything tries to line up with what it leads to,
-// so most wires bend just once, as they leave the record.
-type Gap {
+// The boxes and lanes that are in the gap's columns so far. The columns are filled from the form's
+// side. Everything tries to line up with what it leads to, so most wires bend just once, as they
+// leave the record.
+type Packing {
   wiring: Wiring,
   column_count: Size,
   middles: Map<End, Int>,   // of the rows, and the boxes that are placed so far
@@ -230,13 +231,13 @@ spec fn lanes_are_clear(boxes: [PlacedBox], lanes: [List<Spot>], wires: [Wire]) 
   }
 }
 
-spec fn Gap.is_empty_from(self, column: Int) -> Bool {
+spec fn Packing.is_empty_from(self, column: Int) -> Bool {
   (every box in @boxes { box.spot.column < column }) and every spots in @lanes {
     every spot in spots { spot.column < column }
   }
 }
 
-spec fn Gap.is_full_before(self, column: Int) -> Bool {
+spec fn Packing.is_full_before(self, column: Int) -> Bool {
   every at, wire in @wiring.wires { has_lanes(@wiring, wire, @lanes[at], column) }
 }
 
@@ -257,7 +258,7 @@ type Occupant = box(Size) | lane(Size)
 // `origin` settles ties, so that wires to the same place don't cross on the way.
 data Bid { occupant: Occupant, wish: Int, origin: Int, height: Size }
 
-fn Gap.new(take wiring: Wiring, record_rows: [Row], form_rows: [Row]) -> Gap {
+fn Packing.new(take wiring: Wiring, record_rows: [Row], form_rows: [Row]) -> Packing {
   var middles = Map<End, Int>()
   for row in record_rows { middles[:source(row.field)] = row.middle() }
   for row in form_rows { middles[:target(row.field)] = row.middle() }
@@ -265,10 +266,10 @@ fn Gap.new(take wiring: Wiring, record_rows: [Row], form_rows: [Row]) -> Gap {
   // Even with no boxes there's one column, where the bands are labeled.
   column_count = (wiring.columns.filter_map(column => column).max() else 0) + 1
   lanes = List.filled(wiring.wires.size, List<Spot>())
-  Gap { wiring, column_count, middles, lanes }
+  Packing { wiring, column_count, middles, lanes }
 }
 
-fn Gap.fill(edit self, column: Size) {
+fn Packing.fill(edit self, column: Size) {
   proved require column < @column_count and @is_empty_from(column) and @is_full_before(column)
   claim @is_empty_from(column + 1) and @is_full_before(column + 1)
 
@@ -308,7 +309,7 @@ fn Gap.fill(edit self, column: Size) {
   }
 }
 
-fn Gap.bids(self, column: Size) -> List<Bid> {
+fn Packing.bids(self, column: Size) -> List<Bid> {
   proved require column < @column_count
   claim every bid in result { has_room(bid, @wiring.wires) }
   claim every bid in result {
@@ -350,7 +351,7 @@ fn Gap.bids(self, column: Size) -> List<Bid> {
   bids
 }
 
-fn Gap.column(self, end: End) -> Int {
+fn Packing.column(self, end: End) -> Int {
   match end {
     :source(_) => @column_count
     :box(mapping) => @wiring.columns[mapping] else panic("no wire ends at a copy")
@@ -358,11 +359,11 @@ fn Gap.column(self, end: End) -> Int {
   }
 }
 
-fn Gap.middle(self, end: End) -> Int {
+fn Packing.middle(self, end: End) -> Int {
   @middles.get(end) else panic("a wire ends at a row that's shown, or a box that leads somewhere")
 }
 
-fn Gap.route(self, at: Size) -> Route {
+fn Packing.route(self, at: Size) -> Route {
   wire = @wiring.wires[at]
   Route { wire, start: @middle(wire.from), lanes: @lanes[at].reversed(), end: @middle(wire.to) }
 }

@@ -1,7 +1,7 @@
 // A slow model of what a made-up file's picture and report should show. It works on the paths that
 // the file was written from, and imports nothing of the program's.
 import ./samples {
-  Node, Sample, Step, is_below, is_group, last_name, leaves, prefixes, steps_of, without_picks,
+  Node, Sample, Step, is_below, is_group, last_name, leaves, prefixes, segments_of, without_picks,
 }
 
 // The flags, the losses, the folds and the rows.
@@ -55,12 +55,12 @@ fn routes(made: Sample, name: Text, is_target: Bool = false) -> List<Route> {
     return made.lines.filter(step => step.to.has(name)).flat_map(step => routes_out(made, step))
   }
 
-  (field, steps) = (without_picks(name), steps_of(name))
+  (field, segments) = (without_picks(name), segments_of(name))
   var lists = List<Text>()
   for at, path in prefixes(field) {
-    is_left = steps[at].1.is_empty() or steps[at].1.contains("..")
+    is_left = segments[at].1.is_empty() or segments[at].1.contains("..")
     if is_left and made.record.any(node => node.path == path and node.repeats) {
-      lists.push(steps[..=at].map(step => step.0 + step.1).join("."))
+      lists.push(segments[..=at].map(it => it.0 + it.1).join("."))
     }
   }
 
@@ -94,7 +94,7 @@ pub fn lists_into(made: Sample, path: Text) -> List<Text> {
 
 // Two lists go together only if the shorter path, with its picks, is how the other begins.
 fn are_separate(a: Str, b: Str) -> Bool {
-  (one, two) = (steps_of(a), steps_of(b))
+  (one, two) = (segments_of(a), segments_of(b))
   one.first_items(two.size) != two.first_items(one.size)
 }
 
@@ -146,9 +146,9 @@ pub fn is_partly_sent(made: Sample, path: Text) -> Bool {
   sources = sources_of(made, path)
   if sources.is_empty() or sources.has(path) { return false }
 
-  lone = sources.filter(source => source.count("[") == 1).map(source => steps_of(source))
+  lone = sources.filter(source => source.count("[") == 1).map(source => segments_of(source))
   for at in 0..prefixes(path).size {
-    picks = lone.map(steps => copy steps[at].1).filter(pick => not pick.is_empty())
+    picks = lone.map(segments => copy segments[at].1).filter(pick => not pick.is_empty())
     if [1, 2, 3, 4, 5, 6, 7, 8, 9].all(position => picks.any(it => reads_position(it, position))) {
       return false
     }
@@ -302,7 +302,7 @@ fn label(step: Step) -> Text {
 
 // What the box of a picked source says.
 fn pick_label(source: Str) -> Text {
-  picks = steps_of(source).filter(step => not step.1.is_empty()).map(step => step.0 + step.1)
+  picks = segments_of(source).filter(it => not it.1.is_empty()).map(it => it.0 + it.1)
   "pick {picks.join(", ")}"
 }
 

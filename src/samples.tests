@@ -22,14 +22,16 @@ pub fn leaves(nodes: [Node], group: Str) -> List<Text> {
 pub fn last_name(path: Str) -> Text { path.split('.').last() else path }
 
 // The names of a source, each with any pick, as in [("a", "[2..]"), ("b", "")].
-pub fn steps_of(source: Str) -> List<(Text, Text)> {
+pub fn segments_of(source: Str) -> List<(Text, Text)> {
   source.replace("..", "~").split('.').map(part => {
     name = part.cut('[').0
     (copy name, part[name.size..].replace("~", ".."))
   })
 }
 
-pub fn without_picks(source: Str) -> Text { steps_of(source).map(step => copy step.0).join(".") }
+pub fn without_picks(source: Str) -> Text {
+  segments_of(source).map(segment => copy segment.0).join(".")
+}
 
 // The paths that lead down to a field, as in ["a", "a.b"].
 pub fn prefixes(path: Str) -> List<Text> {
@@ -58,7 +60,7 @@ pub fn entries_sample(seed: Int) -> Sample {
 
   for target in leaves(made.form, "") {
     if rng.chance(0.3) { continue }
-    for source in pick(edit rng, leaves(made.record, ""), 2) { made.add_copy(source, target) }
+    for source in some_of(edit rng, leaves(made.record, ""), 2) { made.add_copy(source, target) }
   }
 
   made.disturb(edit rng)
@@ -158,15 +160,15 @@ pub fn names_sample(seed: Int) -> Sample {
 
   names: List<Text> = ["$a", "$b", "$c d"]
   parts = rng.sample(names + targets[..1], 2 + rng.below(3))
-  made.lines.push(Step { keyword: "split", from: pick(edit rng, sources, 1), to: parts })
+  made.lines.push(Step { keyword: "split", from: some_of(edit rng, sources, 1), to: parts })
   working = parts.filter(part => part.starts_with("$"))
   for _ in 0..rng.below(6) {
-    made.add_copy(pick(edit rng, working, 1)[0], pick(edit rng, targets, 1)[0])
+    made.add_copy(some_of(edit rng, working, 1)[0], some_of(edit rng, targets, 1)[0])
   }
 
-  var joined = working + pick(edit rng, sources + working, 2)
+  var joined = working + some_of(edit rng, sources + working, 2)
   rng.shuffle(edit joined)
-  made.lines.push(Step { keyword: "join", from: joined, to: pick(edit rng, targets, 1) })
+  made.lines.push(Step { keyword: "join", from: joined, to: some_of(edit rng, targets, 1) })
   made.disturb(edit rng)
   made
 }
@@ -213,7 +215,8 @@ fn grow(edit rng: Rng, prefix: Str, depth: Int, share_repeating: F64, edit nodes
   }
 }
 
-fn pick(edit rng: Rng, choices: [Text], most: Int) -> List<Text> {
+// From one to `most` of the choices, at random.
+fn some_of(edit rng: Rng, choices: [Text], most: Int) -> List<Text> {
   rng.sample(choices, min(1 + rng.below(most), choices.size))
 }
 
@@ -304,11 +307,11 @@ fn Sample.disturb(edit self, edit rng: Rng) {
     keyword = copy ["copy", "join", "split", "lookup", "constant"][rng.below(5)]
     from: List<Text> = match keyword[..] {
       "constant" => []
-      "join" | "lookup" => pick(edit rng, sources.last_items(4), 3)
-      else => pick(edit rng, sources, 1)
+      "join" | "lookup" => some_of(edit rng, sources.last_items(4), 3)
+      else => some_of(edit rng, sources, 1)
     }
 
-    var to = pick(edit rng, targets, if keyword == "split" { 3 } else { 1 })
+    var to = some_of(edit rng, targets, if keyword == "split" { 3 } else { 1 })
     for at, edit target in to {
       if keyword != "copy" and rng.chance(if at == 0 { 0.5 } else { 0.2 }) {
         target = "$v{count}{at}"
@@ -323,7 +326,7 @@ fn Sample.disturb(edit self, edit rng: Rng) {
 
   for name in sources {
     if name.starts_with("$") and not @lines.any(step => step.from.has(name)) {
-      @add_copy(name, pick(edit rng, targets, 1)[0])
+      @add_copy(name, some_of(edit rng, targets, 1)[0])
     }
   }
 }

@@ -2,7 +2,7 @@
 import ./crosswalk { Crosswalk, Mapping }
 import ./entries
 import ./flags { Flags, has_flag }
-import ./folding { is_covered, is_foldable }
+import ./folding { is_in_fold, is_foldable }
 import ./outline { Outline, is_inside }
 import ./pairing { Fold, is_one_to_one, joins_groups }
 import ./straight { runs_straight }
@@ -34,7 +34,7 @@ pub fn of(crosswalk: Crosswalk, may_fold: Bool = true) -> View {
   // it does.
   claim every fold: Fold {
     if may_fold and is_foldable(crosswalk, result.flags, fold) {
-      is_covered(crosswalk.form, result.folds, fold.target)
+      is_in_fold(crosswalk.form, result.folds, fold.target)
     }
   }
 
