@@ -152,24 +152,24 @@ pub fn Outline.child(self, parent: Size?, name: Str) -> Size? {
   @ids.get((parent, name))
 }
 
-// `names` leads from the group `start`, or from the top, down to `end`.
-pub spec fn leads_to(fields: [Field], start: Size?, names: [Text], end: Size?) -> Bool {
+// `names` leads from the top down to `end`.
+pub spec fn leads_to(fields: [Field], names: [Text], end: Size?) -> Bool {
   decreases names.size
 
-  name = names.last() else return end == start
+  name = names.last() else return end is none
   end is some(id)
     and id < fields.size
     and fields[id].name == name
-    and leads_to(fields, start, names[..names.size - 1], fields[id].parent)
+    and leads_to(fields, names[..names.size - 1], fields[id].parent)
 }
 
-// Follows `names` down from the group `start`, or from the top if there's none.
-pub fn Outline.find(self, names: [Text], start: Size? = none) -> Size? {
-  claim if result is some(id) { leads_to(@fields, start, names, id) }
+// Follows `names` down from the top.
+pub fn Outline.find(self, names: [Text]) -> Size? {
+  claim if result is some(id) { leads_to(@fields, names, id) }
 
-  var found = start
+  var found: Size? = none
   for at, name in names {
-    invariant leads_to(@fields, start, names[..at], found)
+    invariant leads_to(@fields, names[..at], found)
 
     found = try @child(found, name)
   }

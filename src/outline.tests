@@ -28,7 +28,7 @@ test "a field's list is the nearest that repeats, of itself and the groups aroun
 test "a path names one field, even if its name is used elsewhere" {
   expect book().find(["people", "name"]) == 2
   expect book().find(["name"]) == 6
-  expect book().find(["name", "last"], start: 1) == 4
+  expect book().find(["people", "name", "last"]) == 4
   expect book().find(["name", "last"]) is none
   expect book().path(4) == "people.name.last"
   expect book().names(4, start: 1) == ["name", "last"]

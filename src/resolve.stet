@@ -149,7 +149,7 @@ fn find_picks(record: Outline, field: Size, written: [WrittenPick]) -> List<Pick
 
 fn find_leaf(outline: Outline, names: [Text]) -> Size {
   claim if succeeds {
-    leads_to(outline.fields, none, names, result) and outline.fields[result].end == result + 1
+    leads_to(outline.fields, names, result) and outline.fields[result].end == result + 1
   }
 
   id = find(outline, names)

@@ -1,4 +1,4 @@
-// Reads single lines of a crosswalk file. What the names refer to is settled in ./parse.
+// Reads single lines of a crosswalk file. What the names refer to is settled in ./resolve.
 import scan { Scanner }
 import unicode
 import ./crosswalk { Operation }
