@@ -2,7 +2,7 @@
 import ./crosswalk { Crosswalk, Mapping }
 import ./entries
 import ./flags { Flags, has_flag }
-import ./folding { is_in_fold, is_foldable }
+import ./folding { is_foldable, is_in_fold }
 import ./outline { Outline, is_inside }
 import ./pairing { Fold, is_one_to_one, joins_groups }
 import ./straight { runs_straight }
