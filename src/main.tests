@@ -78,6 +78,24 @@ test "each store's picture is saved, and its flags are listed" with scenarios {
   })
 }
 
+const readme: [u8] = embed "../README.md"
+const first_example: [u8] = embed "../examples/shop.crosswalk"
+
+// Whether README.md has these lines as a whole block of code.
+fn is_in_readme(text: Str) -> Bool {
+  lines = text.lines().map(line => if line.is_empty() { "" } else { "    {line}" })
+  readme.contains("\n\n{lines.join("\n")}\n\n")
+}
+
+test "README.md shows its first example, and what that prints" with scenarios {
+  expect is_in_readme(first_example.utf8_lossy())
+  with_input(first_example, () => {
+    saved = run_command("in --out maps")
+    expect saved.exit_code == 0 and is_in_readme(saved.stdout)
+    expect bands("corner-shop") == 1 and texts("corner-shop", "lost") == "blurb, not sent"
+  })
+}
+
 test "an older picture is replaced" with scenarios {
   with_input(helpers.file_of("a", "x", ""), () => {
     write_file("s.svg", "older")
