@@ -6,7 +6,7 @@ You write one text file. It lists the fields of your *record*, the fields of eac
 
 In the picture, the record is on the left and the form is on the right, with lines between them. A group that's copied straight across is *folded*: it takes one row on each side, and one wide *band* stands for all of its lines. A field of the form that needs your attention gets a *flag*.
 
-What the program decides to flag, fold and hide is proved to follow the rules on this page. Reading your file and drawing the picture are only tested. [The last section](#whats-proved-and-whats-tested) has the details.
+The main rules for what to flag, fold and hide are proved. Reading your file and drawing the picture are only tested. [The last section](#whats-proved-and-whats-tested) says which is which.
 
 ## A first run
 
@@ -47,7 +47,7 @@ The picture has those two flags beside the form. It marks `blurb` as "not sent",
 
 ## Options and exit codes
 
-`--out FOLDER` saves a picture for each store, and lists the flags. Without it, the program prints one picture, so a file with several stores needs `--store`:
+`--out FOLDER` saves a picture for each store, and lists the flags. It never replaces the input file. Without it, the program prints one picture, so a file with several stores needs `--store`:
 
     tmp/main examples/heron.crosswalk --store "Pageturn Books" > tmp/pageturn.svg
 
@@ -113,7 +113,7 @@ Pasted text may hold *invisible characters*, such as a zero-width space. They're
 
 - In either outline, an unquoted name that ends in a full-width `！` or `［］` is a mistake, even if spaces or invisible characters follow. Type `!` or `[]`, or quote the name. `価格［税込］` is an ordinary name.
 - In a store's form, an indented line that begins with `#` and ends with `!` or `！` is a mistake, even if spaces or invisible characters follow. If it's a field, write `"# of pages"!`, and if it's a comment, start it at the margin.
-- Names match exactly. If a mapping names a missing field, and its group has one that differs only in the kind of space, in invisible characters or in Unicode normal form, the message gives the line of the first such field.
+- Names match exactly, including their case, and two fields of one group can't share a name. If a mapping names a missing field, and its group has one that differs only in the kind of space, in invisible characters or in Unicode normal form, the message gives the line of the first such field.
 
 ### Mappings
 
