@@ -15,7 +15,7 @@ None.
 9. No operation box covers another box, a line or a band.
 10. An operation's tooltip lists all of its inputs and outputs, in the order written.
 11. A mistake in my file is reported with its line, and nothing is drawn from that file.
-12. A required or repeating mark is never lost in silence, in ASCII or full width, whatever spaces and invisible characters follow it. An unquoted field that ends in one is never read as a plain field, and a form's indented line that ends in `!` or `！` is never dropped.
+12. An unquoted field that ends in a required or repeating mark, in ASCII or full width, is never read as a plain one, and a form's indented line that ends in `!` or `！` is never dropped in silence, whatever spaces and invisible characters follow the mark.
 13. No store that `--store` names is skipped in silence.
 
 ## Other rules
